@@ -1,0 +1,142 @@
+// Decides which pages of an edition have to be made, in which formats, and for which class.
+//
+// A plan is made afresh from the open requests and the work that staff have started. It takes
+// nothing from the last plan, so a cancellation or a change of syllabus needs no logic of its own.
+import ./pages { ByFormat, Format, Need, Progress, is_ready, is_started }
+
+// The class that a page is wanted for, in each format that someone is counting on. If staff haven't
+// started the page in such a format, it belongs in the queue.
+pub type Deadlines = ByFormat<Moment>
+
+// For each format, how many pages of a chapter are going to exist in it whatever is planned.
+type Habit = [Int; 3]
+
+// Whether the page is finished for this student, or wanted in time for their class.
+spec fn serves(deadlines: Deadlines, progress: Progress, need: Need) -> Bool {
+  any format in need.formats {
+    progress.get(format) == some(:passed)
+      or (deadlines.get(format) is some(due) and due <= need.class_at)
+  }
+}
+
+// Whether this student is a reason to want the page in `format` by `due`. One who can use work
+// that's already started is never a reason to start more.
+spec fn is_reason(need: Need, progress: Progress, format: Format, due: Moment) -> Bool {
+  need.formats.has(format)
+    and need.class_at == due
+    and (every other in need.formats { progress.get(other) != some(:passed) })
+    and (is_started(progress, format)
+      or every other in need.formats { not is_started(progress, other) })
+}
+
+// Returns the deadlines of each page. `needs` should have the earliest class first, so that a later
+// one can share work that's wanted sooner anyway. `chapters` has the chapter of each page.
+pub fn plan(needs: [Need], pages: [Progress], chapters: [Int]) -> List<Deadlines> {
+  claim result.size == pages.size
+
+  // No student is left without a page, or has it scheduled for after their class.
+  claim every at in 0..pages.size {
+    every need in needs {
+      if need.first_page <= at + 1 <= need.last_page { serves(result[at], pages[at], need) }
+    }
+  }
+
+  // No work is asked for that nobody needs, or sooner than they need it.
+  claim every at in 0..pages.size {
+    every format: Format {
+      if result[at].get(format) is some(due) {
+        any need in needs {
+          need.first_page <= at + 1 <= need.last_page and is_reason(need, pages[at], format, due)
+        }
+      }
+    }
+  }
+
+  require chapters.size == pages.size
+
+  habits = habits_of(needs, pages, chapters)
+  List.filled_by(pages.size, at => plan_page(needs, at + 1, pages[at], habits[chapters[at]]))
+}
+
+fn plan_page(needs: [Need], page: Int, progress: Progress, habit: Habit) -> Deadlines {
+  claim every need in needs {
+    if need.covers(page) { serves(result, progress, need) }
+  }
+
+  claim every format: Format {
+    if result.get(format) is some(due) {
+      any need in needs { need.covers(page) and is_reason(need, progress, format, due) }
+    }
+  }
+
+  to_queue = fewest_formats(needs, page, progress, habit)
+  var deadlines = Deadlines {}
+  for need in needs {
+    if not need.covers(page) or is_ready(progress, need.formats) { continue }
+    if need.formats.any(format => deadlines.get(format) is some(due) and due <= need.class_at) {
+      continue
+    }
+
+    format = furthest_along(progress, need.formats)
+      else need.formats.first_where(format => to_queue.has(format))
+      else panic("the formats to queue suit every student")
+    deadlines.set(format, need.class_at)
+  }
+
+  deadlines
+}
+
+// Returns the one of `formats` that's nearest to passing, if staff have started any.
+fn furthest_along(progress: Progress, formats: [Format]) -> Format? {
+  formats.first_where(format => progress.get(format) is some(:proofreading))
+    else formats.first_where(format => is_started(progress, format))
+}
+
+// Every set of formats, with those that take the least work first.
+const format_sets: List<List<Format>> = [
+  [],
+  [:text],
+  [:audio],
+  [:braille],
+  [:text, :audio],
+  [:text, :braille],
+  [:audio, :braille],
+  [:text, :audio, :braille],
+]
+
+// Returns the fewest formats to queue so that every student gets the page. Of several such sets it
+// takes the one that the chapter has most of, so that the chapter stays in one job and one format.
+fn fewest_formats(needs: [Need], page: Int, progress: Progress, habit: Habit) -> read List<Format> {
+  var best = format_sets.size - 1
+  for at, formats in reverse format_sets {
+    is_better = formats.size < format_sets[best].size
+      or weight(formats, habit) >= weight(format_sets[best], habit)
+    if is_better and suits_everyone(formats, needs, page, progress) { best = at }
+  }
+
+  format_sets[best]
+}
+
+fn weight(formats: [Format], habit: Habit) -> Int { formats.sum(format => habit[Int(format)]) }
+
+fn suits_everyone(to_queue: [Format], needs: [Need], page: Int, progress: Progress) -> Bool {
+  needs.all(need => {
+    not need.covers(page)
+      or need.formats.any(format => is_started(progress, format) or to_queue.has(format))
+  })
+}
+
+// A page counts for a format if it's been started in it, or if a student accepts nothing else.
+fn habits_of(needs: [Need], pages: [Progress], chapters: [Int]) -> Map<Int, Habit> {
+  var habits = Map<Int, Habit>()
+  for at, progress in pages {
+    edit habit = habits.get_or_insert(chapters[at], [0; 3])
+    for format in Format.all {
+      is_certain = is_started(progress, format)
+        or needs.any(need => need.covers(at + 1) and need.formats.all(only => only == format))
+      if is_certain { habit[Int(format)] += 1 }
+    }
+  }
+
+  habits
+}

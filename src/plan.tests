@@ -1,0 +1,62 @@
+import ./pages { Formats, PageNumber }
+
+fn day(number: Int) -> Moment { Moment.epoch() + 24h * number }
+
+fn need_of(first_page: PageNumber, last_page: PageNumber, formats: Formats, on_day: Int) -> Need {
+  Need { first_page, last_page, formats, class_at: day(on_day) }
+}
+
+fn plan_one_page(needs: [Need], progress: Progress = Progress {}) -> Deadlines {
+  plan(needs, [progress], [1])[0]
+}
+
+test "overlapping requests share pages, which take the earlier class" {
+  needs = [need_of(2, 3, [:braille], 1), need_of(1, 2, [:braille], 5)]
+  expect plan(needs, List.filled(4, Progress {}), [1, 1, 1, 1]) == [
+    Deadlines { braille: day(5) },
+    Deadlines { braille: day(1) },
+    Deadlines { braille: day(1) },
+    Deadlines {},
+  ]
+}
+
+test "a page is made in the fewest formats that suit everyone" {
+  needs = [need_of(1, 1, [:text, :braille], 1), need_of(1, 1, [:audio, :braille], 2)]
+  expect plan_one_page(needs) == Deadlines { braille: day(1) }
+  expect plan_one_page(needs[..1]) == Deadlines { text: day(1) }
+}
+
+test "a flexible student doesn't hurry a second format" {
+  needs = [
+    need_of(1, 1, [:braille], 1),
+    need_of(1, 1, [:audio, :braille], 2),
+    need_of(1, 1, [:audio], 9),
+  ]
+
+  expect plan_one_page(needs) == Deadlines { braille: day(1), audio: day(9) }
+}
+
+test "finished and started pages are reused" {
+  needs = [need_of(1, 1, [:text, :audio, :braille], 1)]
+  expect plan_one_page(needs, Progress { braille: :passed, text: :queued }) == Deadlines {}
+  expect plan_one_page(needs, Progress { braille: :converting }) == Deadlines { braille: day(1) }
+  expect plan_one_page(needs, Progress { text: :converting, audio: :proofreading })
+    == Deadlines { audio: day(1) }
+}
+
+test "a chapter stays in one format where there's a choice" {
+  needs = [need_of(1, 3, [:text, :braille], 1), need_of(2, 2, [:braille], 1)]
+  expect plan(needs, List.filled(3, Progress {}), [1, 1, 2])
+    == [Deadlines { braille: day(1) }, Deadlines { braille: day(1) }, Deadlines { text: day(1) }]
+}
+
+test "no smaller set of formats would do" (wishes: List<Formats>) {
+  planned = plan_one_page(wishes.map(formats => need_of(1, 1, formats, 1)))
+  count = Format.all.count(format => planned.get(format) is not none)
+  for bits in 0..8 {
+    other = Format.all.filter(format => ((bits >> Int(format)) & 1) == 1)
+    if wishes.all(formats => formats.any(format => other.has(format))) {
+      expect count <= other.size
+    }
+  }
+}
