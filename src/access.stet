@@ -1,12 +1,15 @@
 // Who is calling, and which rows they may reach. A statement takes each table from one of these
 // functions, so a handler can't forget whose the rows are.
 
+import error
 import json { Json }
 import keys
 import sql { Row }
 import server/auth
-import server/http { Staff }
+import server/http { SignedIn, Staff }
+import server/row_ids
 import server/tables
+import server/verbs { NoDatabase }
 
 // ## Callers
 
@@ -17,6 +20,27 @@ pub Role is Json
 pub Role is Row
 
 pub type Coordinator = Staff<Text>
+
+// A lecturer, or a coordinator who stands in for one.
+pub check Teacher { id: Int, role: Role }
+
+const teaching_roles: List<Role> = [:lecturer, :coordinator]
+
+pub Teacher is verbs.Caller<Text> {
+  checks = refused_roles(teaching_roles)
+  fn admit(take by: SignedIn<Text>, _given: (), edit _tx: NoDatabase) -> Teacher {
+    Teacher { id: id_if_allowed(by, teaching_roles), role: Role.all[by.role] }
+  }
+}
+
+fn id_if_allowed(caller: SignedIn<Text>, allowed: [Role]) -> Int {
+  if not allowed.has(Role.all[caller.role]) { fail error.forbidden() }
+  caller.id.to_int() else panic("sign_in gives each caller their account's number")
+}
+
+fn refused_roles(allowed: [Role]) -> List<Str> {
+  Role.all.filter(role => not allowed.has(role)).map(role => role.name)
+}
 
 // The first migration adds this account, which is a coordinator.
 const admin_id = 1
@@ -49,3 +73,15 @@ Accounts is tables.Shared {
 }
 
 pub fn accounts(_: Coordinator) -> sql.Writable<Accounts, sql.Everyone> { Accounts.rows() }
+
+pub type Editions {}
+Editions is tables.Shared { name = "edition" }
+
+pub Editions is row_ids.Table {
+  Key = Int
+  fn column() -> row_ids.Column { Editions.whole().ids_in("id") }
+}
+
+pub fn editions() -> sql.Rows<Editions> { Editions.rows().read_only() }
+
+pub fn editable_editions(_: Teacher) -> sql.Writable<Editions, sql.Everyone> { Editions.rows() }

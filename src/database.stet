@@ -1,5 +1,6 @@
 // The tables, and the rules that the database keeps whichever route writes to them.
 import server/db
+import server/db_rules
 import server/idempotency_sql
 
 pub type Migrations {}
@@ -21,5 +22,21 @@ pub Migrations is db.Schema {
         insert into account (name, role) values ('admin', 'coordinator')
         """,
     ),
+    db.step(
+      "create_edition",
+      """
+        create table edition (
+          id bigserial primary key,
+          title text not null,
+          author text not null,
+          label text not null,
+          page_count bigint not null,
+          chapter_starts bigint[] not null);
+        create unique index edition_listed_once
+          on edition (md5(lower(title)), md5(lower(author)), md5(lower(label)))
+        """,
+    ),
+    // Finished pages are reused by their numbers, so those have to keep their meaning.
+    db_rules.on_update("edition_never_changes", "edition", "false"),
   ]
 }

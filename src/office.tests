@@ -29,3 +29,11 @@ pub fn join(name: Str, role: Role) -> TestClient {
   id = admin().post("/accounts", body).int_at("id")
   with_token(name, admin().post("/accounts/{id}/token", "").text_at("token"))
 }
+
+// Adds an edition of 30 pages, in three chapters of ten.
+pub fn new_edition(label: Str = "1st") -> Int {
+  body = json.object().put("title", "Optics").put("author", "Newton").put("label", label)
+  admin()
+    .post("/editions", body.put("page_count", 30).put("chapter_starts", [1, 11, 21]).finish())
+    .int_at("id")
+}

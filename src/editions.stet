@@ -1,0 +1,78 @@
+// The catalog. Each edition of a book is an entry of its own, since its pages differ from others'.
+import error
+import json { Json }
+import sql { Row }
+import server/db { Page, Tx }
+import server/http { Created, SignedIn }
+import server/owned
+import server/row_ids { Id }
+import server/verbs { Verbs }
+import ./access { Editions, Teacher }
+import ./accounts { Name }
+import ./pages { PageNumber }
+
+pub fn add_routes(edit router: http.Router<Text>) {
+  router.change("POST /editions", add_edition)
+  router.read("GET /editions", list_editions)
+  router.query("GET /editions/:id", show_edition)
+}
+
+pub data Edition is Json, Row {
+  id: Id<Editions>,
+  title: Text,
+  author: Text,
+  label: Text,
+  page_count: PageNumber,
+  chapter_starts: List<PageNumber>,
+}
+
+// Chapters count from 1. Any pages before the first are chapter 0.
+pub fn Edition.chapter_of(self, page: Int) -> Int {
+  @chapter_starts.partition_point(start => start <= page)
+}
+
+pub fn get(edit tx: Tx, id: Int) -> Edition {
+  tx.find<Edition>(access.editions(), id) else fail error.not_found("There's no such edition.")
+}
+
+data NewEdition is Json {
+  title: Name,
+  author: Name,
+  label: Name,
+  page_count: PageNumber,
+  chapter_starts: List<PageNumber> = [1],
+}
+
+fn add_edition(teacher: Teacher, edit tx: Tx, new: NewEdition) -> Created<Edition> {
+  var previous = 0
+  for start in new.chapter_starts {
+    if not (previous < start <= new.page_count) {
+      fail error.bad_request("chapter_starts has to rise, and stay within page_count.")
+    }
+
+    previous = start
+  }
+
+  // A second entry for one edition would keep its requests from sharing work.
+  added = tx.execute_one<Edition>("""
+    insert into {access.editable_editions(teacher)}
+      (title, author, label, page_count, chapter_starts)
+    values ({new.title.trim()}, {new.author.trim()}, {new.label.trim()}, {new.page_count},
+      {new.chapter_starts}::int8[])
+    on conflict do nothing returning *
+    """)
+  Created(added else fail error.conflict("That edition is already listed.", code: "already_listed"))
+}
+
+data Search is http.Query { title: Text? = none }
+
+fn list_editions(_: SignedIn<Text>, search: Search, paging: owned.Wanted<100>) -> Page<Edition> {
+  var rows = access.editions()
+  if search.title is some(part) {
+    rows = rows.where("title ilike '%' || {db.escape_like(part)} || '%'")
+  }
+
+  db.page<Edition>(rows, "id", paging.page())
+}
+
+fn show_edition(_: SignedIn<Text>, edit tx: Tx, id: Int) -> Edition { get(edit tx, id) }

@@ -1,0 +1,36 @@
+import keys { KeyChecks }
+import server/scenarios
+import ./office { admin, join, new_edition, test_keys, with_server }
+
+with scenarios
+with Keys, KeyChecks = test_keys()
+
+fn edition_with(label: Str, chapter_starts: [Int]) -> Text {
+  body = json.object().put("title", "OPTICS ").put("author", "Newton").put("label", label)
+  body.put("page_count", 30).put("chapter_starts", chapter_starts).finish()
+}
+
+test "an edition is listed once, and anyone can find it" {
+  with_server(() => {
+    (ann, lee, id) = (join("ann", :student), join("lee", :lecturer), new_edition("1st"))
+    expect lee.post("/editions", edition_with("1st", [1])).text_at("code") == "already_listed"
+    expect ann.post("/editions", edition_with("2nd", [1])).status() == 403
+    expect lee.post("/editions", edition_with("2nd", [1])).status() == 201
+
+    expect ann.get("/editions?title=opti").int_at("items.size") == 2
+    expect ann.get("/editions?title=%25").int_at("items.size") == 0
+    expect ann.get("/editions/{id}").int_at("chapter_starts.1") == 11
+    expect ann.get("/editions/99").status() == 404
+  })
+}
+
+test "chapters have to rise, and lie within the edition" {
+  with_server(() => {
+    wrong: List<List<Int>> = [[0], [31], [5, 5], [11, 1]]
+    for starts in wrong {
+      expect admin().post("/editions", edition_with("1st", starts)).status() == 400
+    }
+
+    expect admin().post("/editions", edition_with("1st", [7, 30])).status() == 201
+  })
+}
