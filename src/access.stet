@@ -33,6 +33,41 @@ pub Teacher is verbs.Caller<Text> {
   }
 }
 
+pub check Student { pub readonly id: Int }
+
+pub Student is verbs.Caller<Text> {
+  checks = refused_roles([:student])
+  fn admit(take by: SignedIn<Text>, _given: (), edit _tx: NoDatabase) -> Student {
+    Student { id: id_if_allowed(by, [:student]) }
+  }
+}
+
+// A student, or a coordinator who looks after every student's requests.
+pub check Reader { id: Int, role: Role }
+
+const reading_roles: List<Role> = [:student, :coordinator]
+
+pub Reader is verbs.Caller<Text> {
+  checks = refused_roles(reading_roles)
+  fn admit(take by: SignedIn<Text>, _given: (), edit _tx: NoDatabase) -> Reader {
+    Reader { id: id_if_allowed(by, reading_roles), role: Role.all[by.role] }
+  }
+}
+
+pub fn Student.as_reader(self) -> Reader { Reader { id: @id, role: :student } }
+
+// Anyone who works in the service.
+pub check Worker { id: Int, role: Role }
+
+const working_roles: List<Role> = [:converter, :proofreader, :coordinator]
+
+pub Worker is verbs.Caller<Text> {
+  checks = refused_roles(working_roles)
+  fn admit(take by: SignedIn<Text>, _given: (), edit _tx: NoDatabase) -> Worker {
+    Worker { id: id_if_allowed(by, working_roles), role: Role.all[by.role] }
+  }
+}
+
 fn id_if_allowed(caller: SignedIn<Text>, allowed: [Role]) -> Int {
   if not allowed.has(Role.all[caller.role]) { fail error.forbidden() }
   caller.id.to_int() else panic("sign_in gives each caller their account's number")
@@ -85,3 +120,25 @@ pub Editions is row_ids.Table {
 pub fn editions() -> sql.Rows<Editions> { Editions.rows().read_only() }
 
 pub fn editable_editions(_: Teacher) -> sql.Writable<Editions, sql.Everyone> { Editions.rows() }
+
+pub type Requests {}
+
+Requests is tables.Shared {
+  name = "request"
+  fixed = ["student_id"]
+}
+
+// A request shows that its student has a disability, so only they and the coordinators reach it.
+pub fn requests(reader: Reader) -> sql.Writable<Requests, sql.Everyone> {
+  if reader.role == :coordinator { return Requests.rows() }
+  Requests.rows().restrict_to("student_id = {reader.id}")
+}
+
+// Everyone's, whoever is calling. package.stet lets only schedule.stet call this.
+pub fn requests_to_plan() -> sql.Writable<Requests, sql.Everyone> { Requests.rows() }
+
+// These name no student.
+pub type Pages {}
+Pages is tables.Shared { name = "page" }
+
+pub fn pages() -> sql.Writable<Pages, sql.Everyone> { Pages.rows() }

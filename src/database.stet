@@ -38,5 +38,52 @@ pub Migrations is db.Schema {
     ),
     // Finished pages are reused by their numbers, so those have to keep their meaning.
     db_rules.on_update("edition_never_changes", "edition", "false"),
+    db.step(
+      "create_request",
+      """
+        create table request (
+          id bigserial primary key,
+          student_id bigint not null references account,
+          edition_id bigint not null references edition,
+          first_page bigint not null,
+          last_page bigint not null,
+          formats text[] not null,
+          class_at timestamptz not null,
+          status text not null,
+          check (1 <= first_page and first_page <= last_page));
+        create index request_by_student on request (student_id, status);
+        create index request_by_edition on request (edition_id, status)
+        """,
+    ),
+    // A row for each page in each format that's queued, under way or finished. `needed_by` is null
+    // if nobody is waiting for it.
+    db.step(
+      "create_page",
+      """
+        create table page (
+          edition_id bigint not null references edition,
+          format text not null,
+          number bigint not null,
+          chapter bigint not null,
+          stage text not null,
+          needed_by timestamptz,
+          constraint page_made_once primary key (edition_id, number, format),
+          constraint queued_page_is_needed check (stage <> 'queued' or needed_by is not null));
+        create index page_queue on page (needed_by, edition_id, number, format)
+          where stage = 'queued'
+        """,
+    ),
+    db_rules.always(
+      "open_request_has_its_pages",
+      "request",
+      """
+        status <> 'open' or last_page - first_page + 1 = (
+          select count(distinct number) from page
+          where page.edition_id = request.edition_id
+            and page.format = any(request.formats)
+            and page.number between request.first_page and request.last_page
+            and (page.stage = 'passed' or page.needed_by <= request.class_at))
+        """,
+    ),
   ]
 }

@@ -31,6 +31,12 @@ pub fn Edition.chapter_of(self, page: Int) -> Int {
   @chapter_starts.partition_point(start => start <= page)
 }
 
+pub fn Edition.check_pages(self, first_page: PageNumber, last_page: PageNumber) {
+  if not (first_page <= last_page <= @page_count) {
+    fail error.bad_request("first_page to last_page has to be a range of the edition's pages.")
+  }
+}
+
 pub fn get(edit tx: Tx, id: Int) -> Edition {
   tx.find<Edition>(access.editions(), id) else fail error.not_found("There's no such edition.")
 }

@@ -12,10 +12,14 @@ import ./access { Role }
 import ./accounts
 import ./database
 import ./editions
+import ./jobs
+import ./requests
 
 fn add_routes(edit router: http.Router<Text>) {
   accounts.add_routes(edit router)
   editions.add_routes(edit router)
+  requests.add_routes(edit router)
+  jobs.add_routes(edit router)
   router.health("/healthz", () => true)
 }
 

@@ -3,11 +3,12 @@
 import json
 import keys { FakeKeys }
 import server/db { Schema }
-import server/scenarios { TestClient, as_user }
+import server/scenarios { Reply, TestClient, as_user }
 import server/test_db
 import ./access { Role }
 import ./database
 import ./main
+import ./pages { Format }
 
 const admin_token: Str = "the admin's token for tests"
 
@@ -36,4 +37,34 @@ pub fn new_edition(label: Str = "1st") -> Int {
   admin()
     .post("/editions", body.put("page_count", 30).put("chapter_starts", [1, 11, 21]).finish())
     .int_at("id")
+}
+
+// Noon on a day of March 2027.
+pub fn march(day: Int) -> Text { "2027-03-{day.zero_pad(2)}T12:00:00.000Z" }
+
+pub fn ask(
+  student: TestClient,
+  edition_id: Int,
+  range: (Int, Int),
+  formats: [Format],
+  on_day: Int,
+) -> Reply {
+  body = json.object()
+    .put("edition_id", edition_id)
+    .put("first_page", range.0)
+    .put("last_page", range.1)
+    .put("formats", formats)
+    .put("class_at", march(on_day))
+  student.post("/requests", body.finish())
+}
+
+// Describes a job as in "braille 1-10 by 05", where 05 is the day of its class.
+pub fn describe(job: json.Node) -> Text {
+  range = "{job.at("first_page").int()}-{job.at("last_page").int()}"
+  day = job.at("needed_by").opt_text().map(at => copy at[8..10]) else "never"
+  "{job.at("format").text()} {range} by {day}"
+}
+
+pub fn queue() -> List<Text> {
+  json.parse(admin().get("/queue").body).at("items").items().map(job => describe(job))
 }

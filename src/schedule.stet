@@ -1,0 +1,82 @@
+// Keeps the queue in step with the requests. Every change to an edition's requests or pages ends
+// with `replan`, in the same transaction.
+import error
+import sql { Row }
+import server/db { Tx }
+import ./access
+import ./editions { Edition }
+import ./pages { Format, Need, PageNumber, Progress, Stage }
+import ./plan { Deadlines }
+
+data PageRow is Row {
+  edition_id: Int,
+  format: Format,
+  number: PageNumber,
+  chapter: Int,
+  stage: Stage,
+  needed_by: Moment?,
+}
+
+data OpenRequest is Row { id: Int, need: Need }
+
+// A time in the past would put its pages ahead of everyone else's.
+pub fn check_class_time(class_at: Moment) {
+  if class_at <= Clock.now() { fail error.bad_request("class_at has to be in the future.") }
+}
+
+pub fn replan(edit tx: Tx, edition_id: Int) {
+  edition = editions.get(edit tx, edition_id)
+  stored = tx.all<PageRow>("select * from {access.pages()} where edition_id = {edition_id}")
+  open = tx.all<OpenRequest>("""
+    select * from {access.requests_to_plan()} where edition_id = {edition_id} and status = 'open'
+    order by class_at, id
+    """)
+
+  var progress = List.filled(edition.page_count, Progress {})
+  for row in stored { progress[row.number - 1].set(row.format, row.stage) }
+
+  chapters = List.filled_by(progress.size, at => edition.chapter_of(at + 1))
+  deadlines = plan.plan(open.map(request => request.need), progress, chapters)
+  update_pages(edit tx, edition_id, stored, deadlines)
+  queue_pages(edit tx, edition, progress, deadlines)
+}
+
+// Gives each stored page its new deadline. One that nobody needs leaves the queue, but work that
+// has been started stays, for later requests to reuse.
+fn update_pages(edit tx: Tx, edition_id: Int, stored: [PageRow], deadlines: [Deadlines]) {
+  var changed = Map<(Format, Moment?), List<Int>>()
+  for row in stored {
+    needed_by = deadlines[row.number - 1].get(row.format)
+    if needed_by != row.needed_by {
+      changed.get_or_insert((row.format, needed_by), []).push(row.number)
+    }
+  }
+
+  for (format, needed_by), numbers in changed {
+    rows = access.pages()
+      .where("edition_id = {edition_id} and format = {format} and number = any({numbers})")
+    if needed_by is none { tx.execute("delete from {rows} where stage = 'queued'") }
+    tx.execute("update {rows} set needed_by = {needed_by}")
+  }
+}
+
+// Queues each page that's wanted in a format that it has no row for.
+fn queue_pages(edit tx: Tx, edition: Edition, progress: [Progress], deadlines: [Deadlines]) {
+  var added = List<PageRow>()
+  for format in Format.all {
+    for number in 1..=edition.page_count {
+      needed_by = deadlines[number - 1].get(format)
+      if needed_by is none or progress[number - 1].get(format) is not none { continue }
+      added.push(PageRow {
+        edition_id: edition.id.value,
+        format,
+        number,
+        chapter: edition.chapter_of(number),
+        stage: :queued,
+        needed_by,
+      })
+    }
+  }
+
+  _ = tx.insert_all(access.pages(), added)
+}
