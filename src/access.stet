@@ -6,7 +6,9 @@ import json { Json }
 import keys
 import sql { Row }
 import server/auth
+import server/db { Tx }
 import server/http { SignedIn, Staff }
+import server/row
 import server/row_ids
 import server/tables
 import server/verbs { NoDatabase }
@@ -121,6 +123,21 @@ pub fn editions() -> sql.Rows<Editions> { Editions.rows().read_only() }
 
 pub fn editable_editions(_: Teacher) -> sql.Writable<Editions, sql.Everyone> { Editions.rows() }
 
+// ## The schedule's tables
+// Changes to these take turns, across all copies of the server. A handler waits for its turn before
+// it reads any of them, so what it has checked is still true when it commits.
+
+type Turns {}
+Turns is tables.Shared { name = "turn" }
+
+// Shows that this transaction holds the lock. Nothing below can be written without one.
+pub check Turn {}
+
+pub fn wait_for_turn(edit tx: Tx) -> Turn {
+  _ = row.required(tx.one<Int>("select id from {Turns.rows()} for update"))
+  Turn {}
+}
+
 pub type Requests {}
 
 Requests is tables.Shared {
@@ -129,16 +146,24 @@ Requests is tables.Shared {
 }
 
 // A request shows that its student has a disability, so only they and the coordinators reach it.
-pub fn requests(reader: Reader) -> sql.Writable<Requests, sql.Everyone> {
+fn requests_of(reader: Reader) -> sql.Writable<Requests, sql.Everyone> {
   if reader.role == :coordinator { return Requests.rows() }
   Requests.rows().restrict_to("student_id = {reader.id}")
 }
 
+pub fn requests(reader: Reader) -> sql.Rows<Requests> { requests_of(reader).read_only() }
+
+pub fn editable_requests(_: Turn, reader: Reader) -> sql.Writable<Requests, sql.Everyone> {
+  requests_of(reader)
+}
+
 // Everyone's, whoever is calling. package.stet lets only schedule.stet call this.
-pub fn requests_to_plan() -> sql.Writable<Requests, sql.Everyone> { Requests.rows() }
+pub fn requests_to_plan(_: Turn) -> sql.Writable<Requests, sql.Everyone> { Requests.rows() }
 
 // These name no student.
 pub type Pages {}
 Pages is tables.Shared { name = "page" }
 
-pub fn pages() -> sql.Writable<Pages, sql.Everyone> { Pages.rows() }
+pub fn pages() -> sql.Rows<Pages> { Pages.rows().read_only() }
+
+pub fn editable_pages(_: Turn) -> sql.Writable<Pages, sql.Everyone> { Pages.rows() }

@@ -36,7 +36,7 @@ fn waiting_jobs(among: sql.Rows<Pages>) -> sql.Rows<WaitingJob> {
 data QueueFilter is http.Query { format: Format? = none }
 
 fn list_queue(_: Worker, filter: QueueFilter, paging: owned.Wanted<100>) -> Page<WaitingJob> {
-  var rows = access.pages().read_only()
+  var rows = access.pages()
   if filter.format is some(format) { rows = rows.where("format = {format}") }
   db.page<WaitingJob>(
     waiting_jobs(rows),

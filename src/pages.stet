@@ -22,6 +22,8 @@ pub Need is Row
 
 pub fn Need.covers(self, page: Int) -> Bool { @first_page <= page <= @last_page }
 
+pub fn Need.page_count(self) -> Int { @last_page - @first_page + 1 }
+
 pub data ByFormat<T> { text: T? = none, audio: T? = none, braille: T? = none }
 
 pub fn ByFormat.get<T: Plain>(self, format: Format) -> T? {

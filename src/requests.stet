@@ -7,7 +7,7 @@ import server/http { Created }
 import server/owned
 import server/row
 import server/verbs { Verbs }
-import ./access { Reader, Student }
+import ./access { Reader, Student, Turn }
 import ./editions
 import ./pages { Format, Formats, Need, PageNumber }
 import ./schedule
@@ -17,7 +17,9 @@ pub fn add_routes(edit router: http.Router<Text>) {
   router.read("GET /requests", list_requests)
 }
 
-const max_open_requests = 1_000  // for each student
+// For each student. Planning an edition takes time for each open request and each of its pages.
+const max_open_requests = 1_000
+const max_open_pages = 100_000
 
 pub type Status = open | filled
 pub Status is Json, Row
@@ -45,16 +47,15 @@ fn request_pages(student: Student, edit tx: Tx, new: NewRequest) -> Created<Requ
   NewRequest { edition_id, first_page, last_page, formats, class_at } = new
   editions.get(edit tx, edition_id).check_pages(first_page, last_page)
   schedule.check_class_time(class_at)
-  Created(place(edit tx, student, edition_id, Need { first_page, last_page, formats, class_at }))
+
+  need = Need { first_page, last_page, formats, class_at }
+  turn = access.wait_for_turn(edit tx)
+  Created(place(edit tx, turn, student, edition_id, need))
 }
 
-fn place(edit tx: Tx, student: Student, edition_id: Int, need: Need) -> Request {
-  own = access.requests(student.as_reader())
-  open_count = row.required(tx.one<Int>("select count(*) from {own} where status = 'open'"))
-  if open_count >= max_open_requests {
-    fail error.conflict("You have too many open requests.", code: "too_many_requests")
-  }
-
+fn place(edit tx: Tx, turn: Turn, student: Student, edition_id: Int, need: Need) -> Request {
+  own = access.editable_requests(turn, student.as_reader())
+  check_quota(edit tx, student, need)
   formats = Format.all.filter(format => need.formats.has(format))
   id = row.required(tx.execute_one<Int>("""
     insert into {own} (student_id, edition_id, first_page, last_page, formats, class_at, status)
@@ -62,8 +63,16 @@ fn place(edit tx: Tx, student: Student, edition_id: Int, need: Need) -> Request 
       {need.class_at}, 'open')
     returning id
     """))
-  schedule.replan(edit tx, edition_id)
+  schedule.replan(edit tx, turn, edition_id)
   row.required(tx.find<Request>(own, id))
+}
+
+fn check_quota(edit tx: Tx, student: Student, new: Need) {
+  open = tx.all<Need>("select * from {access.requests(student.as_reader())} where status = 'open'")
+  page_count = open.sum(need => need.page_count()) + new.page_count()
+  if open.size >= max_open_requests or page_count > max_open_pages {
+    fail error.conflict("You have too many requests or pages open.", code: "over_quota")
+  }
 }
 
 data Filter is http.Query { student_id: Int? = none, status: Status? = none }

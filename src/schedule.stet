@@ -3,7 +3,7 @@
 import error
 import sql { Row }
 import server/db { Tx }
-import ./access
+import ./access { Turn }
 import ./editions { Edition }
 import ./pages { Format, Need, PageNumber, Progress, Stage }
 import ./plan { Deadlines }
@@ -24,12 +24,12 @@ pub fn check_class_time(class_at: Moment) {
   if class_at <= Clock.now() { fail error.bad_request("class_at has to be in the future.") }
 }
 
-pub fn replan(edit tx: Tx, edition_id: Int) {
+pub fn replan(edit tx: Tx, turn: Turn, edition_id: Int) {
   edition = editions.get(edit tx, edition_id)
   stored = tx.all<PageRow>("select * from {access.pages()} where edition_id = {edition_id}")
   open = tx.all<OpenRequest>("""
-    select * from {access.requests_to_plan()} where edition_id = {edition_id} and status = 'open'
-    order by class_at, id
+    select * from {access.requests_to_plan(turn)}
+    where edition_id = {edition_id} and status = 'open' order by class_at, id
     """)
 
   var progress = List.filled(edition.page_count, Progress {})
@@ -37,13 +37,19 @@ pub fn replan(edit tx: Tx, edition_id: Int) {
 
   chapters = List.filled_by(progress.size, at => edition.chapter_of(at + 1))
   deadlines = plan.plan(open.map(request => request.need), progress, chapters)
-  update_pages(edit tx, edition_id, stored, deadlines)
-  queue_pages(edit tx, edition, progress, deadlines)
+  update_pages(edit tx, turn, edition_id, stored, deadlines)
+  queue_pages(edit tx, turn, edition, progress, deadlines)
 }
 
 // Gives each stored page its new deadline. One that nobody needs leaves the queue, but work that
 // has been started stays, for later requests to reuse.
-fn update_pages(edit tx: Tx, edition_id: Int, stored: [PageRow], deadlines: [Deadlines]) {
+fn update_pages(
+  edit tx: Tx,
+  turn: Turn,
+  edition_id: Int,
+  stored: [PageRow],
+  deadlines: [Deadlines],
+) {
   var changed = Map<(Format, Moment?), List<Int>>()
   for row in stored {
     needed_by = deadlines[row.number - 1].get(row.format)
@@ -53,7 +59,7 @@ fn update_pages(edit tx: Tx, edition_id: Int, stored: [PageRow], deadlines: [Dea
   }
 
   for (format, needed_by), numbers in changed {
-    rows = access.pages()
+    rows = access.editable_pages(turn)
       .where("edition_id = {edition_id} and format = {format} and number = any({numbers})")
     if needed_by is none { tx.execute("delete from {rows} where stage = 'queued'") }
     tx.execute("update {rows} set needed_by = {needed_by}")
@@ -61,7 +67,13 @@ fn update_pages(edit tx: Tx, edition_id: Int, stored: [PageRow], deadlines: [Dea
 }
 
 // Queues each page that's wanted in a format that it has no row for.
-fn queue_pages(edit tx: Tx, edition: Edition, progress: [Progress], deadlines: [Deadlines]) {
+fn queue_pages(
+  edit tx: Tx,
+  turn: Turn,
+  edition: Edition,
+  progress: [Progress],
+  deadlines: [Deadlines],
+) {
   var added = List<PageRow>()
   for format in Format.all {
     for number in 1..=edition.page_count {
@@ -78,5 +90,5 @@ fn queue_pages(edit tx: Tx, edition: Edition, progress: [Progress], deadlines: [
     }
   }
 
-  _ = tx.insert_all(access.pages(), added)
+  _ = tx.insert_all(access.editable_pages(turn), added)
 }
