@@ -23,61 +23,39 @@ pub Role is Row
 
 pub type Coordinator = Staff<Text>
 
-// A lecturer, or a coordinator who stands in for one.
-pub check Teacher { id: Int, role: Role }
+// A handler's first parameter is one of these, and any other role gets 403.
+pub type Student = OneOf<Students>
+pub type Reader = OneOf<StudentsAndCoordinators>
+pub type Teacher = OneOf<LecturersAndCoordinators>
+pub type Worker = OneOf<AllWorkers>
 
-const teaching_roles: List<Role> = [:lecturer, :coordinator]
+pub trait Roles { const allowed: List<Role> }
 
-pub Teacher is verbs.Caller<Text> {
-  checks = refused_roles(teaching_roles)
-  fn admit(take by: SignedIn<Text>, _given: (), edit _tx: NoDatabase) -> Teacher {
-    Teacher { id: id_if_allowed(by, teaching_roles), role: Role.all[by.role] }
+pub type Students {}
+pub Students is Roles { allowed = [:student] }
+
+pub type StudentsAndCoordinators {}
+pub StudentsAndCoordinators is Roles { allowed = [:student, :coordinator] }
+
+pub type LecturersAndCoordinators {}
+pub LecturersAndCoordinators is Roles { allowed = [:lecturer, :coordinator] }
+
+pub type AllWorkers {}
+pub AllWorkers is Roles { allowed = [:converter, :proofreader, :coordinator] }
+
+pub check OneOf<R> { pub readonly id: Int, role: Role }
+
+pub OneOf<R: Roles> is verbs.Caller<Text> {
+  checks = Role.all.filter(role => not R.allowed.has(role)).map(role => role.name)
+
+  fn admit(take by: SignedIn<Text>, _given: (), edit _tx: NoDatabase) -> OneOf<R> {
+    role = Role.all[by.role]
+    if not R.allowed.has(role) { fail error.forbidden() }
+    OneOf { id: by.id.to_int() else panic("sign_in gives each caller their account's id"), role }
   }
 }
 
-pub check Student { pub readonly id: Int }
-
-pub Student is verbs.Caller<Text> {
-  checks = refused_roles([:student])
-  fn admit(take by: SignedIn<Text>, _given: (), edit _tx: NoDatabase) -> Student {
-    Student { id: id_if_allowed(by, [:student]) }
-  }
-}
-
-// A student, or a coordinator who looks after every student's requests.
-pub check Reader { id: Int, role: Role }
-
-const reading_roles: List<Role> = [:student, :coordinator]
-
-pub Reader is verbs.Caller<Text> {
-  checks = refused_roles(reading_roles)
-  fn admit(take by: SignedIn<Text>, _given: (), edit _tx: NoDatabase) -> Reader {
-    Reader { id: id_if_allowed(by, reading_roles), role: Role.all[by.role] }
-  }
-}
-
-pub fn Student.as_reader(self) -> Reader { Reader { id: @id, role: :student } }
-
-// Anyone who works in the service.
-pub check Worker { id: Int, role: Role }
-
-const working_roles: List<Role> = [:converter, :proofreader, :coordinator]
-
-pub Worker is verbs.Caller<Text> {
-  checks = refused_roles(working_roles)
-  fn admit(take by: SignedIn<Text>, _given: (), edit _tx: NoDatabase) -> Worker {
-    Worker { id: id_if_allowed(by, working_roles), role: Role.all[by.role] }
-  }
-}
-
-fn id_if_allowed(caller: SignedIn<Text>, allowed: [Role]) -> Int {
-  if not allowed.has(Role.all[caller.role]) { fail error.forbidden() }
-  caller.id.to_int() else panic("sign_in gives each caller their account's number")
-}
-
-fn refused_roles(allowed: [Role]) -> List<Str> {
-  Role.all.filter(role => not allowed.has(role)).map(role => role.name)
-}
+pub fn as_reader(student: Student) -> Reader { OneOf { id: student.id, role: student.role } }
 
 // The first migration adds this account, which is a coordinator.
 const admin_id = 1
