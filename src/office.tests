@@ -58,6 +58,10 @@ pub fn ask(
   student.post("/requests", body.finish())
 }
 
+pub fn cancel(client: TestClient, request_id: Int) -> Reply {
+  client.post("/requests/{request_id}/cancel", "")
+}
+
 // Describes a job as in "braille 1-10 by 05", where 05 is the day of its class.
 pub fn describe(job: json.Node) -> Text {
   range = "{job.at("first_page").int()}-{job.at("last_page").int()}"

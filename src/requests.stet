@@ -15,13 +15,14 @@ import ./schedule
 pub fn add_routes(edit router: http.Router<Text>) {
   router.change("POST /requests", request_pages)
   router.read("GET /requests", list_requests)
+  router.change("POST /requests/:id/cancel", cancel)
 }
 
 // For each student. Planning an edition takes time for each open request and each of its pages.
 const max_open_requests = 1_000
 const max_open_pages = 100_000
 
-pub type Status = open | filled
+pub type Status = open | filled | canceled
 pub Status is Json, Row
 
 pub data Request is Json, Row {
@@ -74,6 +75,17 @@ fn check_quota(edit tx: Tx, student: Student, new: Need) {
   if open.size >= max_open_requests or page_count > max_open_pages {
     fail error.conflict("You have too many requests or pages open.", code: "over_quota")
   }
+}
+
+// The student's other requests, and everyone else's, keep the pages that they need.
+fn cancel(reader: Reader, edit tx: Tx, id: Int) -> Request {
+  turn = access.wait_for_turn(edit tx)
+  request = error.found(tx.execute_one<Request>("""
+    update {access.editable_requests(turn, reader)} set status = 'canceled' where id = {id}
+    returning *
+    """))
+  schedule.replan(edit tx, turn, request.edition_id)
+  request
 }
 
 data Filter is http.Query { student_id: Int? = none, status: Status? = none }

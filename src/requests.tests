@@ -72,3 +72,35 @@ test "only its student and the coordinators see a request" {
     }
   })
 }
+
+test "a cancellation removes only the pages that nobody else needs" {
+  with_server(() => {
+    (ann, bo, edition) = (join("ann", :student), join("bo", :student), new_edition())
+    anns = ask(ann, edition, (1, 6), [:braille], 2).int_at("id")
+    bos = ask(bo, edition, (4, 9), [:braille], 8).int_at("id")
+    expect office.cancel(bo, anns).status() == 404
+    expect queue() == ["braille 1-6 by 02", "braille 7-9 by 08"]
+
+    for _ in 0..2 {
+      expect office.cancel(ann, anns).text_at("status") == "canceled"
+      expect queue() == ["braille 4-9 by 08"]
+    }
+
+    expect office.cancel(admin(), bos).status() == 200
+    expect queue().is_empty()
+  })
+}
+
+test "one student cancels while another asks for the same pages" {
+  with_server(() => {
+    (ann, bo, edition) = (join("ann", :student), join("bo", :student), new_edition())
+    id = ask(ann, edition, (1, 6), [:braille], 2).int_at("id")
+    statuses = simulate(only: [], () => tasks.map_index(2, i => {
+      if i == 0 { return office.cancel(ann, id).status() }
+      ask(bo, edition, (4, 9), [:braille], 8).status()
+    }))
+
+    expect statuses == [200, 201]
+    expect queue() == ["braille 4-9 by 08"]
+  })
+}
