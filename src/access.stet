@@ -27,6 +27,8 @@ pub type Coordinator = Staff<Text>
 pub type Student = OneOf<Students>
 pub type Reader = OneOf<StudentsAndCoordinators>
 pub type Teacher = OneOf<LecturersAndCoordinators>
+pub type Converter = OneOf<Converters>
+pub type JobHolder = OneOf<ConvertersAndCoordinators>
 pub type Worker = OneOf<AllWorkers>
 
 pub trait Roles { const allowed: List<Role> }
@@ -39,6 +41,12 @@ pub StudentsAndCoordinators is Roles { allowed = [:student, :coordinator] }
 
 pub type LecturersAndCoordinators {}
 pub LecturersAndCoordinators is Roles { allowed = [:lecturer, :coordinator] }
+
+pub type Converters {}
+pub Converters is Roles { allowed = [:converter] }
+
+pub type ConvertersAndCoordinators {}
+pub ConvertersAndCoordinators is Roles { allowed = [:converter, :coordinator] }
 
 pub type AllWorkers {}
 pub AllWorkers is Roles { allowed = [:converter, :proofreader, :coordinator] }
@@ -56,6 +64,10 @@ pub OneOf<R: Roles> is verbs.Caller<Text> {
 }
 
 pub fn as_reader(student: Student) -> Reader { OneOf { id: student.id, role: student.role } }
+
+pub fn as_job_holder(converter: Converter) -> JobHolder {
+  OneOf { id: converter.id, role: converter.role }
+}
 
 // The first migration adds this account, which is a coordinator.
 const admin_id = 1
@@ -145,3 +157,22 @@ Pages is tables.Shared { name = "page" }
 pub fn pages() -> sql.Rows<Pages> { Pages.rows().read_only() }
 
 pub fn editable_pages(_: Turn) -> sql.Writable<Pages, sql.Everyone> { Pages.rows() }
+
+pub type Jobs {}
+
+Jobs is tables.Shared {
+  name = "job"
+  fixed = ["converter_id"]
+}
+
+// A converter reaches the jobs that they took, and a coordinator everyone's.
+fn jobs_of(holder: JobHolder) -> sql.Writable<Jobs, sql.Everyone> {
+  if holder.role == :coordinator { return Jobs.rows() }
+  Jobs.rows().restrict_to("converter_id = {holder.id}")
+}
+
+pub fn jobs(holder: JobHolder) -> sql.Rows<Jobs> { jobs_of(holder).read_only() }
+
+pub fn editable_jobs(_: Turn, converter: Converter) -> sql.Writable<Jobs, sql.Everyone> {
+  jobs_of(as_job_holder(converter))
+}

@@ -90,5 +90,26 @@ pub Migrations is db.Schema {
       "create_turn",
       "create table turn (id bigint primary key); insert into turn values (1)",
     ),
+    // A job gets its row when a converter takes it.
+    db.step(
+      "create_job",
+      """
+        create table job (
+          id bigserial primary key,
+          converter_id bigint not null references account,
+          edition_id bigint not null references edition,
+          format text not null,
+          chapter bigint not null,
+          first_page bigint not null,
+          last_page bigint not null,
+          taken_at timestamptz not null default now());
+        create index job_by_converter on job (converter_id);
+        alter table page
+          add job_id bigint references job,
+          add constraint converting_page_has_job
+            check ((stage = 'converting') = (job_id is not null));
+        create index page_by_job on page (job_id) where job_id is not null
+        """,
+    ),
   ]
 }

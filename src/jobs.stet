@@ -1,14 +1,23 @@
 // The converters' work. A job is a run of one chapter's pages, in one format and for one class.
+import error
 import json { Json }
 import sql { Row }
-import server/db { Page }
-import server/http
+import server/db { Page, Tx }
+import server/http { Created }
 import server/owned
+import server/row
 import server/verbs { Verbs }
-import ./access { Pages, Worker }
-import ./pages { Format, PageNumber }
+import ./access { Converter, JobHolder, Pages, Worker }
+import ./pages { Format, Formats, PageNumber }
+import ./schedule
 
-pub fn add_routes(edit router: http.Router<Text>) { router.read("GET /queue", list_queue) }
+pub fn add_routes(edit router: http.Router<Text>) {
+  router.read("GET /queue", list_queue)
+  router.change("POST /jobs", take_job)
+  router.read("GET /jobs", list_jobs)
+  router.query("GET /jobs/:id", show_job)
+  router.change("POST /jobs/:id/release", release_job)
+}
 
 // It has no row or id of its own, since the next request may reshape it.
 data WaitingJob is Json, Row {
@@ -43,4 +52,88 @@ fn list_queue(_: Worker, filter: QueueFilter, paging: owned.Wanted<100>) -> Page
     "needed_by, edition_id, first_page, format",
     paging.page(),
   )
+}
+
+pub data Job is Json, Row {
+  id: Int,
+  converter_id: Int,
+  edition_id: Int,
+  format: Format,
+  chapter: Int,
+  first_page: PageNumber,
+  last_page: PageNumber,
+  taken_at: Moment,
+  pages_left: List<PageNumber>,
+
+  // The earliest class that's waiting for one of `pages_left`, if any is.
+  needed_by: Moment?,
+}
+
+fn jobs_of(holder: JobHolder) -> sql.Rows<Job> {
+  """
+    select job.*,
+      array(select number from {access.pages()} where page.job_id = job.id order by number)
+        as pages_left,
+      (select min(needed_by) from {access.pages()} where page.job_id = job.id) as needed_by
+    from {access.jobs(holder)}
+    """
+}
+
+pub fn get(edit tx: Tx, holder: JobHolder, id: Int) -> Job {
+  error.found(tx.find<Job>(jobs_of(holder), id))
+}
+
+data Skills is Json { formats: Formats }
+data FirstPage is Row { edition_id: Int, format: Format, chapter: Int, needed_by: Moment? }
+
+// A converter says which formats they can make, but the queue chooses the job.
+fn take_job(converter: Converter, edit tx: Tx, skills: Skills) -> Created<Job> {
+  turn = access.wait_for_turn(edit tx)
+  next = next_job(edit tx, skills.formats)
+    else fail error.conflict("No job is waiting in those formats.", code: "nothing_waiting")
+
+  id = row.required(tx.execute_one<Int>("""
+    insert into {access.editable_jobs(turn, converter)}
+      (converter_id, edition_id, format, chapter, first_page, last_page)
+    values ({converter.id}, {next.edition_id}, {next.format}, {next.chapter}, {next.first_page},
+      {next.last_page})
+    returning id
+    """))
+  tx.execute("""
+    update {access.editable_pages(turn)} set stage = 'converting', job_id = {id}
+    where edition_id = {next.edition_id} and format = {next.format}
+      and number between {next.first_page} and {next.last_page}
+    """)
+  schedule.replan(edit tx, turn, next.edition_id)
+  Created(get(edit tx, access.as_job_holder(converter), id))
+}
+
+// An index finds the most urgent page, so only its neighbors have to be merged.
+fn next_job(edit tx: Tx, formats: [Format]) -> WaitingJob? {
+  first = try tx.one<FirstPage>("""
+    select * from {access.pages()} where stage = 'queued' and format = any({formats}::text[])
+    order by needed_by, edition_id, number, format limit 1
+    """)
+  neighbors = access.pages().where("""
+    edition_id = {first.edition_id} and format = {first.format} and chapter = {first.chapter}
+      and needed_by = {first.needed_by}
+    """)
+  tx.one<WaitingJob>("select * from {waiting_jobs(neighbors)} order by first_page limit 1")
+}
+
+// Lists the jobs that still have pages to deliver.
+fn list_jobs(holder: JobHolder, paging: owned.Wanted<100>) -> Page<Job> {
+  unfinished = jobs_of(holder)
+    .where("id in (select page.job_id from {access.pages()} where page.job_id is not null)")
+  db.page<Job>(unfinished, "id", paging.page())
+}
+
+fn show_job(holder: JobHolder, edit tx: Tx, id: Int) -> Job { get(edit tx, holder, id) }
+
+// Gives up the pages that haven't been delivered. Any that are still needed are queued again.
+fn release_job(holder: JobHolder, edit tx: Tx, id: Int) {
+  turn = access.wait_for_turn(edit tx)
+  job = get(edit tx, holder, id)
+  tx.execute("delete from {access.editable_pages(turn)} where job_id = {job.id}")
+  schedule.replan(edit tx, turn, job.edition_id)
 }

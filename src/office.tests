@@ -72,3 +72,7 @@ pub fn describe(job: json.Node) -> Text {
 pub fn queue() -> List<Text> {
   json.parse(admin().get("/queue").body).at("items").items().map(job => describe(job))
 }
+
+pub fn take_next(converter: TestClient, formats: [Format] = Format.all) -> Reply {
+  converter.post("/jobs", json.object().put("formats", formats).finish())
+}
