@@ -63,10 +63,11 @@ pub OneOf<R: Roles> is verbs.Caller<Text> {
   }
 }
 
-pub fn as_reader(student: Student) -> Reader { OneOf { id: student.id, role: student.role } }
+// Returns the same caller, as one of a wider set of roles.
+pub fn OneOf.widen<R, Wider: Roles>(self) -> OneOf<Wider> {
+  require Wider.allowed.has(@role)
 
-pub fn as_job_holder(converter: Converter) -> JobHolder {
-  OneOf { id: converter.id, role: converter.role }
+  OneOf { id: @id, role: @role }
 }
 
 // The first migration adds this account, which is a coordinator.
@@ -174,5 +175,35 @@ fn jobs_of(holder: JobHolder) -> sql.Writable<Jobs, sql.Everyone> {
 pub fn jobs(holder: JobHolder) -> sql.Rows<Jobs> { jobs_of(holder).read_only() }
 
 pub fn editable_jobs(_: Turn, converter: Converter) -> sql.Writable<Jobs, sql.Everyone> {
-  jobs_of(as_job_holder(converter))
+  jobs_of(converter.widen())
 }
+
+pub type Portions {}
+
+Portions is tables.Shared {
+  name = "portion"
+  fixed = ["edition_id", "format", "first_page", "last_page"]
+}
+
+pub Portions is row_ids.Table {
+  Key = Int
+  fn column() -> row_ids.Column { Portions.whole().ids_in("id") }
+}
+
+pub type Files {}
+
+Files is tables.Shared {
+  name = "portion_file"
+  fixed = ["portion_id", "content"]
+}
+
+// Workers see every portion, so that one converter can mend what another had rejected.
+pub fn portions(_: Worker) -> sql.Rows<Portions> { Portions.rows().read_only() }
+
+pub fn files(_: Worker) -> sql.Rows<Files> { Files.rows().read_only() }
+
+pub fn portions_to_deliver(_: Turn, _: Converter) -> sql.Writable<Portions, sql.Everyone> {
+  Portions.rows().restrict_to("status = 'delivered'")
+}
+
+pub fn files_to_deliver(_: Converter) -> sql.Writable<Files, sql.Everyone> { Files.rows() }

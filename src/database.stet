@@ -111,5 +111,30 @@ pub Migrations is db.Schema {
         create index page_by_job on page (job_id) where job_id is not null
         """,
     ),
+    db.step(
+      "create_portion",
+      """
+        create table portion (
+          id bigserial primary key,
+          job_id bigint not null references job,
+          edition_id bigint not null references edition,
+          format text not null,
+          first_page bigint not null,
+          last_page bigint not null,
+          file_name text not null,
+          status text not null,
+          delivered_at timestamptz not null default now());
+        create index portion_by_edition on portion (edition_id);
+        create index portion_by_status on portion (status, id);
+        create table portion_file (
+          portion_id bigint primary key references portion,
+          content bytea not null);
+        alter table page
+          add portion_id bigint references portion,
+          add constraint delivered_page_has_portion
+            check ((stage in ('proofreading', 'passed')) = (portion_id is not null));
+        create index page_by_portion on page (portion_id) where portion_id is not null
+        """,
+    ),
   ]
 }

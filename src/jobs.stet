@@ -105,7 +105,7 @@ fn take_job(converter: Converter, edit tx: Tx, skills: Skills) -> Created<Job> {
       and number between {next.first_page} and {next.last_page}
     """)
   schedule.replan(edit tx, turn, next.edition_id)
-  Created(get(edit tx, access.as_job_holder(converter), id))
+  Created(get(edit tx, converter.widen(), id))
 }
 
 // An index finds the most urgent page, so only its neighbors have to be merged.

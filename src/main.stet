@@ -13,6 +13,7 @@ import ./accounts
 import ./database
 import ./editions
 import ./jobs
+import ./portions
 import ./requests
 
 fn add_routes(edit router: http.Router<Text>) {
@@ -20,6 +21,7 @@ fn add_routes(edit router: http.Router<Text>) {
   editions.add_routes(edit router)
   requests.add_routes(edit router)
   jobs.add_routes(edit router)
+  portions.add_routes(edit router)
   router.health("/healthz", () => true)
 }
 

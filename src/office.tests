@@ -76,3 +76,9 @@ pub fn queue() -> List<Text> {
 pub fn take_next(converter: TestClient, formats: [Format] = Format.all) -> Reply {
   converter.post("/jobs", json.object().put("formats", formats).finish())
 }
+
+// The file's text is "pages 1-5", or whatever its range is.
+pub fn deliver(converter: TestClient, job_id: Int, range: (Int, Int)) -> Reply {
+  query = "first_page={range.0}&last_page={range.1}&file_name=part.brf"
+  converter.post("/jobs/{job_id}/portions?{query}", "pages {range.0}-{range.1}", :text)
+}

@@ -55,7 +55,7 @@ fn request_pages(student: Student, edit tx: Tx, new: NewRequest) -> Created<Requ
 }
 
 fn place(edit tx: Tx, turn: Turn, student: Student, edition_id: Int, need: Need) -> Request {
-  own = access.editable_requests(turn, access.as_reader(student))
+  own = access.editable_requests(turn, student.widen())
   check_quota(edit tx, student, need)
   formats = Format.all.filter(format => need.formats.has(format))
   id = row.required(tx.execute_one<Int>("""
@@ -69,8 +69,7 @@ fn place(edit tx: Tx, turn: Turn, student: Student, edition_id: Int, need: Need)
 }
 
 fn check_quota(edit tx: Tx, student: Student, new: Need) {
-  open =
-    tx.all<Need>("select * from {access.requests(access.as_reader(student))} where status = 'open'")
+  open = tx.all<Need>("select * from {access.requests(student.widen())} where status = 'open'")
   page_count = open.sum(need => need.page_count()) + new.page_count()
   if open.size >= max_open_requests or page_count > max_open_pages {
     fail error.conflict("You have too many requests or pages open.", code: "over_quota")
