@@ -29,6 +29,8 @@ pub type Reader = OneOf<StudentsAndCoordinators>
 pub type Teacher = OneOf<LecturersAndCoordinators>
 pub type Converter = OneOf<Converters>
 pub type JobHolder = OneOf<ConvertersAndCoordinators>
+pub type Proofreader = OneOf<Proofreaders>
+pub type PortionHolder = OneOf<ProofreadersAndCoordinators>
 pub type Worker = OneOf<AllWorkers>
 
 pub trait Roles { const allowed: List<Role> }
@@ -47,6 +49,12 @@ pub Converters is Roles { allowed = [:converter] }
 
 pub type ConvertersAndCoordinators {}
 pub ConvertersAndCoordinators is Roles { allowed = [:converter, :coordinator] }
+
+pub type Proofreaders {}
+pub Proofreaders is Roles { allowed = [:proofreader] }
+
+pub type ProofreadersAndCoordinators {}
+pub ProofreadersAndCoordinators is Roles { allowed = [:proofreader, :coordinator] }
 
 pub type AllWorkers {}
 pub AllWorkers is Roles { allowed = [:converter, :proofreader, :coordinator] }
@@ -207,3 +215,13 @@ pub fn portions_to_deliver(_: Turn, _: Converter) -> sql.Writable<Portions, sql.
 }
 
 pub fn files_to_deliver(_: Converter) -> sql.Writable<Files, sql.Everyone> { Files.rows() }
+
+pub fn portions_to_take(_: Turn, _: Proofreader) -> sql.Writable<Portions, sql.Everyone> {
+  Portions.rows().where("status = 'delivered'")
+}
+
+// Those that await this proofreader's verdict. For a coordinator, those that await anyone's.
+pub fn portions_held(_: Turn, holder: PortionHolder) -> sql.Writable<Portions, sql.Everyone> {
+  taken = Portions.rows().where("status = 'taken'")
+  if holder.role == :coordinator { taken } else { taken.where("proofreader_id = {holder.id}") }
+}

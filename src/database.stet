@@ -136,5 +136,48 @@ pub Migrations is db.Schema {
         create index page_by_portion on page (portion_id) where portion_id is not null
         """,
     ),
+    db.step(
+      "add_verdict",
+      """
+        alter table portion
+          add proofreader_id bigint references account,
+          add judged_at timestamptz,
+          add note text,
+          add constraint portion_has_proofreader
+            check ((status = 'delivered') = (proofreader_id is null)),
+          add constraint verdict_has_time
+            check ((status in ('passed', 'rejected')) = (judged_at is not null))
+        """,
+    ),
+    db_rules.on_update("verdict_is_final", "portion", "old.judged_at is null"),
+    db_rules.always(
+      "passed_page_was_proofread",
+      "page",
+      """
+        stage <> 'passed' or exists (
+          select 1 from portion
+          where portion.id = page.portion_id
+            and portion.status = 'passed'
+            and portion.edition_id = page.edition_id
+            and portion.format = page.format
+            and page.number between portion.first_page and portion.last_page)
+        """,
+    ),
+    db_rules.on_update("passed_page_never_changes", "page", "old.stage <> 'passed'"),
+    db_rules.on_delete("passed_page_is_kept", "page", "old.stage <> 'passed'"),
+    // Passed pages are final, so a filled request only has to be checked when it's written.
+    db_rules.on_insert("request_starts_open", "request", "new.status = 'open'"),
+    db_rules.on_update(
+      "filled_request_has_passed",
+      "request",
+      """
+        new.status <> 'filled' or new.last_page - new.first_page + 1 = (
+          select count(distinct number) from page
+          where page.edition_id = new.edition_id
+            and page.format = any(new.formats)
+            and page.number between new.first_page and new.last_page
+            and page.stage = 'passed')
+        """,
+    ),
   ]
 }

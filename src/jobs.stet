@@ -67,6 +67,9 @@ pub data Job is Json, Row {
 
   // The earliest class that's waiting for one of `pages_left`, if any is.
   needed_by: Moment?,
+
+  // Tries at these pages that failed proofreading. Each has a note that says what to mend.
+  rejected_portions: List<Int>,
 }
 
 fn jobs_of(holder: JobHolder) -> sql.Rows<Job> {
@@ -74,7 +77,13 @@ fn jobs_of(holder: JobHolder) -> sql.Rows<Job> {
     select job.*,
       array(select number from {access.pages()} where page.job_id = job.id order by number)
         as pages_left,
-      (select min(needed_by) from {access.pages()} where page.job_id = job.id) as needed_by
+      (select min(needed_by) from {access.pages()} where page.job_id = job.id) as needed_by,
+      array(
+        select id from {access.portions(holder.widen())}
+        where status = 'rejected' and portion.edition_id = job.edition_id
+          and portion.format = job.format
+          and portion.first_page <= job.last_page and job.first_page <= portion.last_page
+        order by id) as rejected_portions
     from {access.jobs(holder)}
     """
 }
@@ -83,7 +92,7 @@ pub fn get(edit tx: Tx, holder: JobHolder, id: Int) -> Job {
   error.found(tx.find<Job>(jobs_of(holder), id))
 }
 
-data Skills is Json { formats: Formats }
+pub data Skills is Json { formats: Formats }
 data FirstPage is Row { edition_id: Int, format: Format, chapter: Int, needed_by: Moment? }
 
 // A converter says which formats they can make, but the queue chooses the job.

@@ -14,6 +14,7 @@ import ./database
 import ./editions
 import ./jobs
 import ./portions
+import ./proofreading
 import ./requests
 
 fn add_routes(edit router: http.Router<Text>) {
@@ -22,6 +23,7 @@ fn add_routes(edit router: http.Router<Text>) {
   requests.add_routes(edit router)
   jobs.add_routes(edit router)
   portions.add_routes(edit router)
+  proofreading.add_routes(edit router)
   router.health("/healthz", () => true)
 }
 

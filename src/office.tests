@@ -82,3 +82,37 @@ pub fn deliver(converter: TestClient, job_id: Int, range: (Int, Int)) -> Reply {
   query = "first_page={range.0}&last_page={range.1}&file_name=part.brf"
   converter.post("/jobs/{job_id}/portions?{query}", "pages {range.0}-{range.1}", :text)
 }
+
+pub data Team { converter: TestClient, proofreader: TestClient }
+
+pub fn hire_team() -> Team {
+  Team { converter: join("con", :converter), proofreader: join("pat", :proofreader) }
+}
+
+// Delivers the next job in one portion, and returns that portion's id.
+pub fn Team.convert_next(self, formats: [Format] = Format.all) -> Int {
+  job = take_next(@converter, formats)
+  range = (job.int_at("first_page"), job.int_at("last_page"))
+  deliver(@converter, job.int_at("id"), range).int_at("id")
+}
+
+pub fn Team.take_portion(self, formats: [Format] = Format.all) -> Reply {
+  @proofreader.post("/portions/take", json.object().put("formats", formats).finish())
+}
+
+pub fn Team.pass_next(self) -> Int {
+  @proofreader.post("/portions/{@take_portion().int_at("id")}/pass", "").int_at("id")
+}
+
+pub fn Team.finish_next(self, formats: [Format] = Format.all) -> Int {
+  _ = @convert_next(formats)
+  @pass_next()
+}
+
+// The statuses of a student's requests, in order of their classes.
+pub fn statuses(student: TestClient) -> List<Text> {
+  json.parse(student.get("/requests").body)
+    .at("items")
+    .items()
+    .map(item => item.at("status").text())
+}

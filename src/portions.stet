@@ -39,6 +39,9 @@ pub data Portion is Json, Row {
   file_name: Text,
   status: Status,
   delivered_at: Moment,
+  proofreader_id: Int?,
+  judged_at: Moment?,
+  note: Text?,  // why it was rejected
 
   // The earliest class that's waiting for one of its pages, if any is.
   needed_by: Moment?,

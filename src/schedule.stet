@@ -5,7 +5,7 @@ import sql { Row }
 import server/db { Tx }
 import ./access { Turn }
 import ./editions { Edition }
-import ./pages { Format, Need, PageNumber, Progress, Stage }
+import ./pages { Format, Need, PageNumber, Progress, Stage, is_filled }
 import ./plan { Deadlines }
 
 data PageRow is Row {
@@ -39,6 +39,11 @@ pub fn replan(edit tx: Tx, turn: Turn, edition_id: Int) {
   deadlines = plan.plan(open.map(request => request.need), progress, chapters)
   update_pages(edit tx, turn, edition_id, stored, deadlines)
   queue_pages(edit tx, turn, edition, progress, deadlines)
+
+  filled = open.filter(request => is_filled(request.need, progress)).map(request => request.id)
+  tx.execute(
+    "update {access.requests_to_plan(turn)} set status = 'filled' where id = any({filled})"
+  )
 }
 
 // Gives each stored page its new deadline. One that nobody needs leaves the queue, but work that

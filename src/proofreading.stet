@@ -1,0 +1,89 @@
+// A proofreader takes a portion, and then passes or rejects all of it.
+import error
+import json { Json }
+import server/db { Tx }
+import server/http
+import server/verbs { Verbs }
+import ./access { PortionHolder, Proofreader, Turn }
+import ./jobs { Skills }
+import ./portions { Portion }
+import ./schedule
+
+pub fn add_routes(edit router: http.Router<Text>) {
+  router.change("POST /portions/take", take_portion)
+  router.change("POST /portions/:id/pass", pass)
+  router.change("POST /portions/:id/reject", reject)
+  router.change("POST /portions/:id/release", release)
+}
+
+// Hands out the portion for the earliest class. Those that nobody is waiting for come last.
+fn take_portion(proofreader: Proofreader, edit tx: Tx, skills: Skills) -> Portion {
+  turn = access.wait_for_turn(edit tx)
+  id = tx.one<Int>("""
+    select id from {portions.portions_of(proofreader.widen())}
+    where status = 'delivered' and format = any({skills.formats}::text[])
+    order by needed_by nulls last, id limit 1
+    """)
+    else fail error.conflict("No portion is waiting in those formats.", code: "nothing_waiting")
+
+  tx.must_change("""
+    update {access.portions_to_take(turn, proofreader)}
+    set status = 'taken', proofreader_id = {proofreader.id} where id = {id}
+    """)
+  portions.get(edit tx, proofreader.widen(), id)
+}
+
+fn pass(proofreader: Proofreader, edit tx: Tx, id: Int) -> Portion {
+  turn = access.wait_for_turn(edit tx)
+  portion = judge(edit tx, turn, proofreader, id, :passed, note: none)
+  tx.execute("""
+    update {access.editable_pages(turn)} set stage = 'passed', needed_by = null
+    where portion_id = {id}
+    """)
+  schedule.replan(edit tx, turn, portion.edition_id)
+  portions.get(edit tx, proofreader.widen(), id)
+}
+
+type Note = Text where not it.is_blank() and it.char_count() <= 10_000
+data Rejection is Json { note: Note }
+
+// Any of its pages that are still needed are queued again, for their own class.
+fn reject(proofreader: Proofreader, edit tx: Tx, id: Int, rejection: Rejection) -> Portion {
+  turn = access.wait_for_turn(edit tx)
+  portion = judge(edit tx, turn, proofreader, id, :rejected, rejection.note)
+  tx.execute("delete from {access.editable_pages(turn)} where portion_id = {id}")
+  schedule.replan(edit tx, turn, portion.edition_id)
+  portions.get(edit tx, proofreader.widen(), id)
+}
+
+fn judge(
+  edit tx: Tx,
+  turn: Turn,
+  proofreader: Proofreader,
+  id: Int,
+  verdict: portions.Status,
+  note: Str?,
+) -> Portion {
+  portion = portions.get(edit tx, proofreader.widen(), id)
+  changed = tx.execute_and_count("""
+    update {access.portions_held(turn, proofreader.widen())}
+    set status = {verdict}, note = {note}, judged_at = now() where id = {id}
+    """)
+  if changed == 0 { fail not_held() }
+  portion
+}
+
+// Puts the portion back, for any proofreader to take.
+fn release(holder: PortionHolder, edit tx: Tx, id: Int) {
+  turn = access.wait_for_turn(edit tx)
+  portion = portions.get(edit tx, holder.widen(), id)
+  changed = tx.execute_and_count("""
+    update {access.portions_held(turn, holder)} set status = 'delivered', proofreader_id = null
+    where id = {portion.id}
+    """)
+  if changed == 0 { fail not_held() }
+}
+
+fn not_held() -> error.Error {
+  error.conflict("That portion isn't waiting for your verdict.", code: "not_held")
+}
