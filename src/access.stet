@@ -210,6 +210,24 @@ pub fn portions(_: Worker) -> sql.Rows<Portions> { Portions.rows().read_only() }
 
 pub fn files(_: Worker) -> sql.Rows<Files> { Files.rows().read_only() }
 
+// A student reaches a portion only once it has passed, and through a request of theirs that it
+// helps to fill.
+pub fn portions_for(reader: Reader, request_id: Int) -> sql.Rows<Portions> {
+  Portions.rows().read_only().where("""
+    portion.status = 'passed' and exists (
+      select 1 from {requests(reader)}
+      where request.id = {request_id} and request.edition_id = portion.edition_id
+        and portion.format = any(request.formats)
+        and portion.first_page <= request.last_page and request.first_page <= portion.last_page)
+    """)
+}
+
+pub fn files_for(reader: Reader, request_id: Int) -> sql.Rows<Files> {
+  Files.rows()
+    .read_only()
+    .where("portion_id in (select portion.id from {portions_for(reader, request_id)})")
+}
+
 pub fn portions_to_deliver(_: Turn, _: Converter) -> sql.Writable<Portions, sql.Everyone> {
   Portions.rows().restrict_to("status = 'delivered'")
 }

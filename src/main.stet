@@ -10,6 +10,7 @@ import server/db { Db, Tx }
 import server/http
 import ./access { Role }
 import ./accounts
+import ./collection
 import ./database
 import ./editions
 import ./jobs
@@ -24,6 +25,7 @@ fn add_routes(edit router: http.Router<Text>) {
   jobs.add_routes(edit router)
   portions.add_routes(edit router)
   proofreading.add_routes(edit router)
+  collection.add_routes(edit router)
   router.health("/healthz", () => true)
 }
 

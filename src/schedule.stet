@@ -26,15 +26,13 @@ pub fn check_class_time(class_at: Moment) {
 
 pub fn replan(edit tx: Tx, turn: Turn, edition_id: Int) {
   edition = editions.get(edit tx, edition_id)
-  stored = tx.all<PageRow>("select * from {access.pages()} where edition_id = {edition_id}")
+  stored = page_rows(edit tx, edition)
   open = tx.all<OpenRequest>("""
     select * from {access.requests_to_plan(turn)}
     where edition_id = {edition_id} and status = 'open' order by class_at, id
     """)
 
-  var progress = List.filled(edition.page_count, Progress {})
-  for row in stored { progress[row.number - 1].set(row.format, row.stage) }
-
+  progress = progress_in(edition, stored)
   chapters = List.filled_by(progress.size, at => edition.chapter_of(at + 1))
   deadlines = plan.plan(open.map(request => request.need), progress, chapters)
   update_pages(edit tx, turn, edition_id, stored, deadlines)
@@ -44,6 +42,20 @@ pub fn replan(edit tx: Tx, turn: Turn, edition_id: Int) {
   tx.execute(
     "update {access.requests_to_plan(turn)} set status = 'filled' where id = any({filled})"
   )
+}
+
+pub fn progress_of(edit tx: Tx, edition: Edition) -> List<Progress> {
+  progress_in(edition, page_rows(edit tx, edition))
+}
+
+fn page_rows(edit tx: Tx, edition: Edition) -> List<PageRow> {
+  tx.all<PageRow>("select * from {access.pages()} where edition_id = {edition.id}")
+}
+
+fn progress_in(edition: Edition, stored: [PageRow]) -> List<Progress> {
+  var progress = List.filled(edition.page_count, Progress {})
+  for row in stored { progress[row.number - 1].set(row.format, row.stage) }
+  progress
 }
 
 // Gives each stored page its new deadline. One that nobody needs leaves the queue, but work that

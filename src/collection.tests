@@ -1,0 +1,46 @@
+import keys { KeyChecks }
+import server/scenarios
+import ./office { admin, ask, hire_team, join, new_edition, test_keys, with_server }
+
+with scenarios
+with Keys, KeyChecks = test_keys()
+
+test "a student collects one chapter while the next is still being made" {
+  with_server(() => {
+    (ann, team) = (join("ann", :student), hire_team())
+    id = ask(ann, new_edition(), (9, 12), [:braille], 9).int_at("id")
+    (passed, unread) = (team.finish_next(), team.convert_next())
+
+    shown = ann.get("/requests/{id}")
+    expect shown.text_at("status") == "open"
+    expect shown.json_at("chapters.0")
+      == `{"chapter":1,"first_page":9,"last_page":10,"pages_left":[]}`
+    expect shown.json_at("chapters.1.pages_left") == "[11,12]"
+    expect shown.int_at("portions.size") == 1 and shown.int_at("portions.0.id") == passed
+    expect admin().get("/requests/{id}").body == shown.body
+
+    expect ann.get("/requests/{id}/portions/{passed}/file").body == "pages 9-10"
+    expect ann.get("/requests/{id}/portions/{unread}/file").status() == 404
+  })
+}
+
+test "a request gives access only to its own pages, edition and formats" {
+  with_server(() => {
+    (ann, bo, edition) = (join("ann", :student), join("bo", :student), new_edition())
+    anns = ask(ann, edition, (1, 5), [:braille], 9).int_at("id")
+    portion = hire_team().finish_next()
+    expect bo.get("/requests/{anns}").status() == 404
+
+    for id in [
+      anns,
+      ask(bo, edition, (6, 9), [:braille], 9).int_at("id"),
+      ask(bo, edition, (1, 5), [:audio], 9).int_at("id"),
+      ask(bo, new_edition("2nd"), (1, 5), [:braille], 9).int_at("id"),
+    ] {
+      expect bo.get("/requests/{id}/portions/{portion}/file").status() == 404
+    }
+
+    overlapping = ask(bo, edition, (5, 9), [:braille], 9).int_at("id")
+    expect bo.get("/requests/{overlapping}/portions/{portion}/file").body == "pages 1-5"
+  })
+}
