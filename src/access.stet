@@ -122,6 +122,26 @@ pub fn editions() -> sql.Rows<Editions> { Editions.rows().read_only() }
 
 pub fn editable_editions(_: Teacher) -> sql.Writable<Editions, sql.Everyone> { Editions.rows() }
 
+pub type Courses {}
+Courses is tables.Shared { name = "course" }
+
+pub Courses is row_ids.Table {
+  Key = Int
+  fn column() -> row_ids.Column { Courses.whole().ids_in("id") }
+}
+
+pub fn courses() -> sql.Rows<Courses> { Courses.rows().read_only() }
+
+pub fn editable_courses(_: Coordinator) -> sql.Writable<Courses, sql.Everyone> { Courses.rows() }
+
+pub fn courses_taught(teacher: Teacher) -> sql.Rows<Courses> {
+  if teacher.role == :coordinator {
+    courses()
+  } else {
+    courses().where("lecturer_id = {teacher.id}")
+  }
+}
+
 // ## The schedule's tables
 // Changes to these take turns, across all copies of the server. A handler waits for its turn before
 // it reads any of them, so what it has checked is still true when it commits.
@@ -135,6 +155,19 @@ pub check Turn {}
 pub fn wait_for_turn(edit tx: Tx) -> Turn {
   _ = row.required(tx.one<Int>("select id from {Turns.rows()} for update"))
   Turn {}
+}
+
+pub type Readings {}
+
+Readings is tables.Shared {
+  name = "reading"
+  fixed = ["course_id"]
+}
+
+pub fn readings() -> sql.Rows<Readings> { Readings.rows().read_only() }
+
+pub fn editable_readings(_: Turn, teacher: Teacher) -> sql.Writable<Readings, sql.Everyone> {
+  Readings.rows().restrict_to("course_id in (select course.id from {courses_taught(teacher)})")
 }
 
 pub type Requests {}

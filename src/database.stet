@@ -179,5 +179,26 @@ pub Migrations is db.Schema {
             and page.stage = 'passed')
         """,
     ),
+    db.step(
+      "create_syllabus",
+      """
+        create table course (
+          id bigserial primary key,
+          name text not null,
+          lecturer_id bigint not null references account);
+        create table reading (
+          id bigserial primary key,
+          course_id bigint not null references course,
+          edition_id bigint not null references edition,
+          first_page bigint not null,
+          last_page bigint not null,
+          class_at timestamptz not null);
+        create index reading_by_course on reading (course_id, class_at, id);
+        alter table request add reading_id bigint references reading on delete set null;
+        create unique index reading_requested_once on request (reading_id, student_id)
+          where status <> 'canceled';
+        create index request_by_reading on request (reading_id)
+        """,
+    ),
   ]
 }

@@ -17,6 +17,7 @@ import ./jobs
 import ./portions
 import ./proofreading
 import ./requests
+import ./syllabus
 
 fn add_routes(edit router: http.Router<Text>) {
   accounts.add_routes(edit router)
@@ -26,6 +27,7 @@ fn add_routes(edit router: http.Router<Text>) {
   portions.add_routes(edit router)
   proofreading.add_routes(edit router)
   collection.add_routes(edit router)
+  syllabus.add_routes(edit router)
   router.health("/healthz", () => true)
 }
 

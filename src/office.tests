@@ -25,11 +25,14 @@ fn with_token(name: Str, token: Str) -> TestClient {
 
 pub fn admin() -> TestClient { with_token("admin", admin_token) }
 
-pub fn join(name: Str, role: Role) -> TestClient {
+// Adds an account, and returns its id and a client who is signed in to it.
+pub fn add_account(name: Str, role: Role) -> (Int, TestClient) {
   body = json.object().put("name", name).put("role", role).finish()
   id = admin().post("/accounts", body).int_at("id")
-  with_token(name, admin().post("/accounts/{id}/token", "").text_at("token"))
+  (id, with_token(name, admin().post("/accounts/{id}/token", "").text_at("token")))
 }
+
+pub fn join(name: Str, role: Role) -> TestClient { add_account(name, role).1 }
 
 // Adds an edition of 30 pages, in three chapters of ten.
 pub fn new_edition(label: Str = "1st") -> Int {
@@ -115,4 +118,29 @@ pub fn statuses(student: TestClient) -> List<Text> {
     .at("items")
     .items()
     .map(item => item.at("status").text())
+}
+
+pub data Class { lecturer: TestClient, course_id: Int }
+
+pub fn new_class(lecturer_name: Str = "lee") -> Class {
+  (id, lecturer) = add_account(lecturer_name, :lecturer)
+  body = json.object().put("name", "Physics").put("lecturer_id", id).finish()
+  Class { lecturer, course_id: admin().post("/courses", body).int_at("id") }
+}
+
+pub fn assignment(edition_id: Int, range: (Int, Int), on_day: Int) -> Text {
+  json.object()
+    .put("edition_id", edition_id)
+    .put("first_page", range.0)
+    .put("last_page", range.1)
+    .put("class_at", march(on_day))
+    .finish()
+}
+
+pub fn Class.assign(self, edition_id: Int, range: (Int, Int), on_day: Int) -> Reply {
+  @lecturer.post("/courses/{@course_id}/readings", assignment(edition_id, range, on_day))
+}
+
+pub fn ask_for_reading(student: TestClient, reading_id: Int, formats: [Format]) -> Reply {
+  student.post("/readings/{reading_id}/requests", json.object().put("formats", formats).finish())
 }

@@ -11,9 +11,11 @@ import ./access { Reader, Student, Turn }
 import ./editions
 import ./pages { Format, Formats, Need, PageNumber }
 import ./schedule
+import ./syllabus { Reading }
 
 pub fn add_routes(edit router: http.Router<Text>) {
   router.change("POST /requests", request_pages)
+  router.change("POST /readings/:id/requests", request_reading)
   router.read("GET /requests", list_requests)
   router.change("POST /requests/:id/cancel", cancel)
 }
@@ -28,6 +30,7 @@ pub Status is Json, Row
 pub data Request is Json, Row {
   id: Int,
   student_id: Int,
+  reading_id: Int?,  // the syllabus entry that it follows
   edition_id: Int,
   first_page: PageNumber,
   last_page: PageNumber,
@@ -51,19 +54,40 @@ fn request_pages(student: Student, edit tx: Tx, new: NewRequest) -> Created<Requ
 
   need = Need { first_page, last_page, formats, class_at }
   turn = access.wait_for_turn(edit tx)
-  Created(place(edit tx, turn, student, edition_id, need))
+  Created(place(edit tx, turn, student, edition_id, need, reading_id: none))
 }
 
-fn place(edit tx: Tx, turn: Turn, student: Student, edition_id: Int, need: Need) -> Request {
+data Choice is Json { formats: Formats }
+
+// The class may be over already, for a student who is catching up.
+fn request_reading(student: Student, edit tx: Tx, id: Int, choice: Choice) -> Created<Request> {
+  turn = access.wait_for_turn(edit tx)
+  Reading { edition_id, first_page, last_page, class_at, .. } =
+    error.found(tx.find<Reading>(access.readings(), id))
+  need = Need { first_page, last_page, formats: choice.formats, class_at }
+  Created(place(edit tx, turn, student, edition_id, need, reading_id: id))
+}
+
+fn place(
+  edit tx: Tx,
+  turn: Turn,
+  student: Student,
+  edition_id: Int,
+  need: Need,
+  reading_id: Int?,
+) -> Request {
   own = access.editable_requests(turn, student.widen())
   check_quota(edit tx, student, need)
   formats = Format.all.filter(format => need.formats.has(format))
-  id = row.required(tx.execute_one<Int>("""
-    insert into {own} (student_id, edition_id, first_page, last_page, formats, class_at, status)
-    values ({student.id}, {edition_id}, {need.first_page}, {need.last_page}, {formats}::text[],
-      {need.class_at}, 'open')
-    returning id
-    """))
+  id = tx.execute_one<Int>("""
+    insert into {own}
+      (student_id, reading_id, edition_id, first_page, last_page, formats, class_at, status)
+    values ({student.id}, {reading_id}, {edition_id}, {need.first_page}, {need.last_page},
+      {formats}::text[], {need.class_at}, 'open')
+    on conflict do nothing returning id
+    """)
+    else fail error.conflict("You've already requested that reading.", code: "already_requested")
+
   schedule.replan(edit tx, turn, edition_id)
   row.required(tx.find<Request>(own, id))
 }

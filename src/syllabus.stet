@@ -1,0 +1,90 @@
+// Courses, and the readings that their lecturers set for each class.
+import error
+import json { Json }
+import sql { Row }
+import server/db { Page, Tx }
+import server/http { Created, SignedIn }
+import server/owned
+import server/row
+import server/row_ids { Id }
+import server/verbs { Verbs }
+import ./access { Coordinator, Courses, Teacher }
+import ./accounts { Name }
+import ./editions
+import ./pages { PageNumber }
+import ./schedule
+
+pub fn add_routes(edit router: http.Router<Text>) {
+  router.change("POST /courses", add_course)
+  router.read("GET /courses", list_courses)
+  router.change("POST /courses/:id/readings", add_reading)
+  router.query("GET /courses/:id/readings", list_readings)
+}
+
+data Course is Json, Row { id: Id<Courses>, name: Text, lecturer_id: Int }
+data NewCourse is Json { name: Name, lecturer_id: Int }
+
+fn add_course(coordinator: Coordinator, edit tx: Tx, new: NewCourse) -> Created<Course> {
+  lecturer_id = tx.one<Int>("""
+    select id from {access.accounts(coordinator)} where id = {new.lecturer_id} and role = 'lecturer'
+    """)
+    else fail error.not_found("There's no such lecturer.")
+
+  Created(row.required(tx.execute_one<Course>("""
+    insert into {access.editable_courses(coordinator)} (name, lecturer_id)
+    values ({new.name}, {lecturer_id}) returning *
+    """)))
+}
+
+fn list_courses(_: SignedIn<Text>, paging: owned.Wanted<100>) -> Page<Course> {
+  db.page<Course>(access.courses(), "id", paging.page())
+}
+
+pub data Reading is Json, Row {
+  id: Int,
+  course_id: Int,
+  edition_id: Int,
+  first_page: PageNumber,
+  last_page: PageNumber,
+  class_at: Moment,
+}
+
+// What a lecturer decides about a reading.
+data Assignment is Json, Row {
+  edition_id: Int,
+  first_page: PageNumber,
+  last_page: PageNumber,
+  class_at: Moment,
+}
+
+fn check_assignment(edit tx: Tx, assignment: Assignment) {
+  editions.get(edit tx, assignment.edition_id)
+    .check_pages(assignment.first_page, assignment.last_page)
+  schedule.check_class_time(assignment.class_at)
+}
+
+fn add_reading(teacher: Teacher, edit tx: Tx, id: Int, new: Assignment) -> Created<Reading> {
+  turn = access.wait_for_turn(edit tx)
+  course = error.found(tx.find<Course>(access.courses_taught(teacher), id))
+  check_assignment(edit tx, new)
+  Created(row.required(tx.execute_one<Reading>("""
+    insert into {access.editable_readings(turn, teacher)}
+      (course_id, edition_id, first_page, last_page, class_at)
+    values ({course.id}, {new.edition_id}, {new.first_page}, {new.last_page}, {new.class_at})
+    returning *
+    """)))
+}
+
+fn list_readings(
+  _: SignedIn<Text>,
+  edit tx: Tx,
+  id: Int,
+  paging: owned.Wanted<100>,
+) -> Page<Reading> {
+  course = error.found(tx.find<Course>(access.courses(), id))
+  tx.page<Reading>(
+    access.readings().where("course_id = {course.id}"),
+    "class_at, id",
+    paging.page(),
+  )
+}
