@@ -200,5 +200,18 @@ pub Migrations is db.Schema {
         create index request_by_reading on request (reading_id)
         """,
     ),
+    db_rules.always(
+      "request_follows_its_reading",
+      "request",
+      """
+        reading_id is null or status = 'canceled' or exists (
+          select 1 from reading
+          where reading.id = request.reading_id
+            and reading.edition_id = request.edition_id
+            and reading.first_page = request.first_page
+            and reading.last_page = request.last_page
+            and reading.class_at = request.class_at)
+        """,
+    ),
   ]
 }

@@ -24,7 +24,8 @@ pub fn add_routes(edit router: http.Router<Text>) {
 const max_open_requests = 1_000
 const max_open_pages = 100_000
 
-pub type Status = open | filled | canceled
+// A request is withdrawn if its reading leaves the syllabus before it has been filled.
+pub type Status = open | filled | canceled | withdrawn
 pub Status is Json, Row
 
 pub data Request is Json, Row {

@@ -44,6 +44,25 @@ pub fn replan(edit tx: Tx, turn: Turn, edition_id: Int) {
   )
 }
 
+// Gives a reading's requests its edition, pages and class. Those that were filled are opened too,
+// and `replan` fills them again unless they now lack a page.
+pub fn follow_reading(edit tx: Tx, turn: Turn, reading_id: Int) {
+  tx.execute("""
+    update {access.requests_to_plan(turn)}
+    set status = 'open', (edition_id, first_page, last_page, class_at) = (
+      select reading.edition_id, reading.first_page, reading.last_page, reading.class_at
+      from {access.readings()} where reading.id = {reading_id})
+    where reading_id = {reading_id} and status <> 'canceled'
+    """)
+}
+
+pub fn withdraw_requests(edit tx: Tx, turn: Turn, reading_id: Int) {
+  tx.execute("""
+    update {access.requests_to_plan(turn)} set status = 'withdrawn'
+    where reading_id = {reading_id} and status = 'open'
+    """)
+}
+
 pub fn progress_of(edit tx: Tx, edition: Edition) -> List<Progress> {
   progress_in(edition, page_rows(edit tx, edition))
 }

@@ -19,6 +19,8 @@ pub fn add_routes(edit router: http.Router<Text>) {
   router.read("GET /courses", list_courses)
   router.change("POST /courses/:id/readings", add_reading)
   router.query("GET /courses/:id/readings", list_readings)
+  router.change("PATCH /readings/:id", change_reading)
+  router.change("DELETE /readings/:id", drop_reading)
 }
 
 data Course is Json, Row { id: Id<Courses>, name: Text, lecturer_id: Int }
@@ -87,4 +89,38 @@ fn list_readings(
     "class_at, id",
     paging.page(),
   )
+}
+
+// The reply doesn't say whether any request followed, since that would tell the lecturer about a
+// student's disability.
+fn change_reading(
+  teacher: Teacher,
+  edit tx: Tx,
+  id: Int,
+  patch: http.Patch<Assignment>,
+) -> Reading {
+  turn = access.wait_for_turn(edit tx)
+  readings = access.editable_readings(turn, teacher)
+  before = error.found(tx.one<Assignment>("select * from {readings} where id = {id}"))
+  after = patch.applied_to(before)
+  check_assignment(edit tx, after)
+
+  reading = row.required(tx.execute_one<Reading>("""
+    update {readings} set edition_id = {after.edition_id}, first_page = {after.first_page},
+      last_page = {after.last_page}, class_at = {after.class_at}
+    where id = {id} returning *
+    """))
+  schedule.follow_reading(edit tx, turn, id)
+  schedule.replan(edit tx, turn, after.edition_id)
+  if before.edition_id != after.edition_id { schedule.replan(edit tx, turn, before.edition_id) }
+  reading
+}
+
+fn drop_reading(teacher: Teacher, edit tx: Tx, id: Int) {
+  turn = access.wait_for_turn(edit tx)
+  readings = access.editable_readings(turn, teacher)
+  reading = error.found(tx.find<Reading>(readings, id))
+  schedule.withdraw_requests(edit tx, turn, id)
+  tx.must_change("delete from {readings} where id = {id}")
+  schedule.replan(edit tx, turn, reading.edition_id)
 }

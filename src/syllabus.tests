@@ -1,4 +1,5 @@
 import keys { KeyChecks }
+import tasks
 import server/scenarios
 import ./office {
   Class, admin, ask_for_reading, cancel, join, new_class, new_edition, queue, test_keys,
@@ -36,5 +37,77 @@ test "a student requests a reading once, and it takes the syllabus's pages and c
     _ = cancel(ann, id)
     expect ask_for_reading(ann, reading, [:text]).int_at("reading_id") == reading
     expect queue() == ["text 3-7 by 09"]
+  })
+}
+
+test "moving a class rearranges the queue" {
+  with_server(() => {
+    (class, edition, ann) = (new_class(), new_edition(), join("ann", :student))
+    readings = [class.assign(edition, (1, 5), 4), class.assign(edition, (11, 15), 9)].map(
+      reply => reply.int_at("id")
+    )
+    for id in readings { _ = ask_for_reading(ann, id, [:braille]) }
+
+    earlier = json.object().put("class_at", office.march(2)).finish()
+    expect join("max", :lecturer).patch("/readings/{readings[1]}", earlier).status() == 404
+    expect class.lecturer.patch("/readings/{readings[1]}", earlier).status() == 200
+    expect queue() == ["braille 11-15 by 02", "braille 1-5 by 04"]
+
+    for wrong in [`{"class_at":"2027-02-01T12:00:00Z"}`, `{"last_page":31}`, `{"first_page":6}`] {
+      expect class.lecturer.patch("/readings/{readings[0]}", wrong).status() == 400
+    }
+  })
+}
+
+test "more pages or another edition reopen a filled request, but not a canceled one" {
+  with_server(() => {
+    (class, ann, bo) = (new_class(), join("ann", :student), join("bo", :student))
+    (first, second) = (new_edition("1st"), new_edition("2nd"))
+    reading = class.assign(first, (1, 5), 9).int_at("id")
+    _ = ask_for_reading(ann, reading, [:braille])
+    _ = cancel(bo, ask_for_reading(bo, reading, [:audio]).int_at("id"))
+    _ = office.hire_team().finish_next()
+
+    changes: List<(Int, Int, Text, List<Text>)> = [
+      (first, 4, "filled", []),
+      (first, 8, "open", ["braille 6-8 by 09"]),
+      (second, 5, "open", ["braille 1-5 by 09"]),
+      (first, 5, "filled", []),
+    ]
+
+    for (edition, last_page, status, jobs) in changes {
+      body = office.assignment(edition, (1, last_page), 9)
+      expect class.lecturer.patch("/readings/{reading}", body).status() == 200
+      expect office.statuses(ann) == [status] and queue() == jobs
+      expect office.statuses(bo) == ["canceled"]
+    }
+  })
+}
+
+test "dropping a reading withdraws its requests, and leaves others' pages queued" {
+  with_server(() => {
+    (class, edition) = (new_class(), new_edition())
+    (ann, bo) = (join("ann", :student), join("bo", :student))
+    reading = class.assign(edition, (1, 8), 3).int_at("id")
+    _ = ask_for_reading(ann, reading, [:braille])
+    _ = office.ask(bo, edition, (7, 9), [:braille], 9)
+
+    expect join("max", :lecturer).delete("/readings/{reading}").status() == 404
+    expect class.lecturer.delete("/readings/{reading}").status() == 204
+    expect office.statuses(ann) == ["withdrawn"] and queue() == ["braille 7-9 by 09"]
+  })
+}
+
+test "a request that's made while its reading changes follows the change" {
+  with_server(() => {
+    (class, edition, ann) = (new_class(), new_edition(), join("ann", :student))
+    (reading, change) =
+      (class.assign(edition, (1, 8), 3).int_at("id"), office.assignment(edition, (11, 12), 6))
+    statuses = simulate(only: [], () => tasks.map_index(2, i => {
+      if i == 0 { return ask_for_reading(ann, reading, [:text]).status() }
+      class.lecturer.patch("/readings/{reading}", change).status()
+    }))
+
+    expect statuses == [201, 200] and queue() == ["text 11-12 by 06"]
   })
 }
