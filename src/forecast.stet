@@ -1,0 +1,116 @@
+// Works out when pages will have passed proofreading, if the staff keep their current pace.
+//
+// Each format is a line of its own. The work that's in someone's hands is finished first, and then
+// the rest in the order that it's handed out.
+
+import sql { Row }
+import time
+import ./pages { ByFormat, Format, Need, PageNumber }
+
+pub const pace_period = 24h * 14
+
+// Staff passed this many pages of a format in this many seconds.
+pub data Pace { pages: Size, seconds: Size }
+
+// A format that was begun lately is measured from its first job. The period is at least a day,
+// since an hour's output says little about a week's.
+pub fn pace(passed_pages: Size, first_job_at: Moment, now: Moment) -> Pace {
+  Pace { pages: passed_pages, seconds: (now - first_job_at).clamp(24h, pace_period).seconds() }
+}
+
+// Returns when `count` more pages will have passed, to the second. It's none if they never will,
+// which includes after the last date that can be written.
+pub fn Pace.finish_time(self, count: Size, now: Moment) -> Moment? {
+  // The staff are never expected to work faster than they have been.
+  claim if result is some(at) {
+    @pages > 0 and (at.micros() - now.micros()) * @pages >= count * @seconds * 1_000_000
+  }
+
+  if @pages == 0 { return none }
+  wait = try count.mul_div(@seconds, @pages, :ceiling)
+  if wait > (time.max_millis - now.ms()) / 1_000 { return none }
+  now + Duration.from_seconds(wait)
+}
+
+// A page that's queued, being converted or being proofread.
+pub data Unfinished is Row {
+  edition_id: Int,
+  format: Format,
+  number: PageNumber,
+  chapter: Int,
+  is_in_hand: Bool,
+  needed_by: Moment?,
+}
+
+// Pages that are worked on together, so that none can be counted on until all are done. Batches
+// sort in the order of the work.
+type Batch = (Int, Moment, Int, Int)
+
+fn Unfinished.batch(self) -> Batch {
+  if @is_in_hand { return (0, Moment.epoch(), 0, 0) }
+  due = @needed_by else return (2, Moment.epoch(), @edition_id, @chapter)
+  (1, due, @edition_id, @chapter)
+}
+
+// Returns, for each page, how many of its format have to pass before it can be counted on. That
+// includes itself.
+pub fn places(work: [Unfinished]) -> List<Int> {
+  var sizes = Map<(Format, Batch), Int>()
+  for page in work { sizes.increment((page.format, page.batch())) }
+
+  var ends = Map<(Format, Batch), Int>(), totals = [0; 3]
+  for key in sizes.keys().sorted_by(key => key.1) {
+    totals[Int(key.0)] += sizes[key]
+    ends[key] = totals[Int(key.0)]
+  }
+
+  work.map(page => ends[(page.format, page.batch())])
+}
+
+// When a page will have passed in each format, or none if it isn't expected to. A list of these has
+// page 1 at index 0.
+pub type Outlook = ByFormat<Moment>
+
+pub data Forecast { expected_at: Moment?, is_late: Bool }
+
+spec fn is_ready_by(outlook: Outlook, formats: [Format], time_limit: Moment) -> Bool {
+  any format in formats { outlook.get(format) is some(at) and at <= time_limit }
+}
+
+// A reading is ready with its last page, and a page with the first format that its student accepts.
+pub fn forecast(need: Need, pages: [Outlook]) -> Forecast {
+  claim result.is_late == not every page in need.first_page..=need.last_page {
+    is_ready_by(pages[page - 1], need.formats, need.class_at)
+  }
+
+  // No page comes after the time that the coordinator is told.
+  claim if result.expected_at is some(at) {
+    every page in need.first_page..=need.last_page {
+      is_ready_by(pages[page - 1], need.formats, at)
+    }
+  }
+
+  require need.first_page <= need.last_page <= pages.size
+
+  never_ready = Forecast { expected_at: none, is_late: true }
+  var latest = soonest(pages[need.first_page - 1], need.formats) else return never_ready
+  for page in need.first_page..need.last_page + 1 {
+    latest = max(latest, soonest(pages[page - 1], need.formats) else return never_ready)
+  }
+
+  Forecast { expected_at: latest, is_late: latest > need.class_at }
+}
+
+fn soonest(outlook: Outlook, formats: [Format]) -> Moment? {
+  claim every limit: Moment {
+    (result is some(at) and at <= limit) == is_ready_by(outlook, formats, limit)
+  }
+
+  var best: Moment? = none
+  for format in formats {
+    at = outlook.get(format) else continue
+    best = min(best else at, at)
+  }
+
+  best
+}
