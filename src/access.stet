@@ -7,7 +7,7 @@ import keys
 import sql { Row }
 import server/auth
 import server/db { Tx }
-import server/http { SignedIn, Staff }
+import server/http { SignedIn }
 import server/row
 import server/row_ids
 import server/tables
@@ -15,15 +15,12 @@ import server/verbs { NoDatabase }
 
 // ## Callers
 
-// The library knows a role by its number, and takes the highest for its `Staff`. So `coordinator`
-// has to stay last.
 pub type Role = student | lecturer | converter | proofreader | coordinator
 pub Role is Json
 pub Role is Row
 
-pub type Coordinator = Staff<Text>
-
 // A handler's first parameter is one of these, and any other role gets 403.
+pub type Coordinator = OneOf<Coordinators>
 pub type Student = OneOf<Students>
 pub type Reader = OneOf<StudentsAndCoordinators>
 pub type Teacher = OneOf<LecturersAndCoordinators>
@@ -34,6 +31,9 @@ pub type PortionHolder = OneOf<ProofreadersAndCoordinators>
 pub type Worker = OneOf<AllWorkers>
 
 pub trait Roles { const allowed: List<Role> }
+
+pub type Coordinators {}
+pub Coordinators is Roles { allowed = [:coordinator] }
 
 pub type Students {}
 pub Students is Roles { allowed = [:student] }

@@ -213,5 +213,12 @@ pub Migrations is db.Schema {
             and reading.class_at = request.class_at)
         """,
     ),
+    db.step(
+      "index_pace",
+      """
+        create index portion_by_pass on portion (format, judged_at) where status = 'passed';
+        create index job_by_age on job (format, taken_at)
+        """,
+    ),
   ]
 }

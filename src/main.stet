@@ -8,7 +8,7 @@ import system
 import server/config
 import server/db { Db, Tx }
 import server/http
-import ./access { Role }
+import ./access
 import ./accounts
 import ./collection
 import ./database
@@ -16,6 +16,7 @@ import ./editions
 import ./jobs
 import ./portions
 import ./proofreading
+import ./reports
 import ./requests
 import ./syllabus
 
@@ -28,6 +29,7 @@ fn add_routes(edit router: http.Router<Text>) {
   proofreading.add_routes(edit router)
   collection.add_routes(edit router)
   syllabus.add_routes(edit router)
+  reports.add_routes(edit router)
   router.health("/healthz", () => true)
 }
 
@@ -41,7 +43,7 @@ pub fn main() {
     fail config.invalid("ADMIN_TOKEN", "it's under 16 bytes, so it could be guessed")
   }
 
-  http_config = http.Config { max_body: 65_536, staff_role: Int(Role.coordinator) }
+  http_config = http.Config { max_body: 65_536 }
 
   // Check the settings first, since a migration can't be undone.
   http_config.validate(host)

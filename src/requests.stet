@@ -40,6 +40,10 @@ pub data Request is Json, Row {
   status: Status,
 }
 
+pub fn Request.need(self) -> Need {
+  Need { first_page: @first_page, last_page: @last_page, formats: @formats, class_at: @class_at }
+}
+
 data NewRequest is Json {
   edition_id: Int,
   first_page: PageNumber,

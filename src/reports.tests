@@ -1,0 +1,84 @@
+import keys { KeyChecks }
+import server/scenarios { kill, start, wait }
+import ./office { admin, ask, hire_team, join, new_edition, test_keys, with_server }
+
+with scenarios
+with Keys, KeyChecks = test_keys()
+
+// Describes each reading as in "ann 10 late 03-04", with its remaining pages and its expected day.
+fn outlook(query: Str = "") -> List<Text> {
+  json.parse(admin().get("/reports/readings{query}").body).at("readings").items().map(line => {
+    day = line.at("expected_at").opt_text().map(at => copy at[5..10]) else "never"
+    verdict = if line.at("is_late").bool() { "late" } else { "on time" }
+    "{line.at("student_name").text()} {line.at("remaining_pages").int()} {verdict} {day}"
+  })
+}
+
+// Time passes quickest while the server is off.
+fn skip_days(count: Int) {
+  kill()
+  wait(24h * count)
+  start([])
+}
+
+test "coordinators see the pages that each student still lacks" {
+  with_server(() => {
+    (ann, bo, edition) = (join("ann", :student), join("bo", :student), new_edition())
+    _ = ask(ann, edition, (6, 15), [:braille], 5)
+    _ = ask(ann, edition, (14, 17), [:braille], 7)
+    _ = ask(bo, edition, (6, 10), [:braille], 9)
+    _ = ask(bo, edition, (6, 7), [:audio], 20)
+    _ = hire_team().finish_next()
+
+    report = admin().get("/reports/students")
+    expect report.text_at("students.0.name") == "ann"
+    expect report.int_at("students.0.remaining_pages") == 7
+    expect report.int_at("students.0.late_requests") == 0
+    expect report.text_at("students.0.next_class_at") == office.march(5)
+    expect report.int_at("students.1.open_requests") == 1
+    expect report.int_at("students.1.remaining_pages") == 2
+    expect report.int_at("students.1.late_requests") == 1
+    expect ann.get("/reports/students").status() == 403
+  })
+}
+
+test "readings are late or on time by the pace, and by the work ahead of them" {
+  with_server(() => {
+    (ann, bo, cy) = (join("ann", :student), join("bo", :student), join("cy", :student))
+    (edition, team) = (new_edition(), hire_team())
+    _ = ask(ann, edition, (1, 20), [:braille], 5)
+    expect outlook() == ["ann 20 late never"]
+
+    // Ten pages in the two days to March 3.
+    _ = team.finish_next()
+    skip_days(2)
+    expect admin().get("/reports/readings").int_at("pace.2.pages_passed") == 10
+    _ = ask(bo, edition, (21, 30), [:braille], 6)
+    expect outlook() == ["ann 10 on time 03-05", "bo 10 late 03-07"]
+
+    urgent = ask(cy, new_edition("2nd"), (1, 5), [:braille], 4)
+    expect outlook("?is_late=true") == ["ann 10 late 03-06", "bo 10 late 03-08"]
+    expect outlook("?student_id={urgent.int_at("student_id")}") == ["cy 5 on time 03-04"]
+
+    // A job that nobody needs any more still keeps its converter busy.
+    _ = office.take_next(team.converter)
+    _ = office.cancel(cy, urgent.int_at("id"))
+    expect outlook() == ["ann 10 late 03-06", "bo 10 late 03-08"]
+  })
+}
+
+test "rejected pages and those of over two weeks ago don't count toward the pace" {
+  with_server(() => {
+    (ann, team) = (join("ann", :student), hire_team())
+    _ = ask(ann, new_edition(), (1, 20), [:audio], 31)
+    _ = team.finish_next()
+    skip_days(13)
+    expect outlook() == ["ann 10 on time 03-27"]
+
+    id = team.convert_next()
+    _ = team.take_portion()
+    _ = team.proofreader.post("/portions/{id}/reject", `{"note":"Too fast"}`)
+    skip_days(2)
+    expect outlook() == ["ann 10 late never"]
+  })
+}
