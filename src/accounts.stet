@@ -2,14 +2,16 @@
 import json { Json }
 import sql { Row }
 import server/auth
-import server/db { Tx }
+import server/db { Page, Tx }
 import server/http { Created }
+import server/owned
 import server/row
 import server/verbs { Verbs }
 import ./access { Coordinator, Role }
 
 pub fn add_routes(edit router: http.Router<Text>) {
   router.change("POST /accounts", add_account)
+  router.read("GET /accounts", list_accounts)
 
   // A token is never stored, so a retry can't be sent the same one. It gets a new one.
   router.change("POST /accounts/:id/token", replace_token, key: :ignored)
@@ -25,6 +27,19 @@ fn add_account(coordinator: Coordinator, edit tx: Tx, new: NewAccount) -> Create
     insert into {access.accounts(coordinator)} (name, role) values ({new.name}, {new.role})
     returning id
     """)))
+}
+
+data Account is Json, Row { id: Int, name: Text, role: Role }
+data Filter is http.Query { role: Role? = none }
+
+fn list_accounts(
+  coordinator: Coordinator,
+  filter: Filter,
+  paging: owned.Wanted<100>,
+) -> Page<Account> {
+  var rows = access.accounts(coordinator)
+  if filter.role is some(role) { rows = rows.where("role = {role}") }
+  db.page<Account>(rows, "id", paging.page())
 }
 
 // The account's last token stops working.

@@ -17,3 +17,13 @@ test "only coordinators hand out tokens, and a new token ends the last one" {
     expect admin().post("/accounts/99/token", "").status() == 404
   })
 }
+
+test "only coordinators list the accounts" {
+  with_server(() => {
+    (_, lee) = (join("ann", :student), join("lee", :lecturer))
+    expect admin().get("/accounts").int_at("items.size") == 3
+    expect admin().get("/accounts?role=student").json_at("items")
+      == `[{"id":2,"name":"ann","role":"student"}]`
+    expect lee.get("/accounts").status() == 403
+  })
+}
