@@ -50,13 +50,21 @@ test "a chapter stays in one format where there's a choice" {
     == [Deadlines { braille: day(1) }, Deadlines { braille: day(1) }, Deadlines { text: day(1) }]
 }
 
-test "no smaller set of formats would do" (wishes: List<Formats>) {
-  planned = plan_one_page(wishes.map(formats => need_of(1, 1, formats, 1)))
-  count = Format.all.count(format => planned.get(format) is not none)
-  for bits in 0..8 {
-    other = Format.all.filter(format => ((bits >> Int(format)) & 1) == 1)
-    if wishes.all(formats => formats.any(format => other.has(format))) {
-      expect count <= other.size
+// The set of formats that has a bit for each.
+fn formats_in(bits: Int) -> List<Format> {
+  Format.all.filter(format => ((bits >> Int(format)) & 1) == 1)
+}
+
+test "no smaller set of formats would do, for any mix of students" {
+  for mix in 0..128 {
+    wishes = [1, 2, 3, 4, 5, 6, 7].filter(bits => ((mix >> (bits - 1)) & 1) == 1).map(formats_in)
+    planned = plan_one_page(wishes.map(formats => need_of(1, 1, formats, 1)))
+    count = Format.all.count(format => planned.get(format) is not none)
+    for bits in 0..8 {
+      other = formats_in(bits)
+      if wishes.all(formats => formats.any(format => other.has(format))) {
+        expect count <= other.size
+      }
     }
   }
 }
