@@ -1,0 +1,63 @@
+// No route should be able to break the database's rules, so these send it plain statements.
+import keys { KeyChecks }
+import sql
+import server/scenarios
+import server/test_db
+import ./office {
+  ask, ask_for_reading, hire_team, join, new_class, new_edition, test_keys, with_server,
+}
+
+with scenarios
+with Keys, KeyChecks = test_keys()
+
+fn refuses(rule: Str, statement: sql.Statement) -> Bool {
+  with db.Pool = db.new_pool(), db.Db = test_db.of_scene() {
+    db.transaction(tx => tx.execute(statement)) catch e {
+      return if e.cause is :duplicate(key) { key == rule } else { "{e}".contains(rule) }
+    }
+  }
+
+  false
+}
+
+test "the database refuses each write that would break a rule" {
+  with_server(() => {
+    (ann, edition, team) = (join("ann", :student), new_edition(), hire_team())
+    _ = ask(ann, edition, (1, 2), [:braille], 2)
+    _ = ask(ann, edition, (3, 4), [:braille], 3)
+    _ = ask_for_reading(ann, new_class().assign(edition, (5, 6), 4).int_at("id"), [:braille])
+
+    // Pages 1 and 2 have passed, 3 and 4 are delivered, and 5 and 6 are queued.
+    _ = team.finish_next()
+    _ = team.convert_next()
+
+    filled = "filled_request_has_passed"
+    expect refuses(filled, "update request set status = 'filled' where first_page = 3")
+    expect refuses(filled, "update request set formats = array['audio'] where first_page = 1")
+    expect refuses("passed_page_was_proofread", "update page set stage = 'passed' where number = 3")
+    expect refuses("verdict_is_final", "update portion set note = 'Typos' where first_page = 1")
+    expect refuses("edition_never_changes", "update edition set label = '2nd'")
+    expect refuses(
+      "request_starts_open",
+      """
+        insert into request (student_id, edition_id, first_page, last_page, formats, class_at, status)
+        values (2, 1, 9, 9, array['text'], now(), 'filled')
+        """,
+    )
+
+    expect refuses("page_made_once", "insert into page select * from page where number = 5")
+    expect refuses("passed_page_is_kept", "delete from page where number = 1")
+    expect refuses(
+      "passed_page_never_changes",
+      "update page set stage = 'proofreading' where number = 1",
+    )
+
+    needed = "open_request_has_its_pages"
+    expect refuses(needed, "delete from page where number = 5")
+    expect refuses(
+      needed,
+      "update page set needed_by = needed_by + interval '1 day' where number = 5",
+    )
+    expect refuses("request_follows_its_reading", "update reading set last_page = 7")
+  })
+}
