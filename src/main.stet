@@ -43,7 +43,9 @@ pub fn main() {
     fail config.invalid("ADMIN_TOKEN", "it's under 16 bytes, so it could be guessed")
   }
 
-  http_config = http.Config { max_body: 65_536 }
+  // Planning the largest edition for thousands of open requests would pass the usual 250 ms of CPU
+  // time, and then not even a cancellation could get through.
+  http_config = http.Config { max_body: 128 << 10, cpu: 2s }
 
   // Check the settings first, since a migration can't be undone.
   http_config.validate(host)

@@ -1,0 +1,73 @@
+#!/usr/bin/env python3
+"""Sends the largest inputs that the limits allow, and then a term's worth of requests."""
+import os
+import random
+
+from service import ADMIN, add_edition, ask, call, in_days, join, send, servers, timed
+
+FORMATS = ["text", "audio", "braille"]
+MAX_PAGES = 10_000
+MAX_FILE = 32 << 20
+
+
+def refuses_more(student, edition):
+    body = {"edition_id": edition, "first_page": 1, "last_page": 1, "formats": FORMATS}
+    status, refusal = send(student, "POST", "/requests", {**body, "class_at": in_days(1)})
+    assert (status, refusal["code"]) == (409, "over_quota"), refusal
+
+
+def largest_edition_and_file():
+    add_edition("A chapter a page", MAX_PAGES, list(range(1, MAX_PAGES + 1)))
+    edition = add_edition("One long chapter", MAX_PAGES, [1])
+    student = join("ann", "student")
+    converter, proofreader = join("con", "converter"), join("pat", "proofreader")
+    with timed("100,000 pages for one student"):
+        for number in range(10):
+            request = ask(student, edition, 1, MAX_PAGES, [FORMATS[number % 3]], 60 - number)
+    refuses_more(student, edition)
+
+    content = os.urandom(MAX_FILE)
+    with timed("10,000 pages in a file of 32 MiB, from the queue to the student"):
+        job = call(converter, "POST", "/jobs", {"formats": FORMATS})
+        path = f"/jobs/{job['id']}/portions?first_page=1&last_page={MAX_PAGES}&file_name=all.txt"
+        portion = call(converter, "POST", path, content)
+        call(proofreader, "POST", "/portions/take", {"formats": FORMATS})
+        call(proofreader, "POST", f"/portions/{portion['id']}/pass")
+        path = f"/requests/{request['id']}"
+        assert call(student, "GET", path)["status"] == "filled"
+        assert call(student, "GET", f"{path}/portions/{portion['id']}/file") == content
+
+
+def most_requests():
+    edition, student = add_edition("Popular", 1_000, [1]), join("bo", "student")
+    chance = random.Random(1)
+    with timed("1,000 requests for one student"):
+        for number in range(1_000):
+            first = chance.randint(1, 990)
+            ask(student, edition, first, first + 10, chance.sample(FORMATS, 2), 1 + number % 90)
+    refuses_more(student, edition)
+
+
+def a_term():
+    chance = random.Random(2)
+    editions = [add_edition(f"Book {n}", 600, list(range(1, 600, 30))) for n in range(300)]
+    with timed("2,000 requests of 60 pages, from 100 students"):
+        for number in range(100):
+            student = join(f"student {number}", "student")
+            for _ in range(20):
+                edition, first = chance.choice(editions), chance.randint(1, 540)
+                formats = chance.sample(FORMATS, chance.randint(1, 2))
+                ask(student, edition, first, first + 59, formats, chance.randint(1, 90))
+
+    with timed("the queue"):
+        assert len(call(ADMIN, "GET", "/queue")["items"]) == 100
+    with timed("the report on students"):
+        assert len(call(ADMIN, "GET", "/reports/students")["students"]) == 102
+    with timed("the report on readings"):
+        assert len(call(ADMIN, "GET", "/reports/readings")["readings"]) == 3_006
+
+
+with servers(1):
+    largest_edition_and_file()
+    most_requests()
+    a_term()
