@@ -93,3 +93,22 @@ test "only the proofreader who holds a portion judges it" {
     expect other.pass_next() == id
   })
 }
+
+test "whatever fails during a pass, the verdict and the filled request are saved together" {
+  set_time_limit(120s)
+  with_server(() => {
+    (ann, team) = (join("ann", :student), hire_team())
+    _ = ask(ann, new_edition(), (1, 4), [:braille], 9)
+    id = team.convert_next()
+    _ = team.take_portion()
+
+    proofreader = team.proofreader.with_header("idempotency-key", "k")
+    reply = simulate(() => proofreader.post("/portions/{id}/pass", ""))
+    has_passed = proofreader.get("/portions/{id}").text_at("status") == "passed"
+    expect statuses(ann) == [if has_passed { "filled" } else { "open" }]
+    if reply.end is :status(200) { expect has_passed }
+
+    expect proofreader.post("/portions/{id}/pass", "").status() == 200
+    expect statuses(ann) == ["filled"]
+  })
+}
