@@ -47,6 +47,8 @@ pub type Progress = ByFormat<Stage>
 
 // Whether staff have begun the page in this format, or finished it.
 pub fn is_started(progress: Progress, format: Format) -> Bool {
+  claim result == (progress.get(format) is some(stage) and stage != :queued)
+
   progress.get(format) is some(:converting | :proofreading | :passed)
 }
 

@@ -79,7 +79,7 @@ fn plan_page(needs: [Need], page: Int, progress: Progress, habit: Habit) -> Dead
 
     format = furthest_along(progress, need.formats)
       else need.formats.first_where(format => to_queue.has(format))
-      else panic("the formats to queue suit every student")
+      else never
     deadlines.set(format, need.class_at)
   }
 
@@ -107,6 +107,8 @@ const format_sets: List<List<Format>> = [
 // Returns the fewest formats to queue so that every student gets the page. Of several such sets it
 // takes the one that the chapter has most of, so that the chapter stays in one job and one format.
 fn fewest_formats(needs: [Need], page: Int, progress: Progress, habit: Habit) -> read List<Format> {
+  claim suits_everyone(result, needs, page, progress)
+
   var best = format_sets.size - 1
   for at, formats in reverse format_sets {
     is_better = formats.size < format_sets[best].size
