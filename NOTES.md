@@ -13,3 +13,20 @@
 4. The pages for the earliest class are handed out first, even after a syllabus changes.
 5. A reading that will miss its class at the current pace is never shown as on time.
 6. Only I and the coordinators can see what I've requested.
+
+## Other rules that a user would notice
+- An account has one role, so nobody proofreads their own work. Replacing its token is how a coordinator ends someone's access.
+- An edition's pages are numbered from 1, and any before its first chapter are chapter 0. An edition can't be edited, and one with the same title, author and label is refused.
+- A page is queued in the fewest formats that suit everyone who needs it. Where there's a choice, it takes the format that its chapter has most of, and then text before audio before braille. So a queued page's format can change when requests do.
+- A student who accepts a format that a page is already being made in waits for that work, which takes their class if it's earlier.
+- Converters and proofreaders choose their formats, but not their work. Jobs for the same class time go in order of edition and page.
+- Work that has been started stays with its converter when nobody needs it any more, and is kept for later requests. It's proofread last.
+- A portion passes or fails whole, and the verdict is final. Rejected pages that are still needed go back to the queue, for any converter.
+- A new or changed reading, and a request that isn't on a syllabus, needs a class time in the future. A reading whose class is over can still be requested. An open request whose class is over stays at the front of the queue until it's filled or canceled.
+- A student has one request for a reading. To change its formats, they cancel it and ask again.
+- A change to a reading moves every request for it that isn't canceled, and reopens a filled one that now lacks pages. Dropping a reading withdraws its open requests, and leaves the filled ones.
+- Any request can be canceled. Its student can still download the passed portions that match it. A portion is downloaded whole, even if the request covers only part of it.
+- A student's remaining pages are those that haven't passed. A page that two of their requests lack counts once.
+- Pace is measured from a format's first job if that was under 14 days ago, but over at least one day. If no page of a format has passed in that time, a reading that depends on it is late, and has no expected time.
+- The forecast treats each format as its own line. Work in someone's hands is finished first, with no credit for the time already spent on it, and then the rest by class. A chapter's pages for one class are expected together.
+- An edition has at most 10,000 pages, and a file at most 32 MiB. A student can't add a request that would take them past 1,000 open requests or 100,000 open pages.

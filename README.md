@@ -1,3 +1,79 @@
 # Accessible Readings on Time
 
-An HTTP service on Postgres that fills blind students' reading orders chapter by chapter. SPEC.md has the brief.
+An HTTP service on Postgres that fills blind students' reading orders chapter by chapter. Students ask for pages in the formats that they accept, converters deliver them, and proofreaders pass them. Overlapping requests share work, the earliest class goes first, and coordinators see what will be late. SPEC.md has the brief, and NOTES.md the decisions that it left open.
+
+## Running it
+Postgres 14 or later has to be installed.
+
+    export ADMIN_TOKEN=$(openssl rand -hex 16)
+    stet run        # serves http://127.0.0.1:8080, on a development database
+
+`stet release` builds a server for the database that `DATABASE_URL` names. It reads `HOST`, `PORT` and `HOSTS` (the names that it answers to), and several copies can share a database. `ADMIN_TOKEN` signs in the first coordinator.
+
+On an empty database, and with the same `ADMIN_TOKEN`, this takes a chapter from request to student:
+
+    api() { token=$1 path=$2; shift 2; curl -s "127.0.0.1:8080$path" -H "Authorization: Bearer $token" "$@"; echo; }
+    hire() {
+      id=$(api $ADMIN_TOKEN /accounts --json "{\"name\": \"$1\", \"role\": \"$2\"}" | tr -dc 0-9)
+      api $ADMIN_TOKEN /accounts/$id/token -X POST | cut -d '"' -f 4
+    }
+    ann=$(hire Ann student) con=$(hire Con converter) pat=$(hire Pat proofreader)
+
+    api $ADMIN_TOKEN /editions --json '{"title": "Opticks", "author": "Newton", "label": "4th", "page_count": 382, "chapter_starts": [1, 21, 55]}'
+    api $ann /requests --json '{"edition_id": 1, "first_page": 18, "last_page": 24, "formats": ["braille", "audio"], "class_at": "2040-03-05T10:00:00Z"}'
+    api $con /jobs --json '{"formats": ["audio"]}'
+    api $con '/jobs/1/portions?first_page=18&last_page=20&file_name=opticks-1.mp3' --data-binary 'the recording'
+    api $pat /portions/take --json '{"formats": ["audio"]}'
+    api $pat /portions/1/pass -X POST
+    api $ann /requests/1
+    api $ann /requests/1/portions/1/file
+    api $ADMIN_TOKEN /reports/readings
+
+## Routes
+Every call but `GET /healthz` needs a bearer token. The formats are `text`, `audio` and `braille`, page ranges include both ends, and times are RFC 3339. A list gives up to 100 `items`, and a `next` to pass as `?after=`. A write that's sent again with the same `Idempotency-Key` header is done once, apart from handing out a token.
+
+| Route | Who | What it does |
+|-|-|-|
+| `POST /accounts` | coordinator | Adds a `name` with a `role`: student, lecturer, converter, proofreader or coordinator |
+| `GET /accounts?role=` | coordinator | Lists accounts |
+| `POST /accounts/:id/token` | coordinator | Hands out a token, and ends the last one |
+| `POST /editions` | lecturer, coordinator | Adds a `title`, `author`, `label`, `page_count` and `chapter_starts` |
+| `GET /editions?title=`, `/editions/:id` | anyone | The catalog |
+| `POST /courses` | coordinator | Adds a `name` and its `lecturer_id` |
+| `GET /courses`, `/courses/:id/readings` | anyone | The syllabuses |
+| `POST /courses/:id/readings` | its lecturer, coordinator | Sets an `edition_id`, `first_page` and `last_page` for a `class_at` |
+| `PATCH`, `DELETE /readings/:id` | its lecturer, coordinator | Changes or drops a reading. Its requests and the queue follow |
+| `POST /readings/:id/requests` | student | Requests a reading in any of some `formats` |
+| `POST /requests` | student | Requests other pages: `edition_id`, `first_page`, `last_page`, `formats` and `class_at` |
+| `GET /requests?student_id=&status=` | its student, coordinator | Lists requests, which are `open`, `filled`, `canceled` or `withdrawn` |
+| `GET /requests/:id` | its student, coordinator | The pages left in each chapter, and the portions that are ready |
+| `GET /requests/:id/portions/:portion_id/file` | its student, coordinator | Downloads a portion that has passed |
+| `POST /requests/:id/cancel` | its student, coordinator | Cancels a request |
+| `GET /queue?format=` | converter, proofreader, coordinator | The waiting jobs, earliest class first |
+| `POST /jobs` | converter | Takes the first job in some `formats`, or gets 409 `nothing_waiting` |
+| `GET /jobs`, `/jobs/:id` | its converter, coordinator | The unfinished jobs, or any one job, with its `pages_left` and `rejected_portions` |
+| `POST /jobs/:id/portions?first_page=&last_page=&file_name=` | its converter | Delivers some of a job's pages. The body is the file |
+| `POST /jobs/:id/release` | its converter, coordinator | Gives back the pages that haven't been delivered |
+| `GET /portions?edition_id=&status=`, `/portions/:id`, `/portions/:id/file` | converter, proofreader, coordinator | Portions, which are `delivered`, `taken`, `passed` or `rejected` |
+| `POST /portions/take` | proofreader | Takes the most urgent portion in some `formats`, or gets 409 `nothing_waiting` |
+| `POST /portions/:id/pass`, `/portions/:id/reject` | its proofreader | Gives the verdict. A rejection has a `note` |
+| `POST /portions/:id/release` | its proofreader, coordinator | Puts a portion back |
+| `GET /reports/students` | coordinator | The remaining pages and late requests of each student who has an open request |
+| `GET /reports/readings?is_late=&student_id=` | coordinator | The pace in each format, and when each open request is expected |
+
+## What's proved, checked and tested
+**Proved,** of the functions that make the decisions (src/pages.stet, src/plan.stet and src/forecast.stet). Loading their inputs, saving their answers and writing the replies are only tested.
+- A request counts as filled exactly when each of its pages has passed in a format that it accepts.
+- An edition's plan gives every request that it's passed each of its pages, in an accepted format: either already passed, or wanted no later than that class. That holds whichever other requests have gone.
+- A plan only wants a page for the class of someone who still lacks it, and only starts a new format for someone who can't use work that's already begun.
+- Given when each page is expected, a reading is called late exactly when one of its pages would miss the class in every accepted format. The time for a number of pages is never less than the pace allows. Measuring the pace and counting the pages ahead are only tested.
+
+**Checked by the database at every commit** (src/database.stet), whichever route or copy of the server writes:
+- A page has at most one row in a format, so it can't be queued twice.
+- A filled request has all of its pages passed, in its edition and formats. A passed page belongs to a passed portion of that edition and format, and is never changed or removed.
+- Each page of an open request has passed, or is queued or under way for a class no later than its own.
+- A request for a reading has that reading's edition, pages and class, unless it's canceled.
+
+**Only tested:** merging pages into jobs and handing them out in order, choosing the fewest formats, the reports, and who can reach what. The tests compare the server with a plain model, race its callers, crash it during a verdict, and run the largest inputs through the built program.
+
+Changes to the schedule take turns on one lock. With a term's work (2,000 requests of 60 pages) a request took about 3 ms, and a report about 0.1 s.
