@@ -2,6 +2,7 @@
 // with `replan`, in the same transaction.
 import error
 import sql { Row }
+import time
 import server/db { Tx }
 import ./access { Turn }
 import ./editions { Edition }
@@ -22,6 +23,9 @@ data OpenRequest is Row { id: Int, need: Need }
 // A time in the past would put its pages ahead of everyone else's.
 pub fn check_class_time(class_at: Moment) {
   if class_at <= Clock.now() { fail error.bad_request("class_at has to be in the future.") }
+
+  // An offset can carry a time past the last year that replies can write in RFC 3339.
+  if class_at.ms() > time.max_millis { fail error.bad_request("class_at is after the year 9999.") }
 }
 
 pub fn replan(edit tx: Tx, turn: Turn, edition_id: Int) {

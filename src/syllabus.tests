@@ -53,7 +53,12 @@ test "moving a class rearranges the queue" {
     expect class.lecturer.patch("/readings/{readings[1]}", earlier).status() == 200
     expect queue() == ["braille 11-15 by 02", "braille 1-5 by 04"]
 
-    for wrong in [`{"class_at":"2027-02-01T12:00:00Z"}`, `{"last_page":31}`, `{"first_page":6}`] {
+    for wrong in [
+      `{"class_at":"2027-02-01T12:00:00Z"}`,
+      `{"class_at":"9999-12-31T23:59:59-23:00"}`,
+      `{"last_page":31}`,
+      `{"first_page":6}`,
+    ] {
       expect class.lecturer.patch("/readings/{readings[0]}", wrong).status() == 400
     }
   })
