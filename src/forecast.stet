@@ -15,7 +15,14 @@ pub data Pace { pages: Size, seconds: Size }
 // A format that was begun lately is measured from its first job. The period is at least a day,
 // since an hour's output says little about a week's.
 pub fn pace(passed_pages: Size, first_job_at: Moment, now: Moment) -> Pace {
-  Pace { pages: passed_pages, seconds: (now - first_job_at).clamp(24h, pace_period).seconds() }
+  claim result.pages == passed_pages
+
+  // Too short a period would flatter the staff, and too long a one would raise false alarms.
+  spec elapsed = min(max(now.micros() - first_job_at.micros(), 86_400_000_000), 1_209_600_000_000)
+  claim elapsed <= result.seconds * 1_000_000 < elapsed + 1_000_000
+
+  period = (now - first_job_at).clamp(24h, pace_period)
+  Pace { pages: passed_pages, seconds: period.micros().ceil_div(1_000_000) }
 }
 
 // Returns when `count` more pages will have passed, to the second. It's none if they never will,
@@ -24,6 +31,16 @@ pub fn Pace.finish_time(self, count: Size, now: Moment) -> Moment? {
   // The staff are never expected to work faster than they have been.
   claim if result is some(at) {
     @pages > 0 and (at.micros() - now.micros()) * @pages >= count * @seconds * 1_000_000
+  }
+
+  // Nor slower: a second earlier, they wouldn't be done.
+  claim if result is some(at) {
+    (at.micros() - now.micros() - 1_000_000) * @pages < count * @seconds * 1_000_000
+  }
+
+  // There's a time whenever they'd be done a second before the end of the year 9999.
+  claim if result is none {
+    @pages == 0 or (time.max_millis - now.ms() - 1_000) * @pages < count * @seconds * 1_000
   }
 
   if @pages == 0 { return none }
@@ -83,12 +100,16 @@ pub fn forecast(need: Need, pages: [Outlook]) -> Forecast {
     is_ready_by(pages[page - 1], need.formats, need.class_at)
   }
 
-  // No page comes after the time that the coordinator is told.
-  claim if result.expected_at is some(at) {
-    every page in need.first_page..=need.last_page {
-      is_ready_by(pages[page - 1], need.formats, at)
-    }
+  // The coordinator is told the first time when every page is ready, and none only if there's none.
+  claim every limit: Moment {
+    (result.expected_at is some(at) and at <= limit)
+      == every page in need.first_page..=need.last_page {
+        is_ready_by(pages[page - 1], need.formats, limit)
+      }
   }
+
+  // The two answers never disagree.
+  claim result.is_late == not (result.expected_at is some(at) and at <= need.class_at)
 
   require need.first_page <= need.last_page <= pages.size
 

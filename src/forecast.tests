@@ -6,6 +6,7 @@ test "pace is measured over one to fourteen days" {
   expect pace(10, day(99) - 1h, day(99)) == Pace { pages: 10, seconds: 86_400 }
   expect pace(10, day(96), day(99)) == Pace { pages: 10, seconds: 3 * 86_400 }
   expect pace(10, day(0), day(99)) == Pace { pages: 10, seconds: 14 * 86_400 }
+  expect pace(10, day(96) - 1ms, day(99)) == Pace { pages: 10, seconds: 3 * 86_400 + 1 }
 }
 
 test "pages take as long as they have been taking" {

@@ -27,6 +27,9 @@ pub fn Need.page_count(self) -> Int { @last_page - @first_page + 1 }
 pub data ByFormat<T> { text: T? = none, audio: T? = none, braille: T? = none }
 
 pub fn ByFormat.get<T: Plain>(self, format: Format) -> T? {
+  // Most other claims read a page through this, so a mix-up here would change them too.
+  claim identical(result, [@text, @audio, @braille][Int(format)])
+
   match format {
     :text => @text
     :audio => @audio
@@ -35,6 +38,10 @@ pub fn ByFormat.get<T: Plain>(self, format: Format) -> T? {
 }
 
 pub fn ByFormat.set<T: Plain>(edit self, format: Format, value: T) {
+  claim every other: Format {
+    identical(@get(other), if other == format { some(value) } else { (old self).get(other) })
+  }
+
   match format {
     :text => @text = value
     :audio => @audio = value
