@@ -19,7 +19,7 @@
 - An edition's pages are numbered from 1, and any before its first chapter are chapter 0. An edition can't be edited, and one with the same title, author and label is refused.
 - A page is queued in the fewest formats that suit everyone who needs it. Where there's a choice, it takes the format that its chapter has most of, and then text before audio before braille. So a queued page's format can change when requests do.
 - A student who accepts a format that a page is already being made in waits for that work, which takes their class if it's earlier.
-- Converters and proofreaders choose their formats, but not their work. Jobs for the same class time go in order of edition and page.
+- Converters and proofreaders choose their formats, but not their work. Jobs and portions for the same class time go in order of edition and page.
 - Work that has been started stays with its converter when nobody needs it any more, and is kept for later requests. It's proofread last.
 - A portion passes or fails whole, and the verdict is final. Rejected pages that are still needed go back to the queue, for any converter.
 - A new or changed reading, and a request that isn't on a syllabus, needs a class time in the future. A reading whose class is over can still be requested. An open request whose class is over stays at the front of the queue until it's filled or canceled.

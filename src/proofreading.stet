@@ -17,12 +17,13 @@ pub fn add_routes(edit router: http.Router<Text>) {
 }
 
 // Hands out the portion for the earliest class. Those that nobody is waiting for come last.
+// Ties go by edition and page, as jobs do, because the forecast counts on that order.
 fn take_portion(proofreader: Proofreader, edit tx: Tx, skills: Skills) -> Portion {
   turn = access.wait_for_turn(edit tx)
   id = tx.one<Int>("""
     select id from {portions.portions_of(proofreader.widen())}
     where status = 'delivered' and format = any({skills.formats}::text[])
-    order by needed_by nulls last, id limit 1
+    order by needed_by nulls last, edition_id, first_page, id limit 1
     """)
     else fail error.conflict("No portion is waiting in those formats.", code: "nothing_waiting")
 

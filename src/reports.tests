@@ -1,6 +1,6 @@
 import keys { KeyChecks }
 import server/scenarios { kill, start, wait }
-import ./office { admin, ask, hire_team, join, new_edition, test_keys, with_server }
+import ./office { Team, admin, ask, hire_team, join, new_edition, test_keys, with_server }
 
 with scenarios
 with Keys, KeyChecks = test_keys()
@@ -80,5 +80,26 @@ test "rejected pages and those of over two weeks ago don't count toward the pace
     _ = team.proofreader.post("/portions/{id}/reject", `{"note":"Too fast"}`)
     skip_days(2)
     expect outlook() == ["ann 10 late never"]
+  })
+}
+
+// Ten pages of braille pass on the first day, which sets the pace.
+fn team_at_ten_pages_a_day() -> Team {
+  team = hire_team()
+  _ = ask(join("zed", :student), new_edition("old"), (1, 10), [:braille], 2)
+  _ = team.finish_next()
+  team
+}
+
+test "of two portions for one class, the one that's shown as on time is proofread first" {
+  with_server(() => {
+    (team, first, second) = (team_at_ten_pages_a_day(), new_edition("1st"), new_edition("2nd"))
+    _ = ask(join("ann", :student), second, (1, 10), [:braille], 2)
+    _ = team.convert_next()
+    _ = ask(join("bo", :student), first, (1, 10), [:braille], 2)
+    _ = team.convert_next()
+
+    expect outlook() == ["ann 10 late 03-03", "bo 10 on time 03-02"]
+    expect team.take_portion().int_at("edition_id") == first
   })
 }
