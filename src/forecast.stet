@@ -1,7 +1,7 @@
 // Works out when pages will have passed proofreading, if the staff keep their current pace.
 //
-// Each format is a line of its own. The work that's in someone's hands is finished first, and then
-// the rest in the order that it's handed out.
+// Each format is a line of its own. The work that's in someone's hands holds up all of the rest,
+// which follows in the order that it's handed out.
 
 import sql { Row }
 import time
@@ -49,39 +49,52 @@ pub fn Pace.finish_time(self, count: Size, now: Moment) -> Moment? {
   now + Duration.from_seconds(wait)
 }
 
+// Who has a page in their hands. Nobody does if it's queued, or waiting for a proofreader.
+pub type Holder = nobody | converter | proofreader
+pub Holder is Row
+
 // A page that's queued, being converted or being proofread.
 pub data Unfinished is Row {
   edition_id: Int,
   format: Format,
   number: PageNumber,
   chapter: Int,
-  is_in_hand: Bool,
+  holder: Holder,
   needed_by: Moment?,
 }
 
 // Pages that are worked on together, so that none can be counted on until all are done. Batches
-// sort in the order of the work.
+// sort in the order that work is handed out.
 type Batch = (Int, Moment, Int, Int)
 
 fn Unfinished.batch(self) -> Batch {
-  if @is_in_hand { return (0, Moment.epoch(), 0, 0) }
-  due = @needed_by else return (2, Moment.epoch(), @edition_id, @chapter)
-  (1, due, @edition_id, @chapter)
+  due = @needed_by else return (1, Moment.epoch(), @edition_id, @chapter)
+  (0, due, @edition_id, @chapter)
+}
+
+// One format's work: how many pages are in someone's hands, and the batch of each of the others.
+data Line { in_hand: Size, waiting: List<Batch> }
+
+fn line_of(work: [Unfinished], format: Format) -> Line {
+  waiting = work.filter(page => page.format == format and page.holder == :nobody)
+  Line {
+    in_hand: work.count(page => page.format == format and page.holder != :nobody),
+    waiting: waiting.map(page => page.batch()).sorted(),
+  }
+}
+
+// A page that a converter holds has yet to be proofread, and that goes by class too.
+fn Line.place_of(self, page: Unfinished) -> Int {
+  if page.holder == :proofreader { return @in_hand }
+  own = page.batch()
+  @in_hand + @waiting.partition_point(batch => batch <= own)
 }
 
 // Returns, for each page, how many of its format have to pass before it can be counted on. That
 // includes itself.
 pub fn places(work: [Unfinished]) -> List<Int> {
-  var sizes = Map<(Format, Batch), Int>()
-  for page in work { sizes.increment((page.format, page.batch())) }
-
-  var ends = Map<(Format, Batch), Int>(), totals = [0; 3]
-  for key in sizes.keys().sorted_by(key => key.1) {
-    totals[Int(key.0)] += sizes[key]
-    ends[key] = totals[Int(key.0)]
-  }
-
-  work.map(page => ends[(page.format, page.batch())])
+  lines = Format.all.map(format => line_of(work, format))
+  work.map(page => lines[Int(page.format)].place_of(page))
 }
 
 // When a page will have passed in each format, or none if it isn't expected to. A list of these has

@@ -17,7 +17,7 @@ test "pages take as long as they have been taking" {
 }
 
 fn waiting(format: Format, chapter: Int, needed_by: Moment?) -> Unfinished {
-  Unfinished { edition_id: 1, format, number: 1, chapter, is_in_hand: false, needed_by }
+  Unfinished { edition_id: 1, format, number: 1, chapter, holder: :nobody, needed_by }
 }
 
 test "work in hand comes first, then the earliest class, in a line for each format" {
@@ -27,10 +27,18 @@ test "work in hand comes first, then the earliest class, in a line for each form
     waiting(:braille, 3, day(2)),
     waiting(:braille, 2, day(2)),
     waiting(:braille, 2, day(2)),
-    Unfinished { ..waiting(:braille, 4, day(20)), is_in_hand: true },
+    Unfinished { ..waiting(:braille, 4, day(20)), holder: :proofreader },
     waiting(:audio, 1, day(30)),
   ]) == [6, 5, 4, 3, 3, 1, 1]
   expect places([]).is_empty()
+}
+
+test "a page that's being converted holds up the rest, but still waits for earlier classes" {
+  expect places([
+    Unfinished { ..waiting(:braille, 1, day(5)), holder: :converter },
+    waiting(:braille, 2, day(2)),
+    waiting(:braille, 3, day(9)),
+  ]) == [2, 2, 3]
 }
 
 test "a reading is late if any page misses the class in every format that's accepted" {

@@ -44,7 +44,8 @@ fn load(edit tx: Tx, coordinator: Coordinator) -> Workload {
   // A portion is proofread whole, so all of its pages go with the most urgent one.
   unfinished = tx.all<Unfinished>("""
     select page.edition_id, page.format, page.number, page.chapter,
-      page.stage = 'converting' or coalesce(portion.status = 'taken', false) as is_in_hand,
+      case when page.stage = 'converting' then 'converter'
+        when portion.status = 'taken' then 'proofreader' else 'nobody' end as holder,
       case when page.stage = 'proofreading'
         then min(page.needed_by) over (partition by page.portion_id)
         else page.needed_by end as needed_by

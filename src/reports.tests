@@ -103,3 +103,19 @@ test "of two portions for one class, the one that's shown as on time is proofrea
     expect team.take_portion().int_at("edition_id") == first
   })
 }
+
+test "a job that's being converted still waits for earlier classes to be proofread" {
+  with_server(() => {
+    (team, edition) = (team_at_ten_pages_a_day(), new_edition())
+    _ = ask(join("ann", :student), edition, (1, 30), [:braille], 2)
+    for _ in 0..3 { _ = team.convert_next() }
+    _ = ask(join("bo", :student), new_edition("2nd"), (1, 10), [:braille], 3)
+    expect outlook().last() == "bo 10 late 03-05"
+
+    // Neither taking it nor delivering it moves it past Ann's 30 pages.
+    job = office.take_next(team.converter).int_at("id")
+    expect outlook().last() == "bo 10 late 03-05"
+    _ = office.deliver(team.converter, job, (1, 10))
+    expect outlook().last() == "bo 10 late 03-05"
+  })
+}
