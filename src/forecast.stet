@@ -73,9 +73,17 @@ fn Unfinished.batch(self) -> Batch {
 }
 
 // One format's work: how many pages are in someone's hands, and the batch of each of the others.
-data Line { in_hand: Size, waiting: List<Batch> }
+type Line { in_hand: Size, waiting: List<Batch> }
+  claim @waiting.is_sorted()
 
 fn line_of(work: [Unfinished], format: Format) -> Line {
+  claim result.in_hand == work.count(page => page.format == format and page.holder != :nobody)
+  claim every last: Batch {
+    result.waiting.count(batch => batch <= last) == work.count(page => {
+      page.format == format and page.holder == :nobody and page.batch() <= last
+    })
+  }
+
   waiting = work.filter(page => page.format == format and page.holder == :nobody)
   Line {
     in_hand: work.count(page => page.format == format and page.holder != :nobody),
@@ -85,16 +93,74 @@ fn line_of(work: [Unfinished], format: Format) -> Line {
 
 // A page that a converter holds has yet to be proofread, and that goes by class too.
 fn Line.place_of(self, page: Unfinished) -> Int {
+  claim if page.holder == :proofreader {
+    result == @in_hand
+  } else {
+    result == @in_hand + @waiting.count(batch => batch <= page.batch())
+  }
+
   if page.holder == :proofreader { return @in_hand }
   own = page.batch()
   @in_hand + @waiting.partition_point(batch => batch <= own)
 }
 
+// The earlier class goes first, and what nobody needs goes last. Then it's by edition and chapter.
+spec fn is_handed_out_by(other: Unfinished, page: Unfinished) -> Bool {
+  if other.needed_by != page.needed_by {
+    return other.needed_by is some(sooner) and not (page.needed_by is some(due) and due < sooner)
+  }
+
+  other.edition_id < page.edition_id
+    or (other.edition_id == page.edition_id and other.chapter <= page.chapter)
+}
+
+// Whether `other` has to pass before `page` can be counted on.
+spec fn holds_up(other: Unfinished, page: Unfinished) -> Bool {
+  other.format == page.format
+    and (other.holder != :nobody or (page.holder != :proofreader and is_handed_out_by(other, page)))
+}
+
+pub spec fn place_in(work: [Unfinished], page: Unfinished) -> Int {
+  work.count(other => holds_up(other, page))
+}
+
 // Returns, for each page, how many of its format have to pass before it can be counted on. That
 // includes itself.
 pub fn places(work: [Unfinished]) -> List<Int> {
+  claim result.size == work.size
+  claim every at, page in work { result[at] == place_in(work, page) }
+
+  // Unless a proofreader has it already, a page comes after all the work for earlier classes.
+  claim every at, page in work {
+    if page.holder != :proofreader and page.needed_by is some(due) {
+      result[at] > work.count(other => {
+        other.format == page.format and other.needed_by is some(sooner) and sooner < due
+      })
+    }
+  }
+
   lines = Format.all.map(format => line_of(work, format))
+  prove every format: Format { identical(lines[Int(format)], line_of(work, format)) } by {
+    cases format
+  }
+
+  prove every page in work {
+    lines[Int(page.format)].place_of(page) == place_in(work, page)
+  } by {
+    place_has_two_parts(work, page)
+  }
+
   work.map(page => lines[Int(page.format)].place_of(page))
+}
+
+proof fn place_has_two_parts(work: [Unfinished], page: Unfinished) {
+  spec in_hand = work.count(other => other.format == page.format and other.holder != :nobody)
+  spec waiting = work.count(other => {
+    other.format == page.format and other.holder == :nobody and other.batch() <= page.batch()
+  })
+
+  claim place_in(work, page)
+    == if page.holder == :proofreader { in_hand } else { in_hand + waiting }
 }
 
 // When a page will have passed in each format, or none if it isn't expected to. A list of these has
