@@ -25,6 +25,12 @@ pub fn pace(passed_pages: Size, first_job_at: Moment, now: Moment) -> Pace {
   Pace { pages: passed_pages, seconds: period.micros().ceil_div(1_000_000) }
 }
 
+// Whether `count` pages fit in the whole seconds that are left before `limit`.
+pub spec fn Pace.gets_through(self, count: Int, now: Moment, limit: Moment) -> Bool {
+  seconds_left = (limit.micros() - now.micros()).floor_div(1_000_000)
+  @pages > 0 and count * @seconds <= seconds_left * @pages
+}
+
 // Returns when `count` more pages will have passed, to the second. It's none if they never will,
 // which includes after the last date that can be written.
 pub fn Pace.finish_time(self, count: Size, now: Moment) -> Moment? {
@@ -33,14 +39,11 @@ pub fn Pace.finish_time(self, count: Size, now: Moment) -> Moment? {
     @pages > 0 and (at.micros() - now.micros()) * @pages >= count * @seconds * 1_000_000
   }
 
-  // Nor slower: a second earlier, they wouldn't be done.
-  claim if result is some(at) {
-    (at.micros() - now.micros() - 1_000_000) * @pages < count * @seconds * 1_000_000
-  }
-
-  // There's a time whenever they'd be done a second before the end of the year 9999.
-  claim if result is none {
-    @pages == 0 or (time.max_millis - now.ms() - 1_000) * @pages < count * @seconds * 1_000
+  // Nor slower: it's the first second by which they'd be done, if that's before the year 10000.
+  claim every limit: Moment {
+    if limit.ms() <= time.max_millis {
+      (result is some(at) and at <= limit) == @gets_through(count, now, limit)
+    }
   }
 
   if @pages == 0 { return none }

@@ -1,8 +1,12 @@
 // What coordinators watch: the pages that each student still lacks, and which readings will be
 // late.
+part lateness
+
+import arrays
 import format { Flat }
 import json { Json }
 import sql { Row }
+import time
 import server/db { Tx }
 import server/http
 import server/row
@@ -24,7 +28,7 @@ data PassedPage is Row { edition_id: Int, format: Format, number: PageNumber }
 
 data Workload {
   now: Moment,
-  paces: List<Pace>,        // in the order of Format.all
+  paces: [Pace; 3],         // in the order of Format.all
   open: List<OpenRequest>,  // earliest class first
   unfinished: List<Unfinished>,
   passed: List<PassedPage>,  // those that an open request asks for
@@ -61,7 +65,8 @@ fn load(edit tx: Tx, coordinator: Coordinator) -> Workload {
         and page.number between request.first_page and request.last_page)
     """)
 
-  paces = Format.all.map(each => measure_pace(edit tx, coordinator, each, now))
+  formats = [Format.text, :audio, :braille]
+  paces = arrays.map(formats, each => measure_pace(edit tx, coordinator, each, now))
   Workload { now, paces, open, unfinished, passed }
 }
 
@@ -104,14 +109,20 @@ data Book { progress: List<Progress>, outlook: List<Outlook> }
 
 // Returns a Book for each edition that has an open request, as far as its last requested page.
 fn books_of(workload: Workload) -> Map<Int, Book> {
+  claim matches_rows(result, workload, workload.passed, workload.unfinished)
+
   var books = Map<Int, Book>()
   for each in workload.open {
+    invariant matches_rows(books, workload, [], [])
+
     edit book = books.get_or_insert(each.request.edition_id, Book { progress: [], outlook: [] })
     book.progress.grow_to(each.request.last_page, Progress {})
     book.outlook.grow_to(each.request.last_page, Outlook {})
   }
 
-  for page in workload.passed {
+  for at, page in workload.passed {
+    invariant matches_rows(books, workload, workload.passed[..at], [])
+
     edit book = books[page.edition_id]
     book.progress[page.number - 1].set(page.format, :passed)
     book.outlook[page.number - 1].set(page.format, workload.now)
@@ -120,10 +131,12 @@ fn books_of(workload: Workload) -> Map<Int, Book> {
   // A page that nobody needs any more still takes its place in the line, but has none in a Book.
   places = forecast.places(workload.unfinished)
   for at, page in workload.unfinished {
+    invariant matches_rows(books, workload, workload.passed, workload.unfinished[..at])
+
     edit book = books.get(page.edition_id) else continue
     if page.number > book.outlook.size { continue }
-    if workload.paces[Int(page.format)].finish_time(places[at], workload.now) is some(time) {
-      book.outlook[page.number - 1].set(page.format, time)
+    if workload.paces[Int(page.format)].finish_time(places[at], workload.now) is some(ready_at) {
+      book.outlook[page.number - 1].set(page.format, ready_at)
     }
   }
 
@@ -137,6 +150,24 @@ fn Book.pages_left(self, need: Need) -> List<Int> {
 }
 
 fn reading_lines(workload: Workload) -> List<ReadingLine> {
+  // No open request is left out.
+  claim result.map(line => line.request.value) == workload.open.map(each => each.request)
+
+  // A reading is shown as late exactly when it will miss its class.
+  claim if is_well_formed(workload) {
+    every line in result { line.is_late == will_be_late(workload, line.request.value) }
+  }
+
+  // It's expected at the first time when it can be read.
+  claim every line in result {
+    every limit: Moment {
+      if is_well_formed(workload) and limit.ms() <= time.max_millis {
+        (line.expected_at is some(at) and at <= limit)
+          == is_readable_by(workload, line.request.value, limit)
+      }
+    }
+  }
+
   books = books_of(workload)
   workload.open.map(each => {
     (book, need) = (books[each.request.edition_id], each.request.need())
@@ -153,14 +184,35 @@ fn reading_lines(workload: Workload) -> List<ReadingLine> {
 }
 
 fn student_lines(workload: Workload) -> List<StudentLine> {
+  // No student who has an open request is left out.
+  claim every each in workload.open {
+    any line in result { line.student_id == each.request.student_id }
+  }
+
+  claim if is_well_formed(workload) {
+    every line in result {
+      line.late_requests == workload.open.count(each => {
+        each.request.student_id == line.student_id and will_be_late(workload, each.request)
+      })
+    }
+  }
+
   books = books_of(workload)
   var lines = List<StudentLine>()
   for student_id, own in workload.open.group_by(each => each.request.student_id) {
     var lacking = Set<(Int, Int)>(), late_requests = 0
-    for each in own {
+    for at, each in own {
+      invariant if is_well_formed(workload) {
+        late_requests == own[..at].count(done => will_be_late(workload, done.request))
+      }
+
       (book, need) = (books[each.request.edition_id], each.request.need())
       for page in book.pages_left(need) { lacking.add((each.request.edition_id, page)) }
-      if forecast.forecast(need, book.outlook).is_late { late_requests += 1 }
+      is_late = forecast.forecast(need, book.outlook).is_late
+
+      // Without this step, the search for the proof is a long one.
+      prove if is_well_formed(workload) { is_late == will_be_late(workload, each.request) }
+      if is_late { late_requests += 1 }
     }
 
     lines.push(StudentLine {
