@@ -119,3 +119,105 @@ test "a job that's being converted still waits for earlier classes to be proofre
     expect outlook().last() == "bo 10 late 03-05"
   })
 }
+
+test "one urgent page takes its whole portion ahead of other readings" {
+  with_server(() => {
+    (ann, team, edition) = (join("ann", :student), team_at_ten_pages_a_day(), new_edition())
+    _ = ask(ann, edition, (1, 10), [:braille], 9)
+    _ = team.convert_next()
+    _ = ask(join("bo", :student), new_edition("2nd"), (1, 5), [:braille], 2)
+    expect outlook()[0] == "bo 5 on time 03-01"
+
+    _ = ask(ann, edition, (1, 1), [:braille], 2)
+    expect outlook()[0] == "bo 5 late 03-02"
+  })
+}
+
+// The rest of this file knows nothing of how the forecast is made. It has the staff do the work
+// that the server hands them, and times that.
+type Pair = Int where 0 <= it <= 1
+type SmallPage = Int where 8 <= it <= 13
+type ClassDay = Int where 2 <= it <= 4
+type Reached = queued | converting | delivered | proofreading
+
+// A request, and how far the staff then take the next piece of work.
+data Arrival {
+  edition: Pair,
+  from: SmallPage,
+  to: SmallPage,
+  day: ClassDay,
+  reached: Reached,
+  is_canceled: Bool,
+}
+
+type Arrivals = List<Arrival> where it.size <= 8
+
+fn size_of(work: json.Node) -> Int { work.at("last_page").int() - work.at("first_page").int() + 1 }
+
+// Each job is delivered whole. It returns how many pages that was, or none if there are no jobs.
+fn deliver_next(team: Team) -> Int? {
+  if team.converter.get("/jobs").int_at("items.size") == 0 { _ = office.take_next(team.converter) }
+  listed = json.parse(team.converter.get("/jobs").body)
+  job = try listed.at("items").items().first()
+  range = (job.at("first_page").int(), job.at("last_page").int())
+  expect office.deliver(team.converter, job.at("id").int(), range).status() == 201
+  size_of(job)
+}
+
+// The same for portions, which all pass.
+fn pass_next(team: Team) -> Int? {
+  taken = "/portions?status=taken"
+  if team.proofreader.get(taken).int_at("items.size") == 0 { _ = team.take_portion() }
+  listed = json.parse(team.proofreader.get(taken).body)
+  portion = try listed.at("items").items().first()
+  expect team.proofreader.post("/portions/{portion.at("id").int()}/pass", "").status() == 200
+  size_of(portion)
+}
+
+// The pace is that of whoever is slower, and the others keep up with them.
+type Slower = converters | proofreaders
+
+// Returns how many pages the slower ones got through, or none when all the work is done.
+fn work_on(team: Team, slower: Slower) -> Int? {
+  match slower {
+    :converters => if pass_next(team) is none { deliver_next(team) } else { 0 }
+    :proofreaders => {
+      while deliver_next(team) is not none {}
+      pass_next(team)
+    }
+  }
+}
+
+test "staff who keep their pace fill each request by the time that it was expected" (
+  arrivals: Arrivals,
+  slower: Slower,
+) {
+  set_time_limit(120s)
+  with_server(() => {
+    (ann, team) = (join("ann", :student), team_at_ten_pages_a_day())
+    editions = [new_edition("1st"), new_edition("2nd")]
+    for Arrival { edition, from, to, day, reached, is_canceled } in arrivals {
+      request = ask(ann, editions[edition], (min(from, to), max(from, to)), [:braille], day)
+      if reached == :converting { _ = office.take_next(team.converter) }
+      if reached is :delivered | :proofreading { _ = deliver_next(team) }
+      if reached == :proofreading { _ = team.take_portion() }
+      if is_canceled { _ = office.cancel(ann, request.int_at("id")) }
+    }
+
+    var clock = Moment.from_ms(scenarios.checkpoint().at)
+    report = json.parse(admin().get("/reports/readings").body)
+    var promised = Map.of_pairs(report.at("readings").items().map(line => {
+      (line.at("id").int(), line.at("expected_at").decode<Moment>())
+    }))
+
+    loop {
+      pages = work_on(team, slower)
+      clock += 24h / 10 * (pages else 0)
+      for _, expected_at in promised { expect clock <= expected_at }
+      promised.retain((id, _) => ann.get("/requests/{id}").text_at("status") == "open")
+      if pages is none { break }
+    }
+
+    expect promised.is_empty()
+  })
+}
