@@ -2,6 +2,7 @@
 // and sees the server only through its routes.
 import json
 import keys { KeyChecks }
+import time
 import server/scenarios { TestClient, kill, start }
 import ./office { Class, Team, admin, test_keys, with_server }
 import ./pages { Format }
@@ -22,12 +23,15 @@ type Action =
   | cancel(u8)
   | change_reading(Wish)
   | replace_reading(Wish)
-  | take_job(Choice)
+  | take_job(Pair, Choice)
   | deliver(u8, Bool)
-  | release(u8)
-  | pass
-  | reject
-  | finish_job
+  | release_job(u8)
+  | take_portion(Pair, Choice)
+  | release_portion(u8)
+  | pass(u8)
+  | reject(u8)
+  | convert_everything(Pair)
+  | finish_job(Pair)
   | restart
 
 type Actions = List<Action> where it.size <= 30
@@ -40,6 +44,9 @@ fn formats_in(choice: Choice) -> List<Format> {
 
 data Sheet { edition: Int, page: Int, format: Format }
 
+// A job's undelivered pages, or a portion's, and the team that has them in hand.
+data Work { sheets: List<Sheet>, holder: Int? }
+
 data Order {
   id: Int,
   student: Int,
@@ -51,13 +58,13 @@ data Order {
 
 type Model {
   students: List<TestClient>,
-  team: Team,
+  teams: List<Team>,
   class: Class,
   editions: List<Int>,
   reading: (Int, Wish),
   orders: List<Order> = [],
-  jobs: Map<Int, List<Sheet>> = Map(),
-  portions: Map<Int, List<Sheet>> = Map(),
+  jobs: Map<Int, Work> = Map(),
+  portions: Map<Int, Work> = Map(),
   passed: List<Sheet> = [],
 }
 
@@ -66,7 +73,7 @@ fn new_model() -> Model {
   wish = Wish { edition: 0, from: 9, to: 11, day: 3 }
   Model {
     students: [office.join("ann", :student), office.join("bo", :student)],
-    team: office.hire_team(),
+    teams: [office.hire_team(), office.hire_team()],
     reading: (class.assign(editions[0], wish.range(), wish.day).int_at("id"), wish),
     class,
     editions: copy editions[..],
@@ -100,15 +107,35 @@ fn sheets_of(job: json.Node) -> List<Sheet> {
   })
 }
 
-// Each queued page with the time that it's needed by, in the order of the queue.
-fn queued_sheets() -> List<(Sheet, Text)> {
-  var queued = List<(Sheet, Text)>()
-  listed = json.parse(admin().get("/queue").body)
-  for job in listed.at("items").items() {
-    for sheet in sheets_of(job) { queued.push((sheet, job.at("needed_by").text())) }
-  }
+// Some pages that go together, and the class that the server says they're needed by.
+data Planned { sheets: List<Sheet>, due: Moment? }
 
-  queued
+// Work is handed out by class, with what nobody needs last, and then by edition and page.
+fn Planned.rank(self) -> (Bool, Moment, Int, Int) {
+  (@due is none, @due else Moment.epoch(), @sheets[0].edition, @sheets[0].page)
+}
+
+fn moment(text: Str) -> Moment { time.parse(text) else panic("it's in RFC 3339") }
+
+fn due_of(item: json.Node) -> Moment? { item.at("needed_by").opt_text().map(at => moment(at)) }
+
+fn queued_jobs() -> List<Planned> {
+  listed = json.parse(admin().get("/queue").body)
+  listed.at("items").items().map(job => Planned { sheets: sheets_of(job), due: due_of(job) })
+}
+
+fn planned(path: Str, work: Work) -> Planned {
+  Planned { sheets: work.sheets, due: due_of(json.parse(admin().get(path).body).root()) }
+}
+
+fn one_of(ids: [Int], pick: u8) -> Int? {
+  if ids.is_empty() { none } else { ids[Int(pick) % ids.size] }
+}
+
+fn Model.team_of(self, work: Work) -> read Team { @teams[work.holder else panic("it's in hand")] }
+
+fn Model.portions_in_hand(self) -> List<Int> {
+  @portions.keys().filter(id => @portions[id].holder is not none)
 }
 
 fn Model.act(edit self, action: Action) {
@@ -161,19 +188,28 @@ fn Model.act(edit self, action: Action) {
 
       @reading = (@class.assign(@editions[wish.edition], wish.range(), wish.day).int_at("id"), wish)
     }
-    :take_job(choice) => @take_job(formats_in(choice))
-    :deliver(pick, is_whole) => @deliver(pick, is_whole)
-    :release(pick) => if not @jobs.is_empty() {
-      id = @jobs.keys()[Int(pick) % @jobs.size]
-      expect @team.converter.post("/jobs/{id}/release", "").status() == 204
+    :take_job(team, choice) => _ = @take_job(team, formats_in(choice))
+    :deliver(pick, is_whole) => if one_of(@jobs.keys(), pick) is some(id) { @deliver(id, is_whole) }
+    :release_job(pick) => if one_of(@jobs.keys(), pick) is some(id) {
+      expect @team_of(@jobs[id]).converter.post("/jobs/{id}/release", "").status() == 204
       _ = @jobs.swap_remove(id)
     }
-    :pass => @proofread(passes: true)
-    :reject => @proofread(passes: false)
-    :finish_job => {
-      @take_job(Format.all)
-      @deliver(0, is_whole: true)
-      @proofread(passes: true)
+    :take_portion(team, choice) => _ = @take_portion(team, formats_in(choice))
+    :release_portion(pick) => if one_of(@portions_in_hand(), pick) is some(id) {
+      expect @team_of(@portions[id]).proofreader.post("/portions/{id}/release", "").status() == 204
+      @portions[id].holder = none
+    }
+    :pass(pick) | :reject(pick) => {
+      if (one_of(@portions_in_hand(), pick) else @take_portion(0, Format.all)) is some(id) {
+        @judge(id, passes: action is :pass(_))
+      }
+    }
+    :convert_everything(team) => while @take_job(team, Format.all) is some(id) {
+      @deliver(id, is_whole: true)
+    }
+    :finish_job(team) => {
+      if @take_job(team, Format.all) is some(id) { @deliver(id, is_whole: true) }
+      if @take_portion(team, Format.all) is some(id) { @judge(id, passes: true) }
     }
     :restart => {
       kill()
@@ -182,36 +218,65 @@ fn Model.act(edit self, action: Action) {
   }
 }
 
-fn Model.take_job(edit self, formats: [Format]) {
-  waiting = queued_sheets().filter(each => formats.has(each.0.format))
-  reply = office.take_next(@team.converter, formats)
-  earliest = waiting.map(each => each.1).min() else {
+// The dues that these two go by have been checked since the last action.
+fn Model.take_job(edit self, team: Int, formats: [Format]) -> Int? {
+  waiting = queued_jobs().filter(job => formats.has(job.sheets[0].format))
+  reply = office.take_next(@teams[team].converter, formats)
+  first = waiting.map(job => job.rank()).min() else {
     expect reply.status() == 409
-    return
+    return none
   }
 
-  sheets = sheets_of(json.parse(reply.body).root())
-  expect sheets.all(sheet => waiting.has((sheet, earliest)))
-  @jobs[reply.int_at("id")] = sheets
+  (id, sheets) = (reply.int_at("id"), sheets_of(json.parse(reply.body).root()))
+  expect waiting.any(job => job.sheets == sheets and job.rank() == first)
+  @jobs[id] = Work { sheets, holder: team }
+  id
 }
 
-fn Model.deliver(edit self, pick: u8, is_whole: Bool) {
-  if @jobs.is_empty() { return }
-  id = @jobs.keys()[Int(pick) % @jobs.size]
-  var sheets = @jobs.swap_remove(id) else panic("it's one of the keys")
-  if not is_whole and sheets.size > 1 { @jobs[id] = sheets.split_off(1) }
-  range = (sheets[0].page, sheets[sheets.size - 1].page)
-  @portions[office.deliver(@team.converter, id, range).int_at("id")] = sheets
+fn Model.take_portion(edit self, team: Int, formats: [Format]) -> Int? {
+  var ranks = Map<Int, (Bool, Moment, Int, Int)>()
+  for id, work in @portions {
+    if work.holder is none and formats.has(work.sheets[0].format) {
+      ranks[id] = planned("/portions/{id}", work).rank()
+    }
+  }
+
+  reply = @teams[team].take_portion(formats)
+  if ranks.is_empty() {
+    expect reply.status() == 409
+    return none
+  }
+
+  id = reply.int_at("id")
+  expect ranks.get(id) == ranks.values().min()
+  @portions[id].holder = team
+  id
 }
 
-fn Model.proofread(edit self, passes: Bool) {
-  if @portions.is_empty() { return }
-  id = @team.take_portion().int_at("id")
-  sheets = @portions.swap_remove(id) else panic("the server handed out an unknown portion")
+fn Model.deliver(edit self, id: Int, is_whole: Bool) {
+  job = @jobs.swap_remove(id) else panic("it's one of the keys")
+  var sheets = copy job.sheets
+  if not is_whole and sheets.size > 1 {
+    @jobs[id] = Work { sheets: sheets.split_off(1), holder: job.holder }
+  }
+
+  reply =
+    office.deliver(@team_of(job).converter, id, (sheets[0].page, sheets[sheets.size - 1].page))
+  @portions[reply.int_at("id")] = Work { sheets, holder: none }
+}
+
+fn Model.judge(edit self, id: Int, passes: Bool) {
+  portion = @portions.swap_remove(id) else panic("it's one of the keys")
   (verdict, body) = if passes { ("pass", "") } else { ("reject", `{"note":"Typos"}`) }
-  expect @team.proofreader.post("/portions/{id}/{verdict}", body).status() == 200
-  if passes { @passed.extend(sheets) }
+  expect @team_of(portion).proofreader.post("/portions/{id}/{verdict}", body).status() == 200
+  if passes { @passed.extend(portion.sheets) }
 }
+
+fn Model.helps(self, work: Planned, order: Order, page: Int) -> Bool {
+  work.sheets.any(sheet => @suits(sheet, order, page))
+}
+
+fn Order.class_at(self) -> Moment { moment(office.march(@wish.day)) }
 
 fn Model.check(self) {
   listed = json.parse(admin().get("/requests").body)
@@ -221,30 +286,37 @@ fn Model.check(self) {
   expect statuses == Map.of(@orders, order => (order.id, @status(order)))
 
   // No page is made twice in one format, and the earliest class is first.
-  queued = queued_sheets()
-  under_way = (@jobs.values() + @portions.values()).flat_map(sheets => copy sheets)
-  every_sheet = queued.map(each => each.0) + under_way + @passed
+  queued = queued_jobs()
+  jobs = @jobs.map((id, work) => planned("/jobs/{id}", work))
+  portions = @portions.map((id, work) => planned("/portions/{id}", work))
+  (under_way, unfinished) = (jobs + portions, queued + jobs + portions)
+  every_sheet = unfinished.flat_map(work => copy work.sheets) + @passed
   expect Set.of(every_sheet).size == every_sheet.size
-  expect queued.map(each => each.1).is_sorted()
+  expect queued.map(job => job.rank()).is_sorted()
 
-  // Each page that a student lacks is under way, or queued in time for their class.
+  // Each page that a student lacks is queued or under way, in time for their class.
   open = @orders.filter(order => @status(order) == "open")
-  var wanted = List<(Order, Int)>()
-  for order in open {
-    for page in @pages_lacking(order) {
-      if under_way.any(sheet => @suits(sheet, order, page)) { continue }
-      wanted.push((order, page))
-      expect queued.any(
-        ((sheet, due)) => @suits(sheet, order, page) and due <= office.march(order.wish.day)
-      )
-    }
+  wanted = open.flat_map(order => @pages_lacking(order).map(page => (copy order, page)))
+  for (order, page) in wanted {
+    expect unfinished.any(work => {
+      @helps(work, order, page) and work.due is some(due) and due <= order.class_at()
+    })
   }
 
-  // And nothing else is queued.
-  for (sheet, due) in queued {
-    expect wanted.any(
-      ((order, page)) => @suits(sheet, order, page) and due == office.march(order.wish.day)
-    )
+  // No work keeps the class of a request that has gone or moved.
+  for work in under_way {
+    expect work.due is none
+      or wanted.any(((order, page)) => @helps(work, order, page) and work.due == order.class_at())
+  }
+
+  // And a page is only queued for someone who can't use any work that's under way.
+  unstarted = wanted.filter(((order, page)) => not under_way.any(work => @helps(work, order, page)))
+  for job in queued {
+    for sheet in job.sheets {
+      expect unstarted.any(
+        ((order, page)) => @suits(sheet, order, page) and job.due == order.class_at()
+      )
+    }
   }
 
   var lacking = Map<Text, Set<(Int, Int)>>()
