@@ -13,16 +13,22 @@ with Keys, KeyChecks = test_keys()
 // A small world, so that requests often overlap. Its pages cross the end of a chapter.
 type Pair = Int where 0 <= it <= 1
 type SmallPage = Int where 9 <= it <= 12
-type ClassDay = Int where 2 <= it <= 4
-type Choice = Int where 1 <= it <= 7  // a bit for each format
-data Wish { edition: Pair, from: SmallPage, to: SmallPage, day: ClassDay }
+type DaysAway = Int where 0 <= it <= 3  // Today's class may be over.
+type Choice = Int where 1 <= it <= 7    // a bit for each format
+data Wish { edition: Pair, from: SmallPage, to: SmallPage, days_away: DaysAway }
+
+table Pause | length: Duration {
+  hours     | 5h
+  day       | 24h
+  weeks     | 24h * 13
+}
 
 type Action =
   | ask(Pair, Wish, Choice)
-  | ask_for_reading(Pair, Choice)
+  | ask_for_reading(Pair, Pair, Choice)
   | cancel(u8)
-  | change_reading(Wish)
-  | replace_reading(Wish)
+  | change_reading(Pair, Wish)
+  | replace_reading(Pair, Wish)
   | take_job(Pair, Choice)
   | deliver(u8, Bool)
   | release_job(u8)
@@ -33,10 +39,24 @@ type Action =
   | convert_everything(Pair)
   | finish_job(Pair)
   | restart
+  | pause(Pause)
 
-type Actions = List<Action> where it.size <= 30
+type Actions = List<Action> where it.size <= 40
 
-fn Wish.range(self) -> (Int, Int) { (min(@from, @to), max(@from, @to)) }
+fn now() -> Moment { Moment.from_ms(scenarios.checkpoint().at) }
+
+// Some of an edition's pages, for a class on a day that's counted from the start of March.
+data Lesson { edition: Int, range: (Int, Int), day: Int }
+
+fn Lesson.class_at(self) -> Moment { office.noon(@day) }
+
+fn Lesson.is_over(self) -> Bool { @class_at() <= now() }
+
+fn Model.lesson(self, wish: Wish) -> Lesson {
+  today = 1 + (now() - (office.noon(1) - 12h)).seconds() / 86_400
+  range = (min(wish.from, wish.to), max(wish.from, wish.to))
+  Lesson { edition: @editions[wish.edition], range, day: today + wish.days_away }
+}
 
 fn formats_in(choice: Choice) -> List<Format> {
   Format.all.filter(format => ((choice >> Int(format)) & 1) == 1)
@@ -50,18 +70,24 @@ data Work { sheets: List<Sheet>, holder: Int? }
 data Order {
   id: Int,
   student: Int,
-  wish: Wish,
+  lesson: Lesson,
   formats: List<Format>,
-  follows_reading: Bool,
+  follows: Int? = none,  // which of the two readings
   ended_as: Text? = none,
+}
+
+// Each is on a different lecturer's syllabus.
+data Reading { class: Class, id: Int, lesson: Lesson }
+
+fn assign(class: Class, lesson: Lesson) -> Reading {
+  Reading { class, id: class.assign(lesson.edition, lesson.range, lesson.day).int_at("id"), lesson }
 }
 
 type Model {
   students: List<TestClient>,
   teams: List<Team>,
-  class: Class,
   editions: List<Int>,
-  reading: (Int, Wish),
+  readings: List<Reading>,
   orders: List<Order> = [],
   jobs: Map<Int, Work> = Map(),
   portions: Map<Int, Work> = Map(),
@@ -69,25 +95,24 @@ type Model {
 }
 
 fn new_model() -> Model {
-  (class, editions) = (office.new_class(), [office.new_edition("1st"), office.new_edition("2nd")])
-  wish = Wish { edition: 0, from: 9, to: 11, day: 3 }
+  editions = [office.new_edition("1st"), office.new_edition("2nd")]
   Model {
     students: [office.join("ann", :student), office.join("bo", :student)],
     teams: [office.hire_team(), office.hire_team()],
-    reading: (class.assign(editions[0], wish.range(), wish.day).int_at("id"), wish),
-    class,
+    readings: [
+      assign(office.new_class("lee"), Lesson { edition: editions[0], range: (9, 11), day: 3 }),
+      assign(office.new_class("max"), Lesson { edition: editions[0], range: (10, 12), day: 2 }),
+    ],
     editions: copy editions[..],
   }
 }
 
 fn Model.suits(self, sheet: Sheet, order: Order, page: Int) -> Bool {
-  sheet.edition == @editions[order.wish.edition]
-    and sheet.page == page
-    and order.formats.has(sheet.format)
+  sheet.edition == order.lesson.edition and sheet.page == page and order.formats.has(sheet.format)
 }
 
 fn Model.pages_lacking(self, order: Order) -> List<Int> {
-  (first, last) = order.wish.range()
+  (first, last) = order.lesson.range
   [9, 10, 11, 12].filter(page => {
     first <= page <= last and not @passed.any(sheet => @suits(sheet, order, page))
   })
@@ -141,53 +166,30 @@ fn Model.portions_in_hand(self) -> List<Int> {
 fn Model.act(edit self, action: Action) {
   match action {
     :ask(student, wish, choice) => {
-      formats = formats_in(choice)
-      reply =
-        office.ask(@students[student], @editions[wish.edition], wish.range(), formats, wish.day)
-      @orders.push(Order { id: reply.int_at("id"), student, wish, formats, follows_reading: false })
+      (lesson, formats) = (@lesson(wish), formats_in(choice))
+      reply = office.ask(@students[student], lesson.edition, lesson.range, formats, lesson.day)
+      expect reply.status() == if lesson.is_over() { 400 } else { 201 }
+      if lesson.is_over() { return }
+      @orders.push(Order { id: reply.int_at("id"), student, lesson, formats })
     }
-    :ask_for_reading(student, choice) => {
-      formats = formats_in(choice)
-      reply = office.ask_for_reading(@students[student], @reading.0, formats)
-      if @orders.any(order => order.student == student and order.follows_reading) {
+    :ask_for_reading(student, which, choice) => {
+      (lesson, formats) = (@readings[which].lesson, formats_in(choice))
+      reply = office.ask_for_reading(@students[student], @readings[which].id, formats)
+      if @orders.any(order => order.student == student and order.follows == which) {
         expect reply.status() == 409
         return
       }
 
-      @orders.push(Order {
-        id: reply.int_at("id"),
-        student,
-        wish: @reading.1,
-        formats,
-        follows_reading: true,
-      })
+      @orders.push(Order { id: reply.int_at("id"), student, lesson, formats, follows: which })
     }
     :cancel(pick) => if not @orders.is_empty() {
       edit order = @orders[Int(pick) % @orders.size]
       expect office.cancel(@students[order.student], order.id).status() == 200
       order.ended_as = "canceled"
-      order.follows_reading = false
+      order.follows = none
     }
-    :change_reading(wish) => {
-      body = office.assignment(@editions[wish.edition], wish.range(), wish.day)
-      expect @class.lecturer.patch("/readings/{@reading.0}", body).status() == 200
-      @reading.1 = wish
-      for edit order in @orders {
-        if order.follows_reading { order.wish = wish }
-      }
-    }
-    :replace_reading(wish) => {
-      expect @class.lecturer.delete("/readings/{@reading.0}").status() == 204
-      for at in 0..@orders.size {
-        if @orders[at].follows_reading and @status(@orders[at]) == "open" {
-          @orders[at].ended_as = "withdrawn"
-        }
-
-        @orders[at].follows_reading = false
-      }
-
-      @reading = (@class.assign(@editions[wish.edition], wish.range(), wish.day).int_at("id"), wish)
-    }
+    :change_reading(which, wish) => @change_reading(which, @lesson(wish))
+    :replace_reading(which, wish) => @replace_reading(which, @lesson(wish))
     :take_job(team, choice) => _ = @take_job(team, formats_in(choice))
     :deliver(pick, is_whole) => if one_of(@jobs.keys(), pick) is some(id) { @deliver(id, is_whole) }
     :release_job(pick) => if one_of(@jobs.keys(), pick) is some(id) {
@@ -215,7 +217,34 @@ fn Model.act(edit self, action: Action) {
       kill()
       start([])
     }
+    :pause(pause) => scenarios.move_clock(pause.length)
   }
+}
+
+fn Model.change_reading(edit self, which: Int, lesson: Lesson) {
+  edit reading = @readings[which]
+  body = office.assignment(lesson.edition, lesson.range, lesson.day)
+  reply = reading.class.lecturer.patch("/readings/{reading.id}", body)
+  expect reply.status() == if lesson.is_over() { 400 } else { 200 }
+  if lesson.is_over() { return }
+
+  reading.lesson = lesson
+  for edit order in @orders {
+    if order.follows == which { order.lesson = lesson }
+  }
+}
+
+fn Model.replace_reading(edit self, which: Int, lesson: Lesson) {
+  if lesson.is_over() { return }
+  Reading { class, id, .. } = @readings[which]
+  expect class.lecturer.delete("/readings/{id}").status() == 204
+  for at in 0..@orders.size {
+    if @orders[at].follows != which { continue }
+    if @status(@orders[at]) == "open" { @orders[at].ended_as = "withdrawn" }
+    @orders[at].follows = none
+  }
+
+  @readings[which] = assign(class, lesson)
 }
 
 // The dues that these two go by have been checked since the last action.
@@ -276,7 +305,7 @@ fn Model.helps(self, work: Planned, order: Order, page: Int) -> Bool {
   work.sheets.any(sheet => @suits(sheet, order, page))
 }
 
-fn Order.class_at(self) -> Moment { moment(office.march(@wish.day)) }
+fn Order.class_at(self) -> Moment { @lesson.class_at() }
 
 fn Model.check(self) {
   listed = json.parse(admin().get("/requests").body)
@@ -322,7 +351,7 @@ fn Model.check(self) {
   var lacking = Map<Text, Set<(Int, Int)>>()
   for order in open {
     edit own = lacking.get_or_insert(["ann", "bo"][order.student], Set())
-    for page in @pages_lacking(order) { own.add((order.wish.edition, page)) }
+    for page in @pages_lacking(order) { own.add((order.lesson.edition, page)) }
   }
 
   report = json.parse(admin().get("/reports/students").body)

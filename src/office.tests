@@ -2,6 +2,7 @@
 // and a clock that starts on 2027-03-01, just after 09:00.
 import json
 import keys { FakeKeys }
+import time
 import server/db { Schema }
 import server/scenarios { Reply, TestClient, as_user }
 import server/test_db
@@ -42,8 +43,13 @@ pub fn new_edition(label: Str = "1st") -> Int {
     .int_at("id")
 }
 
-// Noon on a day of March 2027.
-pub fn march(day: Int) -> Text { "2027-03-{day.zero_pad(2)}T12:00:00.000Z" }
+// Noon on a day of March 2027. Days after the 31st run on into the next months.
+pub fn noon(day: Int) -> Moment {
+  first = time.parse("2027-03-01T12:00:00Z") else panic("it's in RFC 3339")
+  first + 24h * (day - 1)
+}
+
+pub fn march(day: Int) -> Text { time.format(noon(day)) }
 
 pub fn ask(
   student: TestClient,
