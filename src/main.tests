@@ -4,6 +4,7 @@ import json
 import keys { KeyChecks }
 import time
 import server/scenarios { TestClient, kill, start }
+import ./access { Role }
 import ./office { Class, Team, admin, test_keys, with_server }
 import ./pages { Format }
 
@@ -91,7 +92,8 @@ type Model {
   orders: List<Order> = [],
   jobs: Map<Int, Work> = Map(),
   portions: Map<Int, Work> = Map(),
-  passed: List<Sheet> = [],
+  passed: Map<Sheet, Moment> = Map(),
+  first_jobs: Map<Format, Moment> = Map(),
 }
 
 fn new_model() -> Model {
@@ -114,7 +116,7 @@ fn Model.suits(self, sheet: Sheet, order: Order, page: Int) -> Bool {
 fn Model.pages_lacking(self, order: Order) -> List<Int> {
   (first, last) = order.lesson.range
   [9, 10, 11, 12].filter(page => {
-    first <= page <= last and not @passed.any(sheet => @suits(sheet, order, page))
+    first <= page <= last and not @passed.any((sheet, _) => @suits(sheet, order, page))
   })
 }
 
@@ -258,6 +260,7 @@ fn Model.take_job(edit self, team: Int, formats: [Format]) -> Int? {
 
   (id, sheets) = (reply.int_at("id"), sheets_of(json.parse(reply.body).root()))
   expect waiting.any(job => job.sheets == sheets and job.rank() == first)
+  _ = @first_jobs.get_or_insert(sheets[0].format, moment(reply.text_at("taken_at")))
   @jobs[id] = Work { sheets, holder: team }
   id
 }
@@ -298,7 +301,8 @@ fn Model.judge(edit self, id: Int, passes: Bool) {
   portion = @portions.swap_remove(id) else panic("it's one of the keys")
   (verdict, body) = if passes { ("pass", "") } else { ("reject", `{"note":"Typos"}`) }
   expect @team_of(portion).proofreader.post("/portions/{id}/{verdict}", body).status() == 200
-  if passes { @passed.extend(portion.sheets) }
+  if not passes { return }
+  for sheet in portion.sheets { @passed[sheet] = now() }
 }
 
 fn Model.helps(self, work: Planned, order: Order, page: Int) -> Bool {
@@ -319,7 +323,7 @@ fn Model.check(self) {
   jobs = @jobs.map((id, work) => planned("/jobs/{id}", work))
   portions = @portions.map((id, work) => planned("/portions/{id}", work))
   (under_way, unfinished) = (jobs + portions, queued + jobs + portions)
-  every_sheet = unfinished.flat_map(work => copy work.sheets) + @passed
+  every_sheet = unfinished.flat_map(work => copy work.sheets) + @passed.keys()
   expect Set.of(every_sheet).size == every_sheet.size
   expect queued.map(job => job.rank()).is_sorted()
 
@@ -348,17 +352,127 @@ fn Model.check(self) {
     }
   }
 
-  var lacking = Map<Text, Set<(Int, Int)>>()
-  for order in open {
-    edit own = lacking.get_or_insert(["ann", "bo"][order.student], Set())
-    for page in @pages_lacking(order) { own.add((order.lesson.edition, page)) }
+  @check_reports(open, @backlog(queued, jobs, portions))
+}
+
+// ## The reports
+
+// An unfinished sheet, and the work that it's part of.
+data Pending { sheet: Sheet, due: Moment?, held_by: Role? }
+
+fn Model.backlog(self, queued: [Planned], jobs: [Planned], portions: [Planned]) -> List<Pending> {
+  being_read = @portions_in_hand().flat_map(id => copy @portions[id].sheets)
+  being_made = jobs.flat_map(job => copy job.sheets)
+  (queued + jobs + portions).flat_map(work => work.sheets.map(sheet => {
+    var held_by: Role? = none
+    if being_made.has(sheet) { held_by = :converter }
+    if being_read.has(sheet) { held_by = :proofreader }
+    Pending { sheet, due: work.due, held_by }
+  }))
+}
+
+fn Pending.turn(self) -> (Bool, Moment, Int, Bool) {
+  is_in_second_chapter = @sheet.page >= 11
+  (@due is none, @due else Moment.epoch(), @sheet.edition, is_in_second_chapter)
+}
+
+// The server shows the class of a job, but not of each of its pages. That's no earlier than the
+// job's, and no later than the class of someone who has no other way to get the page.
+fn Model.with_latest_due(self, own: Pending, open: [Order], backlog: [Pending]) -> Pending {
+  if own.held_by != :converter { return own }
+  page = own.sheet.page
+  depending = open.filter(order => {
+    @pages_lacking(order).has(page)
+      and backlog.filter(other => @suits(other.sheet, order, page)) == [own]
+  })
+
+  Pending { ..own, due: depending.map(order => order.class_at()).min() }
+}
+
+data Rate { pages: Int, seconds: Int }
+
+const never_done = Int.max_value()
+
+fn seconds_for(own: Pending, backlog: [Pending], rates: [Rate]) -> Int {
+  Rate { pages, seconds } = rates[Int(own.sheet.format)]
+  if pages == 0 { return never_done }
+  ahead = backlog.count(other => {
+    other.sheet.format == own.sheet.format
+      and (other.held_by is not none
+        or (own.held_by != :proofreader and other.turn() <= own.turn()))
+  })
+
+  (ahead * seconds).ceil_div(pages)
+}
+
+// An order waits for its slowest page, and a page for its quickest sheet.
+fn Model.wait_of(self, order: Order, backlog: [Pending], wait_for: fn(Pending) -> Int) -> Int {
+  waits = @pages_lacking(order).map(page => {
+    backlog.filter(each => @suits(each.sheet, order, page)).map(wait_for).min() else never_done
+  })
+
+  waits.max() else panic("an open order lacks a page")
+}
+
+// The report was made between `began` and `ended`.
+fn Model.checked_rate(self, line: json.Node, began: Moment, ended: Moment) -> Rate {
+  format = line.at("format").decode<Format>()
+  pages = @passed.count((sheet, at) => sheet.format == format and ended - at <= 24h * 14)
+  expect line.at("pages_passed").int() == pages
+
+  seconds = (line.at("days").float() * 86_400.0).round().to_int() else panic("it's finite")
+  (period, since) = (Duration.from_seconds(seconds), @first_jobs.get(format) else ended)
+  expect (began - since).clamp(24h, 24h * 14) <= period < (ended - since).clamp(24h, 24h * 14) + 1s
+  Rate { pages, seconds }
+}
+
+fn Model.check_reports(self, open: [Order], backlog: [Pending]) {
+  began = now()
+  report = json.parse(admin().get("/reports/readings").body)
+  ended = now() + 1ms  // The scene's clock leaves out microseconds.
+  rates = report.at("pace").items().map(line => @checked_rate(line, began, ended))
+
+  lines = report.at("readings").items().list()
+  by_class = open.sorted_by(order => (order.class_at(), order.id))
+  expect lines.map(line => line.at("id").int()) == by_class.map(order => order.id)
+
+  var late = List<Order>()
+  for at, order in by_class {
+    least = @wait_of(order, backlog, own => seconds_for(own, backlog, rates))
+    most = @wait_of(order, backlog, own => {
+      seconds_for(@with_latest_due(own, open, backlog), backlog, rates)
+    })
+
+    expected_at = lines[at].at("expected_at").opt_text().map(text => moment(text))
+    expect (expected_at is none) == (least == never_done)
+    if expected_at is some(ready_at) {
+      expect began + Duration.from_seconds(least) <= ready_at <= ended + Duration.from_seconds(most)
+    }
+
+    is_late = not (expected_at is some(ready_at) and ready_at <= order.class_at())
+    expect lines[at].at("is_late").bool() == is_late
+    expect lines[at].at("remaining_pages").int() == @pages_lacking(order).size
+    if is_late { late.push(order) }
   }
 
-  report = json.parse(admin().get("/reports/students").body)
-  remaining = report.at("students")
-    .items()
-    .map(line => (line.at("name").text(), line.at("remaining_pages").int()))
-  expect remaining.sorted() == lacking.map((name, own) => (copy name, own.size)).sorted()
+  only_late = json.parse(admin().get("/reports/readings?is_late=true").body).at("readings").items()
+  expect only_late.map(line => line.at("id").int()) == late.map(order => order.id)
+  @check_students(by_class, late)
+}
+
+fn Model.check_students(self, open: [Order], late: [Order]) {
+  lines = json.parse(admin().get("/reports/students").body).at("students").items().list()
+  by_student = open.group_by(order => order.student)
+  expect lines.size == by_student.size
+  for at, student in by_student.keys() {
+    (line, own) = (lines[at], by_student[student])
+    lacking = own.flat_map(order => @pages_lacking(order).map(page => (order.lesson.edition, page)))
+    expect line.at("name").text() == ["ann", "bo"][student]
+    expect line.at("open_requests").int() == own.size
+    expect line.at("late_requests").int() == late.count(order => order.student == student)
+    expect line.at("remaining_pages").int() == Set.of(lacking).size
+    expect moment(line.at("next_class_at").text()) == own[0].class_at()
+  }
 }
 
 test "the server agrees with a plain model" (actions: Actions) {
