@@ -5,6 +5,7 @@
 - **Are overlapping requests one job even if their classes are on different days?** Here their shared pages are made once, but a job ends where the class time changes. Otherwise next month's pages would go ahead of someone else's class next week.
 - **What is "the staff's current pace"?** Here it's measured: the pages of each format that passed proofreading in the last 14 days. Nobody enters hours or holidays.
 - **Who may order what?** The spec has no enrollment, so any student may order from any syllabus or edition. The class time of an order that isn't on a syllabus is taken on trust.
+- **Is it private that anyone has made a request?** Here it's private who asked for what, but not that somebody did. Request ids count everyone's requests, so a student can tell how many came between two of theirs. A page that's ready at once was made for someone else. Converters and proofreaders see pages and class times, from which they could work out the course.
 
 ## Rules that must always hold
 1. My request is filled only when every page has passed proofreading, in my edition and in a format that I accept.
