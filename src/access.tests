@@ -3,27 +3,37 @@ import server/access_test { Customer }
 import server/request_search
 import server/scenarios
 import ./office { admin, ask, join, test_keys, with_server }
+import ./pages { Format }
 
 with scenarios
 with Keys, KeyChecks = test_keys()
 
-// Takes one student's requests through every stage.
+// Takes one student's requests through every stage, and leaves work at each. The queue decides who
+// gets which job, so the jobs have the same pages, and a delivery that's replayed fits any of them.
 fn set_up_student(name: Str) -> Customer {
-  (student, edition) = (join(name, :student), office.new_edition("{name.size}{name[..1]}"))
-  (class, team) = (office.new_class(), office.hire_team())
-  reading = class.assign(edition, (9, 22), 9).int_at("id")
-  request = office.ask_for_reading(student, reading, [:braille]).int_at("id")
-  _ = ask(student, edition, (1, 2), [:audio], 20)
-  _ = student.get("/requests/{request}/portions/{team.finish_next([:braille])}/file")
+  (student, class, team) = (join(name, :student), office.new_class(), office.hire_team())
+
+  // A student requests a reading once, so it takes three to try that in each format.
+  classmates = [join("{name} two", :student), join("{name} three", :student)]
+  editions = List.filled_by(5, at => office.new_edition("{name.size}{name[..1]}{at}"))
+  readings = Format.all.map(_ => class.assign(editions[0], (9, 10), 9).int_at("id"))
+  for format in Format.all {
+    request = office.ask_for_reading(student, readings[Int(format)], [format]).int_at("id")
+    _ = student.get("/requests/{request}/portions/{team.finish_next([format])}/file")
+    for edition in editions[1..] { _ = ask(student, edition, (9, 10), [format], 20) }
+    for _ in 0..2 { _ = team.convert_next([format]) }
+  }
+
+  // Only this one's jobs have other pages, and they're at the back of the queue.
+  _ = ask(student, editions[0], (9, 22), [:braille], 25)
   _ = student.get("/requests?after={student.get("/requests?limit=1").text_at("next")}")
-  _ = team.convert_next([:braille])
   _ = team.take_portion()
-  _ = office.take_next(team.converter, [:braille])
-  _ = class.lecturer.patch("/readings/{reading}", office.assignment(edition, (9, 21), 8))
+  _ = office.take_next(team.converter)
+  _ = class.lecturer.patch("/readings/{readings[0]}", office.assignment(editions[0], (10, 10), 8))
 
   others = [class.lecturer, team.converter, team.proofreader]
   Customer {
-    people: [student],
+    people: [student] + classmates,
     staff: [admin()] + others,
     staff_only: [
       "/accounts/*",
@@ -48,7 +58,7 @@ test "each route keeps students apart" {
   ])
 }
 
-// A search takes half a minute, and the library's own Seed would have a thorough run make 128.
+// A search takes a minute, and the library's own Seed would have a thorough run make 128.
 type Seed = u8 where it < 8
 
 test "no generated request breaks a rule or gets a 500" (seed: Seed) {
