@@ -1,6 +1,7 @@
 # Notes
 
 ## Open questions about the spec
+- **Should a student be moved to a slower format because its work began first?** Here they are, and it's a known gap in rule 5. Say Ann accepts audio or braille, both are queued for later classes, and she's on time by the audio. If the braille is taken first, it takes her class and the audio goes back to its own. That can make her late, or someone whose braille is now behind hers. The forecast doesn't foresee such a move, though it shows the result at once. Hurrying both formats would protect Ann, at the cost of others in both lines.
 - **May one request be filled in several formats?** The spec asks that every page be in "a format that the student accepts", so here it may. A student who wants just one format lists just one.
 - **Are overlapping requests one job even if their classes are on different days?** Here their shared pages are made once, but a job ends where the class time changes. Otherwise next month's pages would go ahead of someone else's class next week.
 - **What is "the staff's current pace"?** Here it's measured: the pages of each format that passed proofreading in the last 14 days. Nobody enters hours or holidays.

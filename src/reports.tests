@@ -133,6 +133,25 @@ test "one urgent page takes its whole portion ahead of other readings" {
   })
 }
 
+// The forecast doesn't foresee this. It's among the open questions in NOTES.md.
+test "a reading turns late as soon as it comes to depend on a slower format" {
+  with_server(() => {
+    (team, edition, bo) = (hire_team(), new_edition(), join("bo", :student))
+    _ = ask(bo, edition, (21, 30), [:audio], 2)
+    _ = ask(bo, edition, (30, 30), [:braille], 2)
+    for _ in 0..2 { _ = team.finish_next() }
+
+    // Ann counts on Bo's audio, until his braille is begun first.
+    _ = ask(join("ann", :student), edition, (1, 10), [:audio, :braille], 3)
+    for format in [pages.Format.audio, :braille] { _ = ask(bo, edition, (1, 10), [format], 20) }
+    _ = ask(bo, new_edition("2nd"), (1, 20), [:audio], 9)
+    expect outlook()[0] == "ann 10 on time 03-02"
+
+    _ = office.take_next(team.converter, [:braille])
+    expect outlook()[0] == "ann 10 late 03-04"
+  })
+}
+
 // The rest of this file knows nothing of how the forecast is made. It has the staff do the work
 // that the server hands them, and times that.
 type Pair = Int where 0 <= it <= 1
