@@ -30,5 +30,5 @@
 - Any request can be canceled. Its student can still download the passed portions that match it. A portion is downloaded whole, even if the request covers only part of it.
 - A student's remaining pages are those that haven't passed. A page that two of their requests lack counts once.
 - Pace is measured from a format's first job if that was under 14 days ago, but over at least one day. If no page of a format has passed in that time, a reading that depends on it is late, and has no expected time.
-- The forecast treats each format as its own line. Work in someone's hands holds up all of the rest, with no credit for the time already spent on it, and the rest follows by class. A page that's being converted is still expected after those for earlier classes, since they're proofread first. A chapter's pages for one class are expected together.
+- The forecast treats each format as its own line. Work in someone's hands holds up all of the rest, with no credit for the time already spent on it, and the rest follows in the order that it's handed out. A page that's being converted is still expected after those for earlier classes, since they're proofread first. A chapter's pages for one class are expected together.
 - An edition has at most 10,000 pages, and a file at most 32 MiB. A student can't add a request that would take them past 1,000 open requests or 100,000 open pages.

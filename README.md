@@ -62,11 +62,17 @@ Every call but `GET /healthz` needs a bearer token. The formats are `text`, `aud
 | `GET /reports/readings?is_late=&student_id=` | coordinator | The pace in each format, and when each open request is expected |
 
 ## What's proved, checked and tested
-**Proved,** of the functions that make the decisions (src/pages.stet, src/plan.stet and src/forecast.stet). Loading their inputs, saving their answers and writing the replies are only tested.
-- A request counts as filled exactly when each of its pages has passed in a format that it accepts.
-- An edition's plan gives every request that it's passed each of its pages, in an accepted format: either already passed, or wanted no later than that class. That holds whichever other requests have gone.
+The rules' numbers are those in NOTES.md.
+
+**Proved,** of the functions that make the decisions (src/pages.stet, src/plan.stet, src/forecast.stet and src/reports.stet). The proofs stop at SQL and at the routes: loading these functions' inputs, saving their answers, and filtering and writing the replies are only tested.
+- Rule 1. A request counts as filled exactly when each of its pages has passed in a format that it accepts.
+- Rules 3 and 4. An edition's plan gives every request that it's passed each of its pages, in an accepted format: either already passed, or wanted no later than that class. That holds whichever other requests have gone.
 - A plan only wants a page for the class of someone who still lacks it, and only starts a new format for someone who can't use work that's already begun.
-- Given when each page is expected, a reading is called late exactly when one of its pages would miss the class in every accepted format. The time for a number of pages is never less than the pace allows. Measuring the pace and counting the pages ahead are only tested.
+- Rule 5. From the rows that it has loaded, the report shows a reading as late exactly when one of its pages would miss the class in every accepted format. That is, at the pace, the staff wouldn't get through that page and those ahead of it in time. The pages ahead are just those that NOTES.md describes, and include all of its format's work for earlier classes unless a proofreader already has the page.
+- A reading's `expected_at` is the first second by which that's done for all of its pages, and is missing only if that's never, or after the year 9999. The reports leave out no open request and no student who has one, and each student's `late_requests` counts their late readings.
+- The pace's period runs from a format's first job, is from 1 to 14 days, and is rounded up to a second. Finding that job and counting the pages that passed are only tested.
+
+The claims on lateness assume that a page has one row in a format, which the database checks, and that no class is after the year 9999, which the routes do. They're about the queue as it stands. That the staff are really handed work in the forecast's order is only tested, with requests in one format, and NOTES.md opens with a case in which the queue changes under it.
 
 **Checked by the database at every commit** (src/database.stet), whichever route or copy of the server writes:
 - A page has at most one row in a format, so it can't be queued twice.
@@ -74,6 +80,12 @@ Every call but `GET /healthz` needs a bearer token. The formats are `text`, `aud
 - Each page of an open request has passed, or is queued or under way for a class no later than its own.
 - A request for a reading has that reading's edition, pages and class, unless it's canceled.
 
-**Only tested:** merging pages into jobs and handing them out in order, choosing the fewest formats, the reports, and who can reach what. The tests compare the server with a plain model, race its callers, crash it during a verdict, and run the largest inputs through the built program.
+**Only tested:**
+- Rule 4: merging pages into jobs, handing out jobs and portions in order, and the class that work under way shows. A plain model (src/main.tests) checks those and both reports after each generated action, with two students, two syllabuses, two converters, two proofreaders and weeks passing.
+- Rule 5 in practice. Staff work off generated requests as the server hands them out, and have to finish each by its `expected_at`, whether converters or proofreaders set the pace (src/reports.tests).
+- Rule 6. Every route is tried by another student, and the request routes by each other role (src/access.tests). Scenes are also played twice and compared byte for byte (src/privacy.tests): for a lecturer, with and without requests for their readings; for converters and proofreaders, with different students asking; and for a student, with a classmate asking for different pages. How long a reply takes isn't compared.
+- Choosing the fewest formats, and the counts of remaining pages.
+
+Other tests race the server's callers, crash it during a verdict, search for requests that break a rule or get a 500, and run the largest inputs through the built program.
 
 Changes to the schedule take turns on one lock. With a term's work (2,000 requests of 60 pages) a request took about 3 ms, and a report about 0.1 s.
