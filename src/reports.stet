@@ -2,7 +2,6 @@
 // late.
 part lateness
 
-import arrays
 import format { Flat }
 import json { Json }
 import sql { Row }
@@ -65,8 +64,12 @@ fn load(edit tx: Tx, coordinator: Coordinator) -> Workload {
         and page.number between request.first_page and request.last_page)
     """)
 
-  formats = [Format.text, :audio, :braille]
-  paces = arrays.map(formats, each => measure_pace(edit tx, coordinator, each, now))
+  paces = [
+    measure_pace(edit tx, coordinator, :text, now),
+    measure_pace(edit tx, coordinator, :audio, now),
+    measure_pace(edit tx, coordinator, :braille, now),
+  ]
+
   Workload { now, paces, open, unfinished, passed }
 }
 
