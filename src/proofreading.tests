@@ -74,6 +74,22 @@ test "proofreaders get the earliest class first, and what nobody needs last" {
   })
 }
 
+test "a delivered portion keeps a student's class when someone else queues another format" {
+  with_server(() => {
+    (ann, bo, team, edition) =
+      (join("ann", :student), join("bo", :student), hire_team(), new_edition())
+    _ = ask(bo, edition, (11, 20), [:braille], 9)
+    _ = ask(bo, edition, (1, 10), [:braille], 30)
+    (_, id) = (team.convert_next(), team.convert_next())
+
+    // Ann's braille only has to be proofread, and nobody has begun Cy's text.
+    _ = ask(ann, edition, (1, 10), [:text, :braille], 3)
+    _ = ask(join("cy", :student), edition, (1, 10), [:text], 2)
+    expect admin().get("/portions/{id}").text_at("needed_by") == office.march(3)
+    expect team.pass_next() == id and statuses(ann) == ["filled"]
+  })
+}
+
 test "only the proofreader who holds a portion judges it" {
   with_server(() => {
     team = hire_team()
