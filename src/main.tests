@@ -327,11 +327,14 @@ fn Model.check(self) {
   expect Set.of(every_sheet).size == every_sheet.size
   expect queued.map(job => job.rank()).is_sorted()
 
-  // Each page that a student lacks is queued or under way, in time for their class.
+  // Each page that a student lacks is queued or under way, in time for their class. If they can use
+  // work that's under way, they aren't left waiting for the queue.
   open = @orders.filter(order => @status(order) == "open")
   wanted = open.flat_map(order => @pages_lacking(order).map(page => (copy order, page)))
   for (order, page) in wanted {
-    expect unfinished.any(work => {
+    is_begun = under_way.any(work => @helps(work, order, page))
+    awaited = if is_begun { under_way } else { queued }
+    expect awaited.any(work => {
       @helps(work, order, page) and work.due is some(due) and due <= order.class_at()
     })
   }

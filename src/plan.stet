@@ -11,11 +11,20 @@ pub type Deadlines = ByFormat<Moment>
 // For each format, how many pages of a chapter are going to exist in it whatever is planned.
 type Habit = [Int; 3]
 
-// Whether the page is finished for this student, or wanted in time for their class.
+// Whether this student has nothing better to count on than `format`. Work that has been started is
+// better than any that hasn't.
+spec fn may_wait_for(need: Need, progress: Progress, format: Format) -> Bool {
+  is_started(progress, format) or every other in need.formats { not is_started(progress, other) }
+}
+
+// Whether the page is finished for this student, or work that they may wait for is wanted in time
+// for their class.
 spec fn serves(deadlines: Deadlines, progress: Progress, need: Need) -> Bool {
   any format in need.formats {
     progress.get(format) == some(:passed)
-      or (deadlines.get(format) is some(due) and due <= need.class_at)
+      or (may_wait_for(need, progress, format)
+        and deadlines.get(format) is some(due)
+        and due <= need.class_at)
   }
 }
 
@@ -25,8 +34,7 @@ spec fn is_reason(need: Need, progress: Progress, format: Format, due: Moment) -
   need.formats.has(format)
     and need.class_at == due
     and (every other in need.formats { progress.get(other) != some(:passed) })
-    and (is_started(progress, format)
-      or every other in need.formats { not is_started(progress, other) })
+    and may_wait_for(need, progress, format)
 }
 
 // Returns the deadlines of each page. `needs` should have the earliest class first, so that a later
@@ -34,7 +42,8 @@ spec fn is_reason(need: Need, progress: Progress, format: Format, due: Moment) -
 pub fn plan(needs: [Need], pages: [Progress], chapters: [Int]) -> List<Deadlines> {
   claim result.size == pages.size
 
-  // No student is left without a page, or has it scheduled for after their class.
+  // No student is left without a page, or has it scheduled for after their class. If it has been
+  // started in a format that they accept, it's such work that has their class.
   claim every at in 0..pages.size {
     every need in needs {
       if need.first_page <= at + 1 <= need.last_page { serves(result[at], pages[at], need) }
