@@ -67,6 +67,7 @@ The rules' numbers are those in NOTES.md.
 **Proved,** of the functions that make the decisions (src/pages.stet, src/plan.stet, src/forecast.stet and src/reports.stet). The proofs stop at SQL and at the routes: loading these functions' inputs, saving their answers, and filtering and writing the replies are only tested.
 - Rule 1. A request counts as filled exactly when each of its pages has passed in a format that it accepts.
 - Rules 3 and 4. An edition's plan gives every request that it's passed each of its pages, in an accepted format: either already passed, or wanted no later than that class. That holds whichever other requests have gone.
+- If a page has been begun in a format that a student accepts, it's begun work that is wanted by their class, whatever others have queued.
 - A plan only wants a page for the class of someone who still lacks it, and only starts a new format for someone who can't use work that's already begun.
 - Rule 5. From the rows that it has loaded, the report shows a reading as late exactly when one of its pages would miss the class in every accepted format. That is, at the pace, the staff wouldn't get through that page and those ahead of it in time. The pages ahead are just those that NOTES.md describes, and include all of its format's work for earlier classes unless a proofreader already has the page.
 - A reading's `expected_at` is the first second by which that's done for all of its pages, and is missing only if that's never, or after the year 9999. The reports leave out no open request and no student who has one, and each student's `late_requests` counts their late readings.

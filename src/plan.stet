@@ -82,13 +82,15 @@ fn plan_page(needs: [Need], page: Int, progress: Progress, habit: Habit) -> Dead
   var deadlines = Deadlines {}
   for need in needs {
     if not need.covers(page) or is_ready(progress, need.formats) { continue }
-    if need.formats.any(format => deadlines.get(format) is some(due) and due <= need.class_at) {
-      continue
-    }
+    started = furthest_along(progress, need.formats)
+    is_served = need.formats.any(format => {
+      (started is none or is_started(progress, format))
+        and deadlines.get(format) is some(due)
+        and due <= need.class_at
+    })
 
-    format = furthest_along(progress, need.formats)
-      else need.formats.first_where(format => to_queue.has(format))
-      else never
+    if is_served { continue }
+    format = started else need.formats.first_where(format => to_queue.has(format)) else never
     deadlines.set(format, need.class_at)
   }
 
