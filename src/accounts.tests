@@ -1,5 +1,6 @@
 import keys { KeyChecks }
-import server/scenarios { anonymous }
+import tasks
+import server/scenarios { Reply, TestClient, anonymous }
 import ./office { admin, join, test_keys, with_server }
 
 with scenarios
@@ -15,6 +16,26 @@ test "only coordinators hand out tokens, and a new token ends the last one" {
     expect join("cora", :coordinator).post("/accounts/2/token", "").status() == 201
     expect ann.post("/accounts/2/token", "").status() == 401
     expect admin().post("/accounts/99/token", "").status() == 404
+  })
+}
+
+// Begins a call, and has the admin replace its caller's token before all of its body has arrived.
+// The body takes only a second, since the library signs in again after a longer one.
+fn while_dismissed(account_id: Int, caller: TestClient, call: fn(TestClient) -> Reply) -> Int {
+  statuses = tasks.map_index(2, i => {
+    if i == 0 { return call(caller.with_slow_body(1s)).status() }
+    scenarios.wait(500ms)
+    admin().post("/accounts/{account_id}/token", "").status()
+  })
+
+  expect statuses[1] == 201
+  statuses[0]
+}
+
+test "a dismissed coordinator can't get a new token by a call that they had begun" {
+  with_server(() => {
+    (id, cora) = office.add_account("cora", :coordinator)
+    expect while_dismissed(id, cora, slow => slow.post("/accounts/{id}/token", "\{}")) == 401
   })
 }
 
