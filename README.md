@@ -89,4 +89,4 @@ The claims on lateness assume that a page has one row in a format, which the dat
 
 Other tests race the server's callers, crash it during a verdict, search for requests that break a rule or get a 500, and run the largest inputs through the built program.
 
-Changes to the schedule take turns on one lock. With a term's work (2,000 requests of 60 pages) a request took about 3 ms, and a report about 0.1 s.
+All changes take turns on one lock. With a term's work (2,000 requests of 60 pages) a request took about 3 ms, and a report about 0.1 s.

@@ -99,6 +99,21 @@ pub fn sign_in(request: http.SignInRequest, admin_token: keys.Key) -> auth.SignI
   })
 }
 
+// ## Taking turns
+// Changes take turns, across all copies of the server. A handler waits for its turn before it reads
+// any row that can change, so what it has checked is still true when it commits.
+
+type Turns {}
+Turns is tables.Shared { name = "turn" }
+
+// Shows that this transaction holds the lock. No table can be written without one.
+pub check Turn {}
+
+pub fn wait_for_turn(edit tx: Tx) -> Turn {
+  _ = row.required(tx.one<Int>("select id from {Turns.rows()} for update"))
+  Turn {}
+}
+
 // ## Tables
 
 pub type Accounts {}
@@ -108,7 +123,11 @@ Accounts is tables.Shared {
   fixed = ["role"]
 }
 
-pub fn accounts(_: Coordinator) -> sql.Writable<Accounts, sql.Everyone> { Accounts.rows() }
+pub fn accounts(_: Coordinator) -> sql.Rows<Accounts> { Accounts.rows().read_only() }
+
+pub fn editable_accounts(_: Turn, _: Coordinator) -> sql.Writable<Accounts, sql.Everyone> {
+  Accounts.rows()
+}
 
 pub type Editions {}
 Editions is tables.Shared { name = "edition" }
@@ -120,7 +139,9 @@ pub Editions is row_ids.Table {
 
 pub fn editions() -> sql.Rows<Editions> { Editions.rows().read_only() }
 
-pub fn editable_editions(_: Teacher) -> sql.Writable<Editions, sql.Everyone> { Editions.rows() }
+pub fn editable_editions(_: Turn, _: Teacher) -> sql.Writable<Editions, sql.Everyone> {
+  Editions.rows()
+}
 
 pub type Courses {}
 Courses is tables.Shared { name = "course" }
@@ -132,7 +153,9 @@ pub Courses is row_ids.Table {
 
 pub fn courses() -> sql.Rows<Courses> { Courses.rows().read_only() }
 
-pub fn editable_courses(_: Coordinator) -> sql.Writable<Courses, sql.Everyone> { Courses.rows() }
+pub fn editable_courses(_: Turn, _: Coordinator) -> sql.Writable<Courses, sql.Everyone> {
+  Courses.rows()
+}
 
 pub fn courses_taught(teacher: Teacher) -> sql.Rows<Courses> {
   if teacher.role == :coordinator {
@@ -140,21 +163,6 @@ pub fn courses_taught(teacher: Teacher) -> sql.Rows<Courses> {
   } else {
     courses().where("lecturer_id = {teacher.id}")
   }
-}
-
-// ## The schedule's tables
-// Changes to these take turns, across all copies of the server. A handler waits for its turn before
-// it reads any of them, so what it has checked is still true when it commits.
-
-type Turns {}
-Turns is tables.Shared { name = "turn" }
-
-// Shows that this transaction holds the lock. Nothing below can be written without one.
-pub check Turn {}
-
-pub fn wait_for_turn(edit tx: Tx) -> Turn {
-  _ = row.required(tx.one<Int>("select id from {Turns.rows()} for update"))
-  Turn {}
 }
 
 pub type Readings {}
@@ -265,7 +273,7 @@ pub fn portions_to_deliver(_: Turn, _: Converter) -> sql.Writable<Portions, sql.
   Portions.rows().restrict_to("status = 'delivered'")
 }
 
-pub fn files_to_deliver(_: Converter) -> sql.Writable<Files, sql.Everyone> { Files.rows() }
+pub fn files_to_deliver(_: Turn, _: Converter) -> sql.Writable<Files, sql.Everyone> { Files.rows() }
 
 pub fn portions_to_take(_: Turn, _: Proofreader) -> sql.Writable<Portions, sql.Everyone> {
   Portions.rows().where("status = 'delivered'")

@@ -23,9 +23,10 @@ data NewAccount is Json { name: Name, role: Role }
 data Added is Json, Row { id: Int }
 
 fn add_account(coordinator: Coordinator, edit tx: Tx, new: NewAccount) -> Created<Added> {
+  turn = access.wait_for_turn(edit tx)
   Created(row.required(tx.execute_one<Added>("""
-    insert into {access.accounts(coordinator)} (name, role) values ({new.name}, {new.role})
-    returning id
+    insert into {access.editable_accounts(turn, coordinator)} (name, role)
+    values ({new.name}, {new.role}) returning id
     """)))
 }
 
@@ -44,9 +45,8 @@ fn list_accounts(
 
 // The account's last token stops working.
 fn replace_token(coordinator: Coordinator, edit tx: Tx, id: Int) -> http.Response {
+  accounts = access.editable_accounts(access.wait_for_turn(edit tx), coordinator)
   token = auth.new_token()
-  tx.must_change(
-    "update {access.accounts(coordinator)} set token_hash = {token.hash} where id = {id}"
-  )
+  tx.must_change("update {accounts} set token_hash = {token.hash} where id = {id}")
   http.json_with_token(201, "token", token)
 }

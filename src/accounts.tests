@@ -1,6 +1,7 @@
 import keys { KeyChecks }
 import tasks
 import server/scenarios { Reply, TestClient, anonymous }
+import ./access { Role }
 import ./office { admin, join, test_keys, with_server }
 
 with scenarios
@@ -36,6 +37,48 @@ test "a dismissed coordinator can't get a new token by a call that they had begu
   with_server(() => {
     (id, cora) = office.add_account("cora", :coordinator)
     expect while_dismissed(id, cora, slow => slow.post("/accounts/{id}/token", "\{}")) == 401
+  })
+}
+
+// Each write has to be refused if it straddles a dismissal, and then to work with a new token.
+fn check_write(account_id: Int, method: Str, path: Str, body: Str = "\{}") {
+  dismissed = office.with_new_token("caller", account_id)
+  expect while_dismissed(account_id, dismissed, slow => slow.call(method, path, body)) == 401
+  expect office.with_new_token("caller", account_id).call(method, path, body).status() < 300
+}
+
+test "no route saves a write after its caller's token has been replaced" {
+  with_server(() => {
+    [ann, lee, con, pat, cora] =
+      Role.all.map(role => office.add_account(role.name, role).0) else panic("there are five roles")
+    check_write(cora, "POST", "/accounts", `{"name":"bo","role":"student"}`)
+    check_write(cora, "POST", "/accounts/{ann}/token")
+    check_write(cora, "POST", "/courses", "\{\"name\":\"Physics\",\"lecturer_id\":{lee}}")
+
+    edition = `{"title":"Optics","author":"Newton","label":"1st","page_count":30}`
+    check_write(lee, "POST", "/editions", edition)
+    check_write(lee, "POST", "/courses/1/readings", office.assignment(1, (1, 5), 9))
+    check_write(lee, "PATCH", "/readings/1", office.assignment(1, (1, 6), 9))
+
+    formats = `{"formats":["text"]}`
+    pages = office.assignment(1, (1, 3), 9).replace("\{", `{"formats":["audio"],`)
+    check_write(ann, "POST", "/readings/1/requests", formats)
+    check_write(ann, "POST", "/requests", pages)
+    check_write(ann, "POST", "/requests/2/cancel")
+
+    check_write(con, "POST", "/jobs", formats)
+    for page in 1..=2 {
+      check_write(con, "POST", "/jobs/1/portions?first_page={page}&last_page={page}&file_name=a")
+    }
+
+    check_write(con, "POST", "/jobs/1/release")
+    endings = [("1/release", `{}`), ("1/pass", `{}`), ("2/reject", `{"note":"Typos"}`)]
+    for (ending, body) in endings {
+      check_write(pat, "POST", "/portions/take", formats)
+      check_write(pat, "POST", "/portions/{ending}", body)
+    }
+
+    check_write(lee, "DELETE", "/readings/1")
   })
 }
 

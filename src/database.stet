@@ -85,7 +85,7 @@ pub Migrations is db.Schema {
             and (page.stage = 'passed' or page.needed_by <= request.class_at))
         """,
     ),
-    // Its one row is the lock that changes to the schedule wait for.
+    // Its one row is the lock that changes wait for.
     db.step(
       "create_turn",
       "create table turn (id bigint primary key); insert into turn values (1)",

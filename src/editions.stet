@@ -59,9 +59,11 @@ fn add_edition(teacher: Teacher, edit tx: Tx, new: NewEdition) -> Created<Editio
     previous = start
   }
 
+  turn = access.wait_for_turn(edit tx)
+
   // A second entry for one edition would keep its requests from sharing work.
   added = tx.execute_one<Edition>("""
-    insert into {access.editable_editions(teacher)}
+    insert into {access.editable_editions(turn, teacher)}
       (title, author, label, page_count, chapter_starts)
     values ({new.title.trim()}, {new.author.trim()}, {new.label.trim()}, {new.page_count},
       {new.chapter_starts}::int8[])

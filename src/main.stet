@@ -50,7 +50,7 @@ pub fn main() {
   // Check the settings first, since a migration can't be undone.
   http_config.validate(host)
 
-  // Changes to the schedule wait for a lock (access.Turn). As serializable transactions, a class
+  // Changes wait for a lock (access.Turn). As serializable transactions, a class
   // that orders one book at once would conflict until some of them were refused.
   var opened = db.open_from_settings(db.all_read_committed())
   opened.migrate<database.Migrations>()

@@ -30,7 +30,11 @@ pub fn admin() -> TestClient { with_token("admin", admin_token) }
 pub fn add_account(name: Str, role: Role) -> (Int, TestClient) {
   body = json.object().put("name", name).put("role", role).finish()
   id = admin().post("/accounts", body).int_at("id")
-  (id, with_token(name, admin().post("/accounts/{id}/token", "").text_at("token")))
+  (id, with_new_token(name, id))
+}
+
+pub fn with_new_token(name: Str, account_id: Int) -> TestClient {
+  with_token(name, admin().post("/accounts/{account_id}/token", "").text_at("token"))
 }
 
 pub fn join(name: Str, role: Role) -> TestClient { add_account(name, role).1 }

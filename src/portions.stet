@@ -89,7 +89,7 @@ fn deliver(
     returning id
     """))
   tx.execute("""
-    insert into {access.files_to_deliver(converter)} (portion_id, content)
+    insert into {access.files_to_deliver(turn, converter)} (portion_id, content)
     values ({portion_id}, {file.bytes})
     """)
   tx.execute("""

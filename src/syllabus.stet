@@ -27,13 +27,14 @@ data Course is Json, Row { id: Id<Courses>, name: Text, lecturer_id: Int }
 data NewCourse is Json { name: Name, lecturer_id: Int }
 
 fn add_course(coordinator: Coordinator, edit tx: Tx, new: NewCourse) -> Created<Course> {
+  turn = access.wait_for_turn(edit tx)
   lecturer_id = tx.one<Int>("""
     select id from {access.accounts(coordinator)} where id = {new.lecturer_id} and role = 'lecturer'
     """)
     else fail error.not_found("There's no such lecturer.")
 
   Created(row.required(tx.execute_one<Course>("""
-    insert into {access.editable_courses(coordinator)} (name, lecturer_id)
+    insert into {access.editable_courses(turn, coordinator)} (name, lecturer_id)
     values ({new.name}, {lecturer_id}) returning *
     """)))
 }
