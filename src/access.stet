@@ -59,15 +59,18 @@ pub ProofreadersAndCoordinators is Roles { allowed = [:proofreader, :coordinator
 pub type AllWorkers {}
 pub AllWorkers is Roles { allowed = [:converter, :proofreader, :coordinator] }
 
-pub check OneOf<R> { pub readonly id: Int, role: Role }
+// Whose token a call came with. The admin's isn't stored, so it has no hash.
+pub type Bearer { id: Int, token_hash: [u8; 32]? }
 
-pub OneOf<R: Roles> is verbs.Caller<Text> {
+pub check OneOf<R> { pub readonly id: Int, role: Role, token_hash: [u8; 32]? }
+
+pub OneOf<R: Roles> is verbs.Caller<Bearer> {
   checks = Role.all.filter(role => not R.allowed.has(role)).map(role => role.name)
 
-  fn admit(take by: SignedIn<Text>, _given: (), edit _tx: NoDatabase) -> OneOf<R> {
+  fn admit(take by: SignedIn<Bearer>, _given: (), edit _tx: NoDatabase) -> OneOf<R> {
     role = Role.all[by.role]
     if not R.allowed.has(role) { fail error.forbidden() }
-    OneOf { id: by.id.to_int() else panic("sign_in gives each caller their account's id"), role }
+    OneOf { id: by.id.id, role, token_hash: by.id.token_hash }
   }
 }
 
@@ -75,7 +78,7 @@ pub OneOf<R: Roles> is verbs.Caller<Text> {
 pub fn OneOf.widen<R, Wider: Roles>(self) -> OneOf<Wider> {
   require Wider.allowed.has(@role)
 
-  OneOf { id: @id, role: @role }
+  OneOf { id: @id, role: @role, token_hash: @token_hash }
 }
 
 // The first migration adds this account, which is a coordinator.
@@ -84,20 +87,26 @@ const admin_id = 1
 data TokenOwner is Row { id: Int, role: Role }
 
 // The admin's token is a setting. Every other is stored, as its hash.
-pub fn sign_in(request: http.SignInRequest, admin_token: keys.Key) -> auth.SignIn<Text> {
+pub fn sign_in(request: http.SignInRequest, admin_token: keys.Key) -> auth.SignIn<Bearer> {
   proof = auth.verify_key("ADMIN_TOKEN", request.bearer(), admin_token) catch e {
     return auth.key_unavailable(e)
   }
 
   if proof is not none {
-    return auth.by_proof_lookup(proof, _ => :found("{admin_id}", Int(Role.coordinator)))
+    admin = Bearer { id: admin_id, token_hash: none }
+    return auth.by_proof_lookup_with_id(proof, _ => :found(admin, Int(Role.coordinator)), id_of)
   }
 
-  auth.by_hash(request.bearer(), hash => {
-    owner = Accounts.whole().find_by_token<TokenOwner>("token_hash", hash) else return :unknown
-    :found("{owner.id}", Int(owner.role))
-  })
+  auth.by_hash_with_id(request.bearer(), find_bearer, id_of)
 }
+
+fn find_bearer(take hash: [u8; 32]) -> auth.LookupResult<Bearer> {
+  owner = Accounts.whole().find_by_token<TokenOwner>("token_hash", hash) else return :unknown
+  :found(Bearer { id: owner.id, token_hash: hash }, Int(owner.role))
+}
+
+// Idempotency keys go by this, so they outlast a change of token.
+fn id_of(bearer: Bearer) -> Text { "{bearer.id}" }
 
 // ## Taking turns
 // Changes take turns, across all copies of the server. A handler waits for its turn before it reads
@@ -106,11 +115,20 @@ pub fn sign_in(request: http.SignInRequest, admin_token: keys.Key) -> auth.SignI
 type Turns {}
 Turns is tables.Shared { name = "turn" }
 
-// Shows that this transaction holds the lock. No table can be written without one.
+// Shows that this transaction holds the lock, and that its caller's token is still good. No table
+// can be written without one.
 pub check Turn {}
 
-pub fn wait_for_turn(edit tx: Tx) -> Turn {
+pub fn wait_for_turn<R>(edit tx: Tx, caller: OneOf<R>) -> Turn {
   _ = row.required(tx.one<Int>("select id from {Turns.rows()} for update"))
+
+  // The token may have been replaced while the call's body arrived, or while it waited for the
+  // lock.
+  if caller.token_hash is some(hash)
+      and tx.one<Int>("select id from {Accounts.rows()} where token_hash = {hash}") is none {
+    fail error.new(401, code: "token_replaced")
+  }
+
   Turn {}
 }
 

@@ -7,9 +7,9 @@ import server/http { Created }
 import server/owned
 import server/row
 import server/verbs { Verbs }
-import ./access { Coordinator, Role }
+import ./access { Bearer, Coordinator, Role }
 
-pub fn add_routes(edit router: http.Router<Text>) {
+pub fn add_routes(edit router: http.Router<Bearer>) {
   router.change("POST /accounts", add_account)
   router.read("GET /accounts", list_accounts)
 
@@ -23,7 +23,7 @@ data NewAccount is Json { name: Name, role: Role }
 data Added is Json, Row { id: Int }
 
 fn add_account(coordinator: Coordinator, edit tx: Tx, new: NewAccount) -> Created<Added> {
-  turn = access.wait_for_turn(edit tx)
+  turn = access.wait_for_turn(edit tx, coordinator)
   Created(row.required(tx.execute_one<Added>("""
     insert into {access.editable_accounts(turn, coordinator)} (name, role)
     values ({new.name}, {new.role}) returning id
@@ -45,7 +45,7 @@ fn list_accounts(
 
 // The account's last token stops working.
 fn replace_token(coordinator: Coordinator, edit tx: Tx, id: Int) -> http.Response {
-  accounts = access.editable_accounts(access.wait_for_turn(edit tx), coordinator)
+  accounts = access.editable_accounts(access.wait_for_turn(edit tx, coordinator), coordinator)
   token = auth.new_token()
   tx.must_change("update {accounts} set token_hash = {token.hash} where id = {id}")
   http.json_with_token(201, "token", token)

@@ -7,13 +7,13 @@ import server/db { Tx }
 import server/http
 import server/row
 import server/verbs { Verbs }
-import ./access { Reader }
+import ./access { Bearer, Reader }
 import ./editions
 import ./pages { Format, PageNumber, is_ready }
 import ./requests { Request }
 import ./schedule
 
-pub fn add_routes(edit router: http.Router<Text>) {
+pub fn add_routes(edit router: http.Router<Bearer>) {
   router.query("GET /requests/:id", show_request)
   router.query("GET /requests/:id/portions/:portion_id/file", download)
 }

@@ -7,11 +7,11 @@ import server/http { Created, SignedIn }
 import server/owned
 import server/row_ids { Id }
 import server/verbs { Verbs }
-import ./access { Editions, Teacher }
+import ./access { Bearer, Editions, Teacher }
 import ./accounts { Name }
 import ./pages { PageNumber }
 
-pub fn add_routes(edit router: http.Router<Text>) {
+pub fn add_routes(edit router: http.Router<Bearer>) {
   router.change("POST /editions", add_edition)
   router.read("GET /editions", list_editions)
   router.query("GET /editions/:id", show_edition)
@@ -59,7 +59,7 @@ fn add_edition(teacher: Teacher, edit tx: Tx, new: NewEdition) -> Created<Editio
     previous = start
   }
 
-  turn = access.wait_for_turn(edit tx)
+  turn = access.wait_for_turn(edit tx, teacher)
 
   // A second entry for one edition would keep its requests from sharing work.
   added = tx.execute_one<Edition>("""
@@ -74,7 +74,7 @@ fn add_edition(teacher: Teacher, edit tx: Tx, new: NewEdition) -> Created<Editio
 
 data Search is http.Query { title: Text? = none }
 
-fn list_editions(_: SignedIn<Text>, search: Search, paging: owned.Wanted<100>) -> Page<Edition> {
+fn list_editions(_: SignedIn<Bearer>, search: Search, paging: owned.Wanted<100>) -> Page<Edition> {
   var rows = access.editions()
   if search.title is some(part) {
     rows = rows.where("title ilike '%' || {db.escape_like(part)} || '%'")
@@ -83,4 +83,4 @@ fn list_editions(_: SignedIn<Text>, search: Search, paging: owned.Wanted<100>) -
   db.page<Edition>(rows, "id", paging.page())
 }
 
-fn show_edition(_: SignedIn<Text>, edit tx: Tx, id: Int) -> Edition { get(edit tx, id) }
+fn show_edition(_: SignedIn<Bearer>, edit tx: Tx, id: Int) -> Edition { get(edit tx, id) }

@@ -7,11 +7,11 @@ import server/http { Created }
 import server/owned
 import server/row
 import server/verbs { Verbs }
-import ./access { Converter, JobHolder, Pages, Worker }
+import ./access { Bearer, Converter, JobHolder, Pages, Worker }
 import ./pages { Format, Formats, PageNumber }
 import ./schedule
 
-pub fn add_routes(edit router: http.Router<Text>) {
+pub fn add_routes(edit router: http.Router<Bearer>) {
   router.read("GET /queue", list_queue)
   router.change("POST /jobs", take_job)
   router.read("GET /jobs", list_jobs)
@@ -97,7 +97,7 @@ data FirstPage is Row { edition_id: Int, format: Format, chapter: Int, needed_by
 
 // A converter says which formats they can make, but the queue chooses the job.
 fn take_job(converter: Converter, edit tx: Tx, skills: Skills) -> Created<Job> {
-  turn = access.wait_for_turn(edit tx)
+  turn = access.wait_for_turn(edit tx, converter)
   next = next_job(edit tx, skills.formats)
     else fail error.conflict("No job is waiting in those formats.", code: "nothing_waiting")
 
@@ -141,7 +141,7 @@ fn show_job(holder: JobHolder, edit tx: Tx, id: Int) -> Job { get(edit tx, holde
 
 // Gives up the pages that haven't been delivered. Any that are still needed are queued again.
 fn release_job(holder: JobHolder, edit tx: Tx, id: Int) {
-  turn = access.wait_for_turn(edit tx)
+  turn = access.wait_for_turn(edit tx, holder)
   job = get(edit tx, holder, id)
   tx.execute("delete from {access.editable_pages(turn)} where job_id = {job.id}")
   schedule.replan(edit tx, turn, job.edition_id)

@@ -20,7 +20,7 @@ import ./reports
 import ./requests
 import ./syllabus
 
-fn add_routes(edit router: http.Router<Text>) {
+fn add_routes(edit router: http.Router<access.Bearer>) {
   accounts.add_routes(edit router)
   editions.add_routes(edit router)
   requests.add_routes(edit router)

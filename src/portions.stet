@@ -8,7 +8,7 @@ import server/owned
 import server/row
 import server/row_ids { Id }
 import server/verbs { Verbs }
-import ./access { Converter, Portions, Worker }
+import ./access { Bearer, Converter, Portions, Worker }
 import ./accounts { Name }
 import ./jobs
 import ./pages { Format, PageNumber }
@@ -16,7 +16,7 @@ import ./schedule
 
 const max_file_bytes = 32 << 20  // about an hour of speech
 
-pub fn add_routes(edit router: http.Router<Text>) {
+pub fn add_routes(edit router: http.Router<Bearer>) {
   router.with(http.Options { max_body: max_file_bytes }, group => {
     group.change("POST /jobs/:id/portions", deliver)
   })
@@ -75,7 +75,7 @@ fn deliver(
     fail error.bad_request("The body has to be the portion's file.")
   }
 
-  turn = access.wait_for_turn(edit tx)
+  turn = access.wait_for_turn(edit tx, converter)
   job = jobs.get(edit tx, converter.widen(), id)
   if job.pages_left.count(page => first_page <= page <= last_page) != last_page - first_page + 1 {
     fail error.conflict("Those aren't all among the job's pages_left.", code: "not_in_job")

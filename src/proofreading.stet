@@ -4,12 +4,12 @@ import json { Json }
 import server/db { Tx }
 import server/http
 import server/verbs { Verbs }
-import ./access { PortionHolder, Proofreader, Turn }
+import ./access { Bearer, PortionHolder, Proofreader, Turn }
 import ./jobs { Skills }
 import ./portions { Portion }
 import ./schedule
 
-pub fn add_routes(edit router: http.Router<Text>) {
+pub fn add_routes(edit router: http.Router<Bearer>) {
   router.change("POST /portions/take", take_portion)
   router.change("POST /portions/:id/pass", pass)
   router.change("POST /portions/:id/reject", reject)
@@ -19,7 +19,7 @@ pub fn add_routes(edit router: http.Router<Text>) {
 // Hands out the portion for the earliest class. Those that nobody is waiting for come last.
 // Ties go by edition and page, as jobs do, because the forecast counts on that order.
 fn take_portion(proofreader: Proofreader, edit tx: Tx, skills: Skills) -> Portion {
-  turn = access.wait_for_turn(edit tx)
+  turn = access.wait_for_turn(edit tx, proofreader)
   id = tx.one<Int>("""
     select id from {portions.portions_of(proofreader.widen())}
     where status = 'delivered' and format = any({skills.formats}::text[])
@@ -35,7 +35,7 @@ fn take_portion(proofreader: Proofreader, edit tx: Tx, skills: Skills) -> Portio
 }
 
 fn pass(proofreader: Proofreader, edit tx: Tx, id: Int) -> Portion {
-  turn = access.wait_for_turn(edit tx)
+  turn = access.wait_for_turn(edit tx, proofreader)
   portion = judge(edit tx, turn, proofreader, id, :passed, note: none)
   tx.execute("""
     update {access.editable_pages(turn)} set stage = 'passed', needed_by = null
@@ -50,7 +50,7 @@ data Rejection is Json { note: Note }
 
 // Any of its pages that are still needed are queued again, for their own class.
 fn reject(proofreader: Proofreader, edit tx: Tx, id: Int, rejection: Rejection) -> Portion {
-  turn = access.wait_for_turn(edit tx)
+  turn = access.wait_for_turn(edit tx, proofreader)
   portion = judge(edit tx, turn, proofreader, id, :rejected, rejection.note)
   tx.execute("delete from {access.editable_pages(turn)} where portion_id = {id}")
   schedule.replan(edit tx, turn, portion.edition_id)
@@ -76,7 +76,7 @@ fn judge(
 
 // Puts the portion back, for any proofreader to take.
 fn release(holder: PortionHolder, edit tx: Tx, id: Int) {
-  turn = access.wait_for_turn(edit tx)
+  turn = access.wait_for_turn(edit tx, holder)
   portion = portions.get(edit tx, holder.widen(), id)
   changed = tx.execute_and_count("""
     update {access.portions_held(turn, holder)} set status = 'delivered', proofreader_id = null

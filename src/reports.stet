@@ -10,12 +10,12 @@ import server/db { Tx }
 import server/http
 import server/row
 import server/verbs { Verbs }
-import ./access { Coordinator }
+import ./access { Bearer, Coordinator }
 import ./forecast { Outlook, Pace, Unfinished }
 import ./pages { Format, Need, PageNumber, Progress, is_ready }
 import ./requests { Request }
 
-pub fn add_routes(edit router: http.Router<Text>) {
+pub fn add_routes(edit router: http.Router<Bearer>) {
   router.read("GET /reports/students", report_students)
   router.read("GET /reports/readings", report_readings)
 }

@@ -7,13 +7,13 @@ import server/http { Created }
 import server/owned
 import server/row
 import server/verbs { Verbs }
-import ./access { Reader, Student, Turn }
+import ./access { Bearer, Reader, Student, Turn }
 import ./editions
 import ./pages { Format, Formats, Need, PageNumber }
 import ./schedule
 import ./syllabus { Reading }
 
-pub fn add_routes(edit router: http.Router<Text>) {
+pub fn add_routes(edit router: http.Router<Bearer>) {
   router.change("POST /requests", request_pages)
   router.change("POST /readings/:id/requests", request_reading)
   router.read("GET /requests", list_requests)
@@ -58,7 +58,7 @@ fn request_pages(student: Student, edit tx: Tx, new: NewRequest) -> Created<Requ
   schedule.check_class_time(class_at)
 
   need = Need { first_page, last_page, formats, class_at }
-  turn = access.wait_for_turn(edit tx)
+  turn = access.wait_for_turn(edit tx, student)
   Created(place(edit tx, turn, student, edition_id, need, reading_id: none))
 }
 
@@ -66,7 +66,7 @@ data Choice is Json { formats: Formats }
 
 // The class may be over already, for a student who is catching up.
 fn request_reading(student: Student, edit tx: Tx, id: Int, choice: Choice) -> Created<Request> {
-  turn = access.wait_for_turn(edit tx)
+  turn = access.wait_for_turn(edit tx, student)
   Reading { edition_id, first_page, last_page, class_at, .. } =
     error.found(tx.find<Reading>(access.readings(), id))
   need = Need { first_page, last_page, formats: choice.formats, class_at }
@@ -107,7 +107,7 @@ fn check_quota(edit tx: Tx, student: Student, new: Need) {
 
 // The student's other requests, and everyone else's, keep the pages that they need.
 fn cancel(reader: Reader, edit tx: Tx, id: Int) -> Request {
-  turn = access.wait_for_turn(edit tx)
+  turn = access.wait_for_turn(edit tx, reader)
   request = error.found(tx.execute_one<Request>("""
     update {access.editable_requests(turn, reader)} set status = 'canceled' where id = {id}
     returning *

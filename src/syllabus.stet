@@ -8,13 +8,13 @@ import server/owned
 import server/row
 import server/row_ids { Id }
 import server/verbs { Verbs }
-import ./access { Coordinator, Courses, Teacher }
+import ./access { Bearer, Coordinator, Courses, Teacher }
 import ./accounts { Name }
 import ./editions
 import ./pages { PageNumber }
 import ./schedule
 
-pub fn add_routes(edit router: http.Router<Text>) {
+pub fn add_routes(edit router: http.Router<Bearer>) {
   router.change("POST /courses", add_course)
   router.read("GET /courses", list_courses)
   router.change("POST /courses/:id/readings", add_reading)
@@ -27,7 +27,7 @@ data Course is Json, Row { id: Id<Courses>, name: Text, lecturer_id: Int }
 data NewCourse is Json { name: Name, lecturer_id: Int }
 
 fn add_course(coordinator: Coordinator, edit tx: Tx, new: NewCourse) -> Created<Course> {
-  turn = access.wait_for_turn(edit tx)
+  turn = access.wait_for_turn(edit tx, coordinator)
   lecturer_id = tx.one<Int>("""
     select id from {access.accounts(coordinator)} where id = {new.lecturer_id} and role = 'lecturer'
     """)
@@ -39,7 +39,7 @@ fn add_course(coordinator: Coordinator, edit tx: Tx, new: NewCourse) -> Created<
     """)))
 }
 
-fn list_courses(_: SignedIn<Text>, paging: owned.Wanted<100>) -> Page<Course> {
+fn list_courses(_: SignedIn<Bearer>, paging: owned.Wanted<100>) -> Page<Course> {
   db.page<Course>(access.courses(), "id", paging.page())
 }
 
@@ -67,7 +67,7 @@ fn check_assignment(edit tx: Tx, assignment: Assignment) {
 }
 
 fn add_reading(teacher: Teacher, edit tx: Tx, id: Int, new: Assignment) -> Created<Reading> {
-  turn = access.wait_for_turn(edit tx)
+  turn = access.wait_for_turn(edit tx, teacher)
   course = error.found(tx.find<Course>(access.courses_taught(teacher), id))
   check_assignment(edit tx, new)
   Created(row.required(tx.execute_one<Reading>("""
@@ -79,7 +79,7 @@ fn add_reading(teacher: Teacher, edit tx: Tx, id: Int, new: Assignment) -> Creat
 }
 
 fn list_readings(
-  _: SignedIn<Text>,
+  _: SignedIn<Bearer>,
   edit tx: Tx,
   id: Int,
   paging: owned.Wanted<100>,
@@ -100,7 +100,7 @@ fn change_reading(
   id: Int,
   patch: http.Patch<Assignment>,
 ) -> Reading {
-  turn = access.wait_for_turn(edit tx)
+  turn = access.wait_for_turn(edit tx, teacher)
   readings = access.editable_readings(turn, teacher)
   before = error.found(tx.one<Assignment>("select * from {readings} where id = {id}"))
   after = patch.applied_to(before)
@@ -118,7 +118,7 @@ fn change_reading(
 }
 
 fn drop_reading(teacher: Teacher, edit tx: Tx, id: Int) {
-  turn = access.wait_for_turn(edit tx)
+  turn = access.wait_for_turn(edit tx, teacher)
   readings = access.editable_readings(turn, teacher)
   reading = error.found(tx.find<Reading>(readings, id))
   schedule.withdraw_requests(edit tx, turn, id)
