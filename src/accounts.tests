@@ -20,6 +20,14 @@ test "only coordinators hand out tokens, and a new token ends the last one" {
   })
 }
 
+test "nobody is told that the admin's token was replaced, since only its setting can end it" {
+  with_server(() => {
+    reply = join("cora", :coordinator).post("/accounts/1/token", "")
+    expect admin().get("/accounts").status() == 200
+    expect reply.status() == 409 and reply.text_at("code") == "token_is_a_setting"
+  })
+}
+
 // Begins a call, and has the admin replace its caller's token before all of its body has arrived.
 // The body takes only a second, since the library signs in again after a longer one.
 fn while_dismissed(account_id: Int, caller: TestClient, call: fn(TestClient) -> Reply) -> Int {
