@@ -220,5 +220,13 @@ pub Migrations is db.Schema {
         create index job_by_age on job (format, taken_at)
         """,
     ),
+    // An account has one token, so that replacing it ends all access. The admin's is ADMIN_TOKEN.
+    db.step(
+      "admin_has_one_token",
+      """
+        update account set token_hash = null where id = 1;
+        alter table account add constraint admin_has_one_token check (id <> 1 or token_hash is null)
+        """,
+    ),
   ]
 }

@@ -13,7 +13,8 @@ with Keys, KeyChecks = test_keys()
 fn refuses(rule: Str, statement: sql.Statement) -> Bool {
   with db.Pool = db.new_pool(), db.Db = test_db.of_scene() {
     db.transaction(tx => tx.execute(statement)) catch e {
-      return if e.cause is :duplicate(key) { key == rule } else { "{e}".contains(rule) }
+      if e.cause is :duplicate(name) | :constraint(name) { return name == rule }
+      return "{e}".contains(rule)
     }
   }
 
@@ -36,6 +37,7 @@ test "the database refuses each write that would break a rule" {
     expect refuses(filled, "update request set formats = array['audio'] where first_page = 1")
     expect refuses("passed_page_was_proofread", "update page set stage = 'passed' where number = 3")
     expect refuses("verdict_is_final", "update portion set note = 'Typos' where first_page = 1")
+    expect refuses("admin_has_one_token", "update account set token_hash = 'a' where id = 1")
     expect refuses("edition_never_changes", "update edition set label = '2nd'")
     expect refuses(
       "request_starts_open",
