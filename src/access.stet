@@ -82,7 +82,7 @@ pub fn OneOf.widen<R, Wider: Roles>(self) -> OneOf<Wider> {
 }
 
 // The first migration adds this account, which is a coordinator.
-const admin_id = 1
+pub const admin_id = 1
 
 data TokenOwner is Row { id: Int, role: Role }
 

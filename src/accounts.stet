@@ -1,4 +1,5 @@
 // Coordinators add accounts, and hand out their tokens.
+import error
 import json { Json }
 import sql { Row }
 import server/auth
@@ -45,6 +46,10 @@ fn list_accounts(
 
 // The account's last token stops working.
 fn replace_token(coordinator: Coordinator, edit tx: Tx, id: Int) -> http.Response {
+  if id == access.admin_id {
+    fail error.conflict("To replace that token, change ADMIN_TOKEN.", code: "token_is_a_setting")
+  }
+
   accounts = access.editable_accounts(access.wait_for_turn(edit tx, coordinator), coordinator)
   token = auth.new_token()
   tx.must_change("update {accounts} set token_hash = {token.hash} where id = {id}")
