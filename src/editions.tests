@@ -24,6 +24,21 @@ test "an edition is listed once, and anyone can find it" {
   })
 }
 
+test "an edition is listed once, however its accents and spaces were typed" {
+  field = each("title", "author", "label")
+  retyped = each("E\u{301}mile Zola", "Émile Zola\u{a0}", "Émile\u{a0}Zola", "éMILE  zola")
+  with_server(() => {
+    for (name, status) in [("Émile Zola", 201), (retyped, 409), ("Emile Zola", 201)] {
+      var body = json.object().put("page_count", 30)
+      for key in ["title", "author", "label"] {
+        body = body.put(key, if key == field { name } else { "Optics" })
+      }
+
+      expect admin().post("/editions", body.finish()).status() == status
+    }
+  })
+}
+
 test "chapters have to rise, and lie within the edition" {
   with_server(() => {
     wrong: List<List<Int>> = [[0], [31], [5, 5], [11, 1]]
