@@ -18,7 +18,7 @@
 
 ## Other rules that a user would notice
 - An account has one role, so nobody proofreads their own work. Replacing its token is how a coordinator ends someone's access. No write with the old token is saved after that, even one that had begun. A read that had begun is still answered, and work that they hold stays with them until a coordinator releases it.
-- An edition's pages are numbered from 1, and any before its first chapter are chapter 0. An edition can't be edited, and one with the same title, author and label is refused.
+- An edition's pages are numbered from 1, and any before its first chapter are chapter 0. An edition can't be edited, and one with the same title, author and label is refused. Case, spacing and how an accent was typed make no difference, but an accent does.
 - A page is queued in the fewest formats that suit everyone who needs it. Where there's a choice, it takes the format that its chapter has most of, and then text before audio before braille. So a queued page's format can change when requests do.
 - A student who accepts a format that a page is already being made in waits for that work, which takes their class if it's earlier.
 - Converters and proofreaders choose their formats, but not their work. Jobs and portions for the same class time go in order of edition and page.

@@ -2,12 +2,13 @@
 import error
 import json { Json }
 import sql { Row }
+import unicode
 import server/db { Page, Tx }
 import server/http { Created, SignedIn }
 import server/owned
 import server/row_ids { Id }
 import server/verbs { Verbs }
-import ./access { Bearer, Editions, Teacher }
+import ./access { Bearer, Editions, Teacher, Turn }
 import ./accounts { Name }
 import ./pages { PageNumber }
 
@@ -49,6 +50,26 @@ data NewEdition is Json {
   chapter_starts: List<PageNumber> = [1],
 }
 
+data Listing is Row { title: Text, author: Text, label: Text }
+
+// Names that are pasted from elsewhere often differ only in their spaces, or in how an accent is
+// encoded.
+fn key_of(name: Str) -> Text { unicode.name_key(unicode.words(name).join(" ")) }
+
+// The table's index only ignores case, so this compares the names itself.
+fn is_listed(edit tx: Tx, _: Turn, new: NewEdition) -> Bool {
+  (title, author, label) = (key_of(new.title), key_of(new.author), key_of(new.label))
+  tx.all<Listing>("select title, author, label from {access.editions()}").any(listed => {
+    key_of(listed.title) == title
+      and key_of(listed.author) == author
+      and key_of(listed.label) == label
+  })
+}
+
+fn already_listed() -> error.Error {
+  error.conflict("That edition is already listed.", code: "already_listed")
+}
+
 fn add_edition(teacher: Teacher, edit tx: Tx, new: NewEdition) -> Created<Edition> {
   var previous = 0
   for start in new.chapter_starts {
@@ -62,6 +83,7 @@ fn add_edition(teacher: Teacher, edit tx: Tx, new: NewEdition) -> Created<Editio
   turn = access.wait_for_turn(edit tx, teacher)
 
   // A second entry for one edition would keep its requests from sharing work.
+  if is_listed(edit tx, turn, new) { fail already_listed() }
   added = tx.execute_one<Edition>("""
     insert into {access.editable_editions(turn, teacher)}
       (title, author, label, page_count, chapter_starts)
@@ -69,7 +91,7 @@ fn add_edition(teacher: Teacher, edit tx: Tx, new: NewEdition) -> Created<Editio
       {new.chapter_starts}::int8[])
     on conflict do nothing returning *
     """)
-  Created(added else fail error.conflict("That edition is already listed.", code: "already_listed"))
+  Created(added else fail already_listed())
 }
 
 data Search is http.Query { title: Text? = none }
