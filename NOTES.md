@@ -2,6 +2,10 @@
 
 ## Open questions about the spec
 - **Should a student be moved to a slower format because its work began first?** Here they are, and it's a known gap in rule 5. Say Ann accepts audio or braille, both are queued for later classes, and she's on time by the audio. If the braille is taken first, it takes her class and the audio goes back to its own. That can make her late, or someone whose braille is now behind hers. The forecast doesn't foresee such a move, though it shows the result at once. Hurrying both formats would protect Ann, at the cost of others in both lines.
+- **Should a student's pages wait in a format that nobody makes?** Here the queue chooses a format without looking at the staff. Say Ann accepts text or braille, and the office makes no text. Her pages are queued as text, and braille converters are told that nothing is waiting. That also happens if she was on time by sharing Bo's braille, and Bo cancels. The report shows her as late, and she has to ask again without text. The alternative is to let a converter take such pages in any format that their students accept.
+- **Should the forecast know who does the work?** Here each format has one pace for all of its staff, so rule 5 can fail in three ways. One converter who makes two formats is expected to work on both at once, so 10 braille pages show as on time though 200 audio pages are handed out first. A job that one of five converters holds is expected at the speed of all five. And a job that's stuck, as with a dismissed converter, shows as on time until its class is nearly due. The alternative is a pace for each person, and a time limit on held work.
+- **Should a class that's over come before one that's still to come?** Here it does, since it's earlier. So one student who catches up on 400 pages can make everyone's readings for this week late. The alternative is to put such requests last, or to ask for a date.
+- **Can a portion that passed by mistake be recalled?** Here it can't, so a wrong file goes to every later student. The only way out is to list the edition again under another label. The alternative is to let a coordinator recall it, which would reopen the requests that it filled.
 - **May one request be filled in several formats?** The spec asks that every page be in "a format that the student accepts", so here it may. A student who wants just one format lists just one.
 - **Are overlapping requests one job even if their classes are on different days?** Here their shared pages are made once, but a job ends where the class time changes. Otherwise next month's pages would go ahead of someone else's class next week.
 - **What is "the staff's current pace"?** Here it's measured: the pages of each format that passed proofreading in the last 14 days. Nobody enters hours or holidays.
