@@ -3,36 +3,32 @@
 ## Open questions about the spec
 - **Should a student be moved to a slower format because its work began first?** Here they are, and it's a known gap in rule 5. Say Ann accepts audio or braille, both are queued for later classes, and she's on time by the audio. If the braille is taken first, it takes her class and the audio goes back to its own. That can make her late, or someone whose braille is now behind hers. The forecast doesn't foresee such a move, though it shows the result at once. Hurrying both formats would protect Ann, at the cost of others in both lines.
 - **Should a student's pages wait in a format that nobody makes?** Here the queue chooses a format without looking at the staff. Say Ann accepts text or braille, and the office makes no text. Her pages are queued as text, and braille converters are told that nothing is waiting. That also happens if she was on time by sharing Bo's braille, and Bo cancels. The report shows her as late, and she has to ask again without text. The alternative is to let a converter take such pages in any format that their students accept.
-- **Should the forecast know who does the work?** Here each format has one pace for all of its staff, so rule 5 can fail in three ways. One converter who makes two formats is expected to work on both at once, so 10 braille pages show as on time though 200 audio pages are handed out first. A job that one of five converters holds is expected at the speed of all five. And a job that's stuck, as with a dismissed converter, shows as on time until its class is nearly due. The alternative is a pace for each person, and a time limit on held work.
-- **Should a class that's over come before one that's still to come?** Here it does, since it's earlier. So one student who catches up on 400 pages can make everyone's readings for this week late. The alternative is to put such requests last, or to ask for a date.
-- **Can a portion that passed by mistake be recalled?** Here it can't, so a wrong file goes to every later student. The only way out is to list the edition again under another label. The alternative is to let a coordinator recall it, which would reopen the requests that it filled.
-- **May one request be filled in several formats?** The spec asks that every page be in "a format that the student accepts", so here it may. A student who wants just one format lists just one.
-- **Are overlapping requests one job even if their classes are on different days?** Here their shared pages are made once, but a job ends where the class time changes. Otherwise next month's pages would go ahead of someone else's class next week.
-- **What is "the staff's current pace"?** Here it's measured: the pages of each format that passed proofreading in the last 14 days. Nobody enters hours or holidays.
-- **Who may order what?** The spec has no enrollment, so any student may order from any syllabus or edition. The class time of an order that isn't on a syllabus is taken on trust.
-- **Is it private that anyone has made a request?** Here it's private who asked for what, but not that somebody did. Request ids count everyone's requests, so a student can tell how many came between two of theirs. A page that's ready at once was made for someone else. Converters and proofreaders see pages and class times, from which they could work out the course.
 
 ## Rules that must always hold
 1. My request is filled only when every page has passed proofreading, in my edition and in a format that I accept.
 2. The same page is never queued twice for one format, and a finished page is never made again.
 3. Nobody's cancellation, and no change to someone else's syllabus, removes work that I still need.
 4. The pages for the earliest class are handed out first, even after a syllabus changes.
-5. A reading that will miss its class at the current pace is never shown as on time.
+5. A reading that will miss its class at the current pace is never shown as on time. That's its format's one pace, for all of its staff together.
 6. Only I and the coordinators can see what I've requested.
 
 ## Other rules that a user would notice
 - An account has one role, so nobody proofreads their own work. Replacing its token is how a coordinator ends someone's access. No write with the old token is saved after that, even one that had begun. A read that had begun is still answered, and work that they hold stays with them until a coordinator releases it.
+- There's no enrollment, so any student may order from any syllabus or edition. The class time of an order that isn't on a syllabus is taken on trust.
+- Who asked for what is private, but not that somebody did. Request ids count everyone's requests, a page that's ready at once was made for someone else, and converters and proofreaders see pages and class times.
 - An edition's pages are numbered from 1, and any before its first chapter are chapter 0. An edition can't be edited, and one with the same title, author and label is refused. Case, spacing and how an accent was typed make no difference, but an accent does.
+- One request may be filled in several formats. A student who wants just one format lists just one.
+- Overlapping requests' shared pages are made once, but a job ends where the class time changes.
 - A page is queued in the fewest formats that suit everyone who needs it. Where there's a choice, it takes the format that its chapter has most of, and then text before audio before braille. So a queued page's format can change when requests do.
 - A student who accepts a format that a page is already being made in waits for that work, which takes their class if it's earlier.
 - Converters and proofreaders choose their formats, but not their work. Jobs and portions for the same class time go in order of edition and page.
 - Work that has been started stays with its converter when nobody needs it any more, and is kept for later requests. It's proofread last.
-- A portion passes or fails whole, and the verdict is final. Rejected pages that are still needed go back to the queue, for any converter.
-- A new or changed reading, and a request that isn't on a syllabus, needs a class time in the future. A reading whose class is over can still be requested. An open request whose class is over stays at the front of the queue until it's filled or canceled.
+- A portion passes or fails whole, and the verdict is final, so one that passed by mistake can't be recalled. Rejected pages that are still needed go back to the queue, for any converter.
+- A new or changed reading, and a request that isn't on a syllabus, needs a class time in the future. A reading whose class is over can't be requested, so a student who is catching up asks for its pages with the date when they need them. A request that was made before its class keeps its place afterward, until it's filled or canceled.
 - A student has one request for a reading. To change its formats, they cancel it and ask again.
 - A change to a reading moves every request for it that isn't canceled, and reopens a filled one that now lacks pages. Dropping a reading withdraws its open requests, and leaves the filled ones.
 - Any request can be canceled. Its student can still download the passed portions that match it. A portion is downloaded whole, even if the request covers only part of it.
 - A student's remaining pages are those that haven't passed. A page that two of their requests lack counts once.
-- Pace is measured from a format's first job if that was under 14 days ago, but over at least one day. If no page of a format has passed in that time, a reading that depends on it is late, and has no expected time.
+- A format's pace is the pages of it that passed proofreading in the last 14 days. Nobody enters hours or holidays. It's measured from the format's first job if that's more recent, but over at least one day. If no page of a format has passed in that time, a reading that depends on it is late, and has no expected time.
 - The forecast treats each format as its own line. Work in someone's hands holds up all of the rest, with no credit for the time already spent on it, and the rest follows in the order that it's handed out. A page that's being converted is still expected after those for earlier classes, since they're proofread first. A chapter's pages for one class are expected together.
 - An edition has at most 10,000 pages, and a file at most 32 MiB. A student can't add a request that would take them past 1,000 open requests or 100,000 open pages.
