@@ -43,7 +43,7 @@ Every call but `GET /healthz` needs a bearer token. The formats are `text`, `aud
 | `GET /courses`, `/courses/:id/readings` | anyone | The syllabuses |
 | `POST /courses/:id/readings` | its lecturer, coordinator | Sets an `edition_id`, `first_page` and `last_page` for a `class_at` |
 | `PATCH`, `DELETE /readings/:id` | its lecturer, coordinator | Changes or drops a reading. Its requests and the queue follow |
-| `POST /readings/:id/requests` | student | Requests a reading in any of some `formats` |
+| `POST /readings/:id/requests` | student | Requests a reading in any of some `formats`, or gets 409 `class_over` |
 | `POST /requests` | student | Requests other pages: `edition_id`, `first_page`, `last_page`, `formats` and `class_at` |
 | `GET /requests?student_id=&status=` | its student, coordinator | Lists requests, which are `open`, `filled`, `canceled` or `withdrawn` |
 | `GET /requests/:id` | its student, coordinator | The pages left in each chapter, and the portions that are ready |

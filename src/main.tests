@@ -177,8 +177,11 @@ fn Model.act(edit self, action: Action) {
     :ask_for_reading(student, which, choice) => {
       (lesson, formats) = (@readings[which].lesson, formats_in(choice))
       reply = office.ask_for_reading(@students[student], @readings[which].id, formats)
-      if @orders.any(order => order.student == student and order.follows == which) {
+      is_repeat = @orders.any(order => order.student == student and order.follows == which)
+      if lesson.is_over() or is_repeat {
         expect reply.status() == 409
+        expect reply.text_at("code")
+          == if lesson.is_over() { "class_over" } else { "already_requested" }
         return
       }
 

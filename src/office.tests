@@ -39,13 +39,19 @@ pub fn with_new_token(name: Str, account_id: Int) -> TestClient {
 
 pub fn join(name: Str, role: Role) -> TestClient { add_account(name, role).1 }
 
-// Adds an edition of 30 pages, in three chapters of ten.
-pub fn new_edition(label: Str = "1st") -> Int {
-  body = json.object().put("title", "Optics").put("author", "Newton").put("label", label)
-  admin()
-    .post("/editions", body.put("page_count", 30).put("chapter_starts", [1, 11, 21]).finish())
-    .int_at("id")
+fn add_edition(label: Str, page_count: Int, chapter_starts: [Int]) -> Int {
+  body = json.object()
+    .put("title", "Optics")
+    .put("author", "Newton")
+    .put("label", label)
+    .put("page_count", page_count)
+    .put("chapter_starts", chapter_starts)
+  admin().post("/editions", body.finish()).int_at("id")
 }
+
+pub fn new_edition(label: Str = "1st") -> Int { add_edition(label, 30, [1, 11, 21]) }
+
+pub fn new_long_edition(label: Str = "1st") -> Int { add_edition(label, 400, [1, 101, 201, 203]) }
 
 // Noon on a day of March 2027. Days after the 31st run on into the next months.
 pub fn noon(day: Int) -> Moment {

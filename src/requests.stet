@@ -64,11 +64,19 @@ fn request_pages(student: Student, edit tx: Tx, new: NewRequest) -> Created<Requ
 
 data Choice is Json { formats: Formats }
 
-// The class may be over already, for a student who is catching up.
 fn request_reading(student: Student, edit tx: Tx, id: Int, choice: Choice) -> Created<Request> {
   turn = access.wait_for_turn(edit tx, student)
   Reading { edition_id, first_page, last_page, class_at, .. } =
     error.found(tx.find<Reading>(access.readings(), id))
+
+  // Its pages would go ahead of those for every class that's still to come.
+  if class_at <= Clock.now() {
+    fail error.conflict(
+      "That class is over. Use POST /requests, with the date when you need the pages as class_at.",
+      code: "class_over",
+    )
+  }
+
   need = Need { first_page, last_page, formats: choice.formats, class_at }
   Created(place(edit tx, turn, student, edition_id, need, reading_id: id))
 }

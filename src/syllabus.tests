@@ -40,6 +40,23 @@ test "a student requests a reading once, and it takes the syllabus's pages and c
   })
 }
 
+test "a student who is catching up gives a date, and doesn't jump the queue" {
+  with_server(() => {
+    (ann, bo, edition) = (join("ann", :student), join("bo", :student), office.new_long_edition())
+    reading = new_class().assign(edition, (1, 20), 2).int_at("id")
+    expect ask_for_reading(bo, reading, [:braille]).status() == 201
+    scenarios.move_clock(48h)
+
+    refusal = ask_for_reading(ann, reading, [:braille])
+    expect refusal.status() == 409 and refusal.text_at("code") == "class_over"
+    expect refusal.contains("POST /requests, with the date when you need the pages")
+    expect office.statuses(ann).is_empty()
+
+    expect office.ask(ann, edition, (1, 40), [:braille], 10).status() == 201
+    expect queue() == ["braille 1-20 by 02", "braille 21-40 by 10"]
+  })
+}
+
 test "moving a class rearranges the queue" {
   with_server(() => {
     (class, edition, ann) = (new_class(), new_edition(), join("ann", :student))
