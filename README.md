@@ -37,6 +37,8 @@ Every call but `GET /healthz` needs a bearer token. The formats are `text`, `aud
 | `POST /accounts` | coordinator | Adds a `name` with a `role`: student, lecturer, converter, proofreader or coordinator |
 | `GET /accounts?role=` | coordinator | Lists accounts |
 | `POST /accounts/:id/token` | coordinator | Hands out a token, and ends the last one. The first coordinator's is only replaced by changing `ADMIN_TOKEN` |
+| `PUT /formats` | coordinator | Sets the one to three `formats` that the office makes. At first it makes all three |
+| `GET /formats` | anyone | Shows them |
 | `POST /editions` | lecturer, coordinator | Adds a `title`, `author`, `label`, `page_count` and `chapter_starts` |
 | `GET /editions?title=`, `/editions/:id` | anyone | The catalog |
 | `POST /courses` | coordinator | Adds a `name` and its `lecturer_id` |

@@ -147,6 +147,15 @@ pub fn editable_accounts(_: Turn, _: Coordinator) -> sql.Writable<Accounts, sql.
   Accounts.rows()
 }
 
+pub type Office {}
+Office is tables.Shared { name = "office" }
+
+pub fn office() -> sql.Rows<Office> { Office.rows().read_only() }
+
+pub fn editable_office(_: Turn, _: Coordinator) -> sql.Writable<Office, sql.Everyone> {
+  Office.rows()
+}
+
 pub type Editions {}
 Editions is tables.Shared { name = "edition" }
 

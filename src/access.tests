@@ -31,12 +31,15 @@ fn set_up_student(name: Str) -> Customer {
   _ = office.take_next(team.converter)
   _ = class.lecturer.patch("/readings/{readings[0]}", office.assignment(editions[0], (10, 10), 8))
 
+  _ = admin().put("/formats", json.object().put("formats", Format.all).finish())
+
   others = [class.lecturer, team.converter, team.proofreader]
   Customer {
     people: [student] + classmates,
     staff: [admin()] + others,
     staff_only: [
       "/accounts/*",
+      "PUT /formats",
       "/queue",
       "/jobs/*",
       "/portions/*",
@@ -53,6 +56,7 @@ test "each route keeps students apart" {
   access_test.run(with_server, set_up_student, [
     :shared("/editions/*"),
     :shared("/courses/*"),
+    :shared("GET /formats"),
     :shared_input("POST /requests", "edition_id"),
     :shared_input("POST /readings/:id/requests", "id"),
   ])

@@ -61,6 +61,7 @@ test "no route saves a write after its caller's token has been replaced" {
       Role.all.map(role => office.add_account(role.name, role).0) else panic("there are five roles")
     check_write(cora, "POST", "/accounts", `{"name":"bo","role":"student"}`)
     check_write(cora, "POST", "/accounts/{ann}/token")
+    check_write(cora, "PUT", "/formats", `{"formats":["text","audio"]}`)
     check_write(cora, "POST", "/courses", "\{\"name\":\"Physics\",\"lecturer_id\":{lee}}")
 
     edition = `{"title":"Optics","author":"Newton","label":"1st","page_count":30}`

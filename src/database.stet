@@ -228,5 +228,15 @@ pub Migrations is db.Schema {
         alter table account add constraint admin_has_one_token check (id <> 1 or token_hash is null)
         """,
     ),
+    // Its one row has the formats that the office makes.
+    db.step(
+      "create_office",
+      """
+        create table office (
+          id bigint primary key check (id = 1),
+          formats text[] not null check (cardinality(formats) between 1 and 3));
+        insert into office values (1, array['text', 'audio', 'braille'])
+        """,
+    ),
   ]
 }

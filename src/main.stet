@@ -13,6 +13,7 @@ import ./accounts
 import ./collection
 import ./database
 import ./editions
+import ./formats
 import ./jobs
 import ./portions
 import ./proofreading
@@ -23,6 +24,7 @@ import ./syllabus
 fn add_routes(edit router: http.Router<access.Bearer>) {
   accounts.add_routes(edit router)
   editions.add_routes(edit router)
+  formats.add_routes(edit router)
   requests.add_routes(edit router)
   jobs.add_routes(edit router)
   portions.add_routes(edit router)

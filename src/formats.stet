@@ -1,0 +1,29 @@
+// The formats that the office makes. Coordinators set them, and until then it makes all three.
+import json { Json }
+import sql { Row }
+import server/db { Tx }
+import server/http { SignedIn }
+import server/row
+import server/verbs { Verbs }
+import ./access { Bearer, Coordinator }
+import ./pages { Format, Formats }
+
+pub fn add_routes(edit router: http.Router<Bearer>) {
+  router.read("GET /formats", show_formats)
+  router.change("PUT /formats", set_formats)
+}
+
+data Made is Json, Row { formats: Formats }
+
+fn show_formats(_: SignedIn<Bearer>) -> Made {
+  row.required(db.one<Made>("select formats from {access.office()}"))
+}
+
+fn set_formats(coordinator: Coordinator, edit tx: Tx, new: Made) -> Made {
+  turn = access.wait_for_turn(edit tx, coordinator)
+  formats = Format.all.filter(format => new.formats.has(format))
+  tx.must_change(
+    "update {access.editable_office(turn, coordinator)} set formats = {formats}::text[]"
+  )
+  Made { formats }
+}
