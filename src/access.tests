@@ -31,7 +31,7 @@ fn set_up_student(name: Str) -> Customer {
   _ = office.take_next(team.converter)
   _ = class.lecturer.patch("/readings/{readings[0]}", office.assignment(editions[0], (10, 10), 8))
 
-  _ = admin().put("/formats", json.object().put("formats", Format.all).finish())
+  _ = office.make_only(Format.all)
 
   others = [class.lecturer, team.converter, team.proofreader]
   Customer {

@@ -1,7 +1,8 @@
 import keys { KeyChecks }
-import server/scenarios { anonymous }
+import tasks
+import server/scenarios { anonymous, kill, start }
 import ./access { Role }
-import ./office { admin, join, test_keys, with_server }
+import ./office { admin, ask, join, new_long_edition, queue, make_only, test_keys, with_server }
 
 with scenarios
 with Keys, KeyChecks = test_keys()
@@ -25,5 +26,63 @@ test "only a coordinator sets the formats, and anyone who is signed in sees them
     reply = admin().put("/formats", `{"formats":["braille","text","braille"]}`)
     expect reply.status() == 200 and reply.body == `{"formats":["text","braille"]}`
     expect ann.get("/formats").body == reply.body
+  })
+}
+
+test "a cancellation leaves my pages in a format that the office makes" {
+  with_server(() => {
+    (ann, bo, team) = (join("ann", :student), join("bo", :student), office.hire_team())
+    _ = make_only([:braille])
+    team.set_pace(new_long_edition("other"), (1, 20), :braille)
+    edition = new_long_edition()
+    bos = ask(bo, edition, (1, 20), [:braille], 31).int_at("id")
+    _ = ask(ann, edition, (1, 20), [:text, :braille], 3)
+    _ = office.cancel(bo, bos)
+
+    expect queue() == ["braille 1-20 by 03"]
+    expect office.verdict_on("ann") == "on time in 1.0 days"
+    job = office.take_next(team.converter, [:braille])
+    expect office.describe(json.parse(job.body).root()) == "braille 1-20 by 03"
+  })
+}
+
+test "setting the formats rearranges the queue, and refuses no request or job" {
+  with_server(() => {
+    edition = new_long_edition()
+    _ = ask(join("ann", :student), edition, (1, 20), [:text, :braille], 3)
+    _ = ask(join("cy", :student), edition, (1, 10), [:text], 6)
+    expect queue() == ["text 1-20 by 03"]
+
+    reply = make_only([:braille, :audio])
+    expect reply.status() == 200 and reply.body == `{"formats":["audio","braille"]}`
+    expect queue() == ["braille 1-20 by 03", "text 1-10 by 06"]
+    kill()
+    start([])
+    expect admin().get("/formats").body == reply.body
+    expect queue() == ["braille 1-20 by 03", "text 1-10 by 06"]
+
+    _ = make_only([:text, :audio, :braille])
+    expect queue() == ["text 1-20 by 03"]
+
+    // Once Cy's text is begun, Ann waits for that.
+    _ = make_only([:braille])
+    job = office.take_next(join("con", :converter), [:text])
+    expect office.describe(json.parse(job.body).root()) == "text 1-10 by 03"
+    expect queue() == ["braille 11-20 by 03"]
+  })
+}
+
+test "every edition follows the formats, even one that's requested while they're being set" {
+  with_server(() => {
+    ann = join("ann", :student)
+    editions = ["1st", "2nd", "3rd"].map(label => office.new_edition(label))
+    for edition in editions[..2] { _ = ask(ann, edition, (1, 5), [:text, :braille], 3) }
+    statuses = simulate(only: [], () => tasks.map_index(2, i => {
+      if i == 0 { return make_only([:braille]).status() }
+      ask(ann, editions[2], (1, 5), [:text, :braille], 3).status()
+    }))
+
+    expect statuses == [200, 201]
+    expect queue() == ["braille 1-5 by 03", "braille 1-5 by 03", "braille 1-5 by 03"]
   })
 }

@@ -5,7 +5,7 @@ import keys { KeyChecks }
 import time
 import server/scenarios { TestClient, kill, start }
 import ./access { Role }
-import ./office { Class, Team, admin, test_keys, with_server }
+import ./office { Class, Team, admin, now, test_keys, with_server }
 import ./pages { Format }
 
 with scenarios
@@ -43,8 +43,6 @@ type Action =
   | pause(Pause)
 
 type Actions = List<Action> where it.size <= 40
-
-fn now() -> Moment { Moment.from_ms(scenarios.checkpoint().at) }
 
 // Some of an edition's pages, for a class on a day that's counted from the start of March.
 data Lesson { edition: Int, range: (Int, Int), day: Int }

@@ -59,7 +59,13 @@ pub fn noon(day: Int) -> Moment {
   first + 24h * (day - 1)
 }
 
+pub fn now() -> Moment { Moment.from_ms(scenarios.checkpoint().at) }
+
 pub fn march(day: Int) -> Text { time.format(noon(day)) }
+
+pub fn make_only(formats: [Format]) -> Reply {
+  admin().put("/formats", json.object().put("formats", formats).finish())
+}
 
 pub fn ask(
   student: TestClient,
@@ -126,6 +132,23 @@ pub fn Team.pass_next(self) -> Int {
 pub fn Team.finish_next(self, formats: [Format] = Format.all) -> Int {
   _ = @convert_next(formats)
   @pass_next()
+}
+
+// Has some pages of one chapter pass, which sets the format's pace. The queue has to be empty.
+pub fn Team.set_pace(self, edition_id: Int, range: (Int, Int), format: Format) {
+  _ = ask(join("zed", :student), edition_id, range, [format], 2)
+  _ = @finish_next()
+}
+
+// What the report says of a student's first reading, as in "on time in 0.4 days".
+pub fn verdict_on(name: Str) -> Text {
+  report = json.parse(admin().get("/reports/readings").body)
+  line = report.at("readings").items().first_where(each => each.at("student_name").text() == name)
+    else panic("the student has an open request")
+  verdict = if line.at("is_late").bool() { "late" } else { "on time" }
+  if line.at("expected_at").opt_text() is none { return "{verdict} and not expected" }
+  days = (line.at("expected_at").decode<Moment>() - now()).float_seconds() / 86_400.0
+  "{verdict} in {days.to_fixed(1)} days"
 }
 
 // The statuses of a student's requests, in order of their classes.
