@@ -30,6 +30,7 @@ type Action =
   | cancel(u8)
   | change_reading(Pair, Wish)
   | replace_reading(Pair, Wish)
+  | make_only(Choice)
   | take_job(Pair, Choice)
   | deliver(u8, Bool)
   | release_job(u8)
@@ -87,6 +88,7 @@ type Model {
   teams: List<Team>,
   editions: List<Int>,
   readings: List<Reading>,
+  made: List<Format> = [:text, :audio, :braille],
   orders: List<Order> = [],
   jobs: Map<Int, Work> = Map(),
   portions: Map<Int, Work> = Map(),
@@ -109,6 +111,11 @@ fn new_model() -> Model {
 
 fn Model.suits(self, sheet: Sheet, order: Order, page: Int) -> Bool {
   sheet.edition == order.lesson.edition and sheet.page == page and order.formats.has(sheet.format)
+}
+
+fn Model.usable(self, order: Order) -> List<Format> {
+  both = order.formats.filter(format => @made.has(format))
+  if both.is_empty() { order.formats } else { both }
 }
 
 fn Model.pages_lacking(self, order: Order) -> List<Int> {
@@ -193,6 +200,10 @@ fn Model.act(edit self, action: Action) {
     }
     :change_reading(which, wish) => @change_reading(which, @lesson(wish))
     :replace_reading(which, wish) => @replace_reading(which, @lesson(wish))
+    :make_only(choice) => {
+      @made = formats_in(choice)
+      expect office.make_only(@made).status() == 200
+    }
     :take_job(team, choice) => _ = @take_job(team, formats_in(choice))
     :deliver(pick, is_whole) => if one_of(@jobs.keys(), pick) is some(id) { @deliver(id, is_whole) }
     :release_job(pick) => if one_of(@jobs.keys(), pick) is some(id) {
@@ -329,12 +340,14 @@ fn Model.check(self) {
   expect queued.map(job => job.rank()).is_sorted()
 
   // Each page that a student lacks is queued or under way, in time for their class. If they can use
-  // work that's under way, they aren't left waiting for the queue.
+  // work that's under way, they aren't left waiting for the queue, and otherwise they wait in a
+  // usable format.
   open = @orders.filter(order => @status(order) == "open")
   wanted = open.flat_map(order => @pages_lacking(order).map(page => (copy order, page)))
   for (order, page) in wanted {
     is_begun = under_way.any(work => @helps(work, order, page))
-    awaited = if is_begun { under_way } else { queued }
+    usable = queued.filter(job => @usable(order).has(job.sheets[0].format))
+    awaited = if is_begun { under_way } else { usable }
     expect awaited.any(work => {
       @helps(work, order, page) and work.due is some(due) and due <= order.class_at()
     })
@@ -350,9 +363,11 @@ fn Model.check(self) {
   unstarted = wanted.filter(((order, page)) => not under_way.any(work => @helps(work, order, page)))
   for job in queued {
     for sheet in job.sheets {
-      expect unstarted.any(
-        ((order, page)) => @suits(sheet, order, page) and job.due == order.class_at()
-      )
+      expect unstarted.any(((order, page)) => {
+        @suits(sheet, order, page)
+          and @usable(order).has(sheet.format)
+          and job.due == order.class_at()
+      })
     }
   }
 

@@ -11,18 +11,27 @@ pub type Deadlines = ByFormat<Moment>
 // For each format, how many pages of a chapter are going to exist in it whatever is planned.
 type Habit = [Int; 3]
 
+// A student's usable formats are those that they accept and the office makes. If it makes none of
+// theirs, all that they accept are usable.
+spec fn is_usable(need: Need, made: [Format], format: Format) -> Bool {
+  need.formats.has(format)
+    and (made.has(format) or every other in need.formats { not made.has(other) })
+}
+
 // Whether this student has nothing better to count on than `format`. Work that has been started is
-// better than any that hasn't.
-spec fn may_wait_for(need: Need, progress: Progress, format: Format) -> Bool {
-  is_started(progress, format) or every other in need.formats { not is_started(progress, other) }
+// better than any that hasn't, whatever its format.
+spec fn may_wait_for(need: Need, made: [Format], progress: Progress, format: Format) -> Bool {
+  is_started(progress, format)
+    or (is_usable(need, made, format)
+      and every other in need.formats { not is_started(progress, other) })
 }
 
 // Whether the page is finished for this student, or work that they may wait for is wanted in time
 // for their class.
-spec fn serves(deadlines: Deadlines, progress: Progress, need: Need) -> Bool {
+spec fn serves(deadlines: Deadlines, made: [Format], progress: Progress, need: Need) -> Bool {
   any format in need.formats {
     progress.get(format) == some(:passed)
-      or (may_wait_for(need, progress, format)
+      or (may_wait_for(need, made, progress, format)
         and deadlines.get(format) is some(due)
         and due <= need.class_at)
   }
@@ -30,23 +39,43 @@ spec fn serves(deadlines: Deadlines, progress: Progress, need: Need) -> Bool {
 
 // Whether this student is a reason to want the page in `format` by `due`. One who can use work
 // that's already started is never a reason to start more.
-spec fn is_reason(need: Need, progress: Progress, format: Format, due: Moment) -> Bool {
+spec fn is_reason(
+  need: Need,
+  made: [Format],
+  progress: Progress,
+  format: Format,
+  due: Moment,
+) -> Bool {
   need.formats.has(format)
     and need.class_at == due
     and (every other in need.formats { progress.get(other) != some(:passed) })
-    and may_wait_for(need, progress, format)
+    and may_wait_for(need, made, progress, format)
 }
 
 // Returns the deadlines of each page. `needs` should have the earliest class first, so that a later
-// one can share work that's wanted sooner anyway. `chapters` has the chapter of each page.
-pub fn plan(needs: [Need], pages: [Progress], chapters: [Int]) -> List<Deadlines> {
+// one can share work that's wanted sooner anyway. `made` has the formats that the office makes, and
+// `chapters` the chapter of each page.
+pub fn plan(needs: [Need], made: [Format], pages: [Progress], chapters: [Int]) -> List<Deadlines> {
   claim result.size == pages.size
 
   // No student is left without a page, or has it scheduled for after their class. If it has been
   // started in a format that they accept, it's such work that has their class.
   claim every at in 0..pages.size {
     every need in needs {
-      if need.first_page <= at + 1 <= need.last_page { serves(result[at], pages[at], need) }
+      if need.first_page <= at + 1 <= need.last_page { serves(result[at], made, pages[at], need) }
+    }
+  }
+
+  // If the office makes a format that a student accepts, none of their pages waits only in the
+  // queue of one that it doesn't make.
+  claim every at in 0..pages.size {
+    every need in needs {
+      if need.first_page <= at + 1 <= need.last_page
+          and any format in made { need.formats.has(format) } {
+        any format in need.formats {
+          is_started(pages[at], format) or (made.has(format) and result[at].get(format) is not none)
+        }
+      }
     }
   }
 
@@ -55,7 +84,8 @@ pub fn plan(needs: [Need], pages: [Progress], chapters: [Int]) -> List<Deadlines
     every format: Format {
       if result[at].get(format) is some(due) {
         any need in needs {
-          need.first_page <= at + 1 <= need.last_page and is_reason(need, pages[at], format, due)
+          need.first_page <= at + 1 <= need.last_page
+            and is_reason(need, made, pages[at], format, due)
         }
       }
     }
@@ -64,17 +94,25 @@ pub fn plan(needs: [Need], pages: [Progress], chapters: [Int]) -> List<Deadlines
   require chapters.size == pages.size
 
   habits = habits_of(needs, pages, chapters)
-  List.filled_by(pages.size, at => plan_page(needs, at + 1, pages[at], habits[chapters[at]]))
+  List.filled_by(pages.size, at => plan_page(needs, made, at + 1, pages[at], habits[chapters[at]]))
 }
 
-fn plan_page(needs: [Need], page: Int, progress: Progress, habit: Habit) -> Deadlines {
+fn plan_page(
+  needs: [Need],
+  made: [Format],
+  page: Int,
+  progress: Progress,
+  habit: Habit,
+) -> Deadlines {
   claim every need in needs {
-    if need.covers(page) { serves(result, progress, need) }
+    if need.covers(page) { serves(result, made, progress, need) }
   }
 
   claim every format: Format {
     if result.get(format) is some(due) {
-      any need in needs { need.covers(page) and is_reason(need, progress, format, due) }
+      any need in needs {
+        need.covers(page) and is_reason(need, made, progress, format, due)
+      }
     }
   }
 

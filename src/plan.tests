@@ -7,12 +7,12 @@ fn need_of(first_page: PageNumber, last_page: PageNumber, formats: Formats, on_d
 }
 
 fn plan_one_page(needs: [Need], progress: Progress = Progress {}) -> Deadlines {
-  plan(needs, [progress], [1])[0]
+  plan(needs, Format.all, [progress], [1])[0]
 }
 
 test "overlapping requests share pages, which take the earlier class" {
   needs = [need_of(2, 3, [:braille], 1), need_of(1, 2, [:braille], 5)]
-  expect plan(needs, List.filled(4, Progress {}), [1, 1, 1, 1]) == [
+  expect plan(needs, Format.all, List.filled(4, Progress {}), [1, 1, 1, 1]) == [
     Deadlines { braille: day(5) },
     Deadlines { braille: day(1) },
     Deadlines { braille: day(1) },
@@ -46,7 +46,7 @@ test "finished and started pages are reused" {
 
 test "a chapter stays in one format where there's a choice" {
   needs = [need_of(1, 3, [:text, :braille], 1), need_of(2, 2, [:braille], 1)]
-  expect plan(needs, List.filled(3, Progress {}), [1, 1, 2])
+  expect plan(needs, Format.all, List.filled(3, Progress {}), [1, 1, 2])
     == [Deadlines { braille: day(1) }, Deadlines { braille: day(1) }, Deadlines { text: day(1) }]
 }
 

@@ -4,6 +4,7 @@ import error
 import sql { Row }
 import time
 import server/db { Tx }
+import server/row
 import ./access { Turn }
 import ./editions { Edition }
 import ./pages { Format, Need, PageNumber, Progress, Stage, is_filled }
@@ -36,9 +37,10 @@ pub fn replan(edit tx: Tx, turn: Turn, edition_id: Int) {
     where edition_id = {edition_id} and status = 'open' order by class_at, id
     """)
 
+  made = row.required(tx.one<List<Format>>("select formats from {access.office()}"))
   progress = progress_in(edition, stored)
   chapters = List.filled_by(progress.size, at => edition.chapter_of(at + 1))
-  deadlines = plan.plan(open.map(request => request.need), progress, chapters)
+  deadlines = plan.plan(open.map(request => request.need), made, progress, chapters)
   update_pages(edit tx, turn, edition_id, stored, deadlines)
   queue_pages(edit tx, turn, edition, progress, deadlines)
 
