@@ -2,7 +2,6 @@
 
 ## Open questions about the spec
 - **Should a student be moved to a slower format because its work began first?** Here they are, and it's a known gap in rule 5. Say Ann accepts audio or braille, both are queued for later classes, and she's on time by the audio. If the braille is taken first, it takes her class and the audio goes back to its own. That can make her late, or someone whose braille is now behind hers. The forecast doesn't foresee such a move, though it shows the result at once. Hurrying both formats would protect Ann, at the cost of others in both lines.
-- **Should a student's pages wait in a format that nobody makes?** Here the queue chooses a format without looking at the staff. Say Ann accepts text or braille, and the office makes no text. Her pages are queued as text, and braille converters are told that nothing is waiting. That also happens if she was on time by sharing Bo's braille, and Bo cancels. The report shows her as late, and she has to ask again without text. The alternative is to let a converter take such pages in any format that their students accept.
 
 ## Rules that must always hold
 1. My request is filled only when every page has passed proofreading, in my edition and in a format that I accept.
@@ -11,6 +10,7 @@
 4. The pages for the earliest class are handed out first, even after a syllabus changes.
 5. A reading that will miss its class at the current pace is never shown as on time. That's its format's one pace, for all of its staff together.
 6. Only I and the coordinators can see what I've requested.
+7. If the office makes a format that I accept, none of my pages waits only in the queue of a format that it doesn't make.
 
 ## Other rules that a user would notice
 - An account has one role, so nobody proofreads their own work. Replacing its token is how a coordinator ends someone's access. No write with the old token is saved after that, even one that had begun. A read that had begun is still answered, and work that they hold stays with them until a coordinator releases it.
@@ -19,7 +19,8 @@
 - An edition's pages are numbered from 1, and any before its first chapter are chapter 0. An edition can't be edited, and one with the same title, author and label is refused. Case, spacing and how an accent was typed make no difference, but an accent does.
 - One request may be filled in several formats. A student who wants just one format lists just one.
 - Overlapping requests' shared pages are made once, but a job ends where the class time changes.
-- A page is queued in the fewest formats that suit everyone who needs it. Where there's a choice, it takes the format that its chapter has most of, and then text before audio before braille. So a queued page's format can change when requests do.
+- A request's usable formats are those that it accepts and the office makes, or all that it accepts if none of them is made. A student is a reason to queue or hurry queued pages only in their usable formats. Begun or passed pages count whatever their format, and the office's list refuses no request or job.
+- A page is queued in the fewest formats that give everyone who needs it a usable one. Where there's a choice, it takes the format that its chapter has most of, and then text before audio before braille. So a queued page's format can change when requests or the office's formats do.
 - A student who accepts a format that a page is already being made in waits for that work, which takes their class if it's earlier.
 - Converters and proofreaders choose their formats, but not their work. Jobs and portions for the same class time go in order of edition and page.
 - Work that has been started stays with its converter when nobody needs it any more, and is kept for later requests. It's proofread last.

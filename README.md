@@ -37,7 +37,7 @@ Every call but `GET /healthz` needs a bearer token. The formats are `text`, `aud
 | `POST /accounts` | coordinator | Adds a `name` with a `role`: student, lecturer, converter, proofreader or coordinator |
 | `GET /accounts?role=` | coordinator | Lists accounts |
 | `POST /accounts/:id/token` | coordinator | Hands out a token, and ends the last one. The first coordinator's is only replaced by changing `ADMIN_TOKEN` |
-| `PUT /formats` | coordinator | Sets the one to three `formats` that the office makes. At first it makes all three |
+| `PUT /formats` | coordinator | Sets the one to three `formats` that the office makes, and rearranges the queue. At first it makes all three |
 | `GET /formats` | anyone | Shows them |
 | `POST /editions` | lecturer, coordinator | Adds a `title`, `author`, `label`, `page_count` and `chapter_starts` |
 | `GET /editions?title=`, `/editions/:id` | anyone | The catalog |
@@ -68,7 +68,8 @@ The rules' numbers are those in NOTES.md.
 
 **Proved,** of the functions that make the decisions (src/pages.stet, src/plan.stet, src/forecast.stet and src/reports.stet). The proofs stop at SQL and at the routes: loading these functions' inputs, saving their answers, and filtering and writing the replies are only tested.
 - Rule 1. A request counts as filled exactly when each of its pages has passed in a format that it accepts.
-- Rules 3 and 4. Each page of an open request has either passed, or is wanted no later than its class, in a format that its student accepts. That holds whichever other requests have gone, though the format may change, even to one that no staff make.
+- Rules 3 and 4. Each page of an open request has either passed, or is wanted no later than its class, in a format that its student accepts. That holds whichever other requests have gone, though the format may change.
+- Rule 7. A page that hasn't been begun in a format that its student accepts is wanted in one of their usable formats, by their class.
 - If a page has been begun in a format that a student accepts, it's begun work that is wanted by their class, whatever others have queued.
 - A plan only wants a page for the class of someone who still lacks it, and only starts a new format for someone who can't use work that's already begun.
 - Rule 5. From the rows that it has loaded, the report shows a reading as late exactly when one of its pages would miss the class in every accepted format. That is, at the pace, the staff wouldn't get through that page and those ahead of it in time. The pages ahead are just those that NOTES.md describes, and include all of its format's work for earlier classes unless a proofreader already has the page.

@@ -7,6 +7,7 @@ import server/row
 import server/verbs { Verbs }
 import ./access { Bearer, Coordinator }
 import ./pages { Format, Formats }
+import ./schedule
 
 pub fn add_routes(edit router: http.Router<Bearer>) {
   router.read("GET /formats", show_formats)
@@ -25,5 +26,6 @@ fn set_formats(coordinator: Coordinator, edit tx: Tx, new: Made) -> Made {
   tx.must_change(
     "update {access.editable_office(turn, coordinator)} set formats = {formats}::text[]"
   )
+  schedule.replan_every_edition(edit tx, turn)
   Made { formats }
 }

@@ -93,7 +93,7 @@ pub fn plan(needs: [Need], made: [Format], pages: [Progress], chapters: [Int]) -
 
   require chapters.size == pages.size
 
-  habits = habits_of(needs, pages, chapters)
+  habits = habits_of(needs, made, pages, chapters)
   List.filled_by(pages.size, at => plan_page(needs, made, at + 1, pages[at], habits[chapters[at]]))
 }
 
@@ -116,23 +116,30 @@ fn plan_page(
     }
   }
 
-  to_queue = fewest_formats(needs, page, progress, habit)
+  to_queue = fewest_formats(needs, made, page, progress, habit)
   var deadlines = Deadlines {}
   for need in needs {
     if not need.covers(page) or is_ready(progress, need.formats) { continue }
     started = furthest_along(progress, need.formats)
     is_served = need.formats.any(format => {
-      (started is none or is_started(progress, format))
+      (is_started(progress, format) or (started is none and can_use(need, made, format)))
         and deadlines.get(format) is some(due)
         and due <= need.class_at
     })
 
     if is_served { continue }
-    format = started else need.formats.first_where(format => to_queue.has(format)) else never
+    format = started
+      else need.formats.first_where(format => to_queue.has(format) and can_use(need, made, format))
+      else never
     deadlines.set(format, need.class_at)
   }
 
   deadlines
+}
+
+// Whether `format` is usable, for a student who accepts it.
+fn can_use(need: Need, made: [Format], format: Format) -> Bool {
+  made.has(format) or not need.formats.any(other => made.has(other))
 }
 
 // Returns the one of `formats` that's nearest to passing, if staff have started any.
@@ -155,14 +162,20 @@ const format_sets: List<List<Format>> = [
 
 // Returns the fewest formats to queue so that every student gets the page. Of several such sets it
 // takes the one that the chapter has most of, so that the chapter stays in one job and one format.
-fn fewest_formats(needs: [Need], page: Int, progress: Progress, habit: Habit) -> read List<Format> {
-  claim suits_everyone(result, needs, page, progress)
+fn fewest_formats(
+  needs: [Need],
+  made: [Format],
+  page: Int,
+  progress: Progress,
+  habit: Habit,
+) -> read List<Format> {
+  claim suits_everyone(result, needs, made, page, progress)
 
   var best = format_sets.size - 1
   for at, formats in reverse format_sets {
     is_better = formats.size < format_sets[best].size
       or weight(formats, habit) >= weight(format_sets[best], habit)
-    if is_better and suits_everyone(formats, needs, page, progress) { best = at }
+    if is_better and suits_everyone(formats, needs, made, page, progress) { best = at }
   }
 
   format_sets[best]
@@ -170,21 +183,33 @@ fn fewest_formats(needs: [Need], page: Int, progress: Progress, habit: Habit) ->
 
 fn weight(formats: [Format], habit: Habit) -> Int { formats.sum(format => habit[Int(format)]) }
 
-fn suits_everyone(to_queue: [Format], needs: [Need], page: Int, progress: Progress) -> Bool {
+fn suits_everyone(
+  to_queue: [Format],
+  needs: [Need],
+  made: [Format],
+  page: Int,
+  progress: Progress,
+) -> Bool {
   needs.all(need => {
-    not need.covers(page)
-      or need.formats.any(format => is_started(progress, format) or to_queue.has(format))
+    not need.covers(page) or need.formats.any(format => {
+      is_started(progress, format) or (to_queue.has(format) and can_use(need, made, format))
+    })
   })
 }
 
-// A page counts for a format if it's been started in it, or if a student accepts nothing else.
-fn habits_of(needs: [Need], pages: [Progress], chapters: [Int]) -> Map<Int, Habit> {
+// A page counts for a format if it's been started in it, or if a student has no other way to get
+// it.
+fn habits_of(needs: [Need], made: [Format], pages: [Progress], chapters: [Int]) -> Map<Int, Habit> {
   var habits = Map<Int, Habit>()
   for at, progress in pages {
     edit habit = habits.get_or_insert(chapters[at], [0; 3])
     for format in Format.all {
-      is_certain = is_started(progress, format)
-        or needs.any(need => need.covers(at + 1) and need.formats.all(only => only == format))
+      is_certain = is_started(progress, format) or needs.any(need => {
+        need.covers(at + 1) and need.formats.all(other => {
+          other == format or not (is_started(progress, other) or can_use(need, made, other))
+        })
+      })
+
       if is_certain { habit[Int(format)] += 1 }
     }
   }

@@ -50,6 +50,22 @@ test "a chapter stays in one format where there's a choice" {
     == [Deadlines { braille: day(1) }, Deadlines { braille: day(1) }, Deadlines { text: day(1) }]
 }
 
+test "a student only counts on the queue of a format that's made, unless none of theirs is" {
+  needs = [need_of(1, 1, [:text], 1), need_of(1, 1, [:text, :braille], 2)]
+  expect plan(needs, [:braille], [Progress {}], [1])
+    == [Deadlines { text: day(1), braille: day(2) }]
+  expect plan(needs[1..], [:audio], [Progress {}], [1]) == [Deadlines { text: day(2) }]
+  expect plan(needs[1..], [:braille], [Progress { text: :passed }], [1]) == [Deadlines {}]
+}
+
+test "a chapter follows a student who has just one usable format, where they need it" {
+  needs = [need_of(1, 1, [:audio, :braille], 1), need_of(2, 2, [:text, :braille], 1)]
+  made = [Format.audio, :braille]
+  expect plan(needs, made, [Progress {}, Progress {}], [1, 1])[0] == Deadlines { braille: day(1) }
+  expect plan(needs, made, [Progress {}, Progress { text: :passed }], [1, 1])[0]
+    == Deadlines { audio: day(1) }
+}
+
 // The set of formats that has a bit for each.
 fn formats_in(bits: Int) -> List<Format> {
   Format.all.filter(format => ((bits >> Int(format)) & 1) == 1)

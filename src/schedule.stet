@@ -1,5 +1,5 @@
-// Keeps the queue in step with the requests. Every change to an edition's requests or pages ends
-// with `replan`, in the same transaction.
+// Keeps the queue in step with the requests. Every change to an edition's requests or pages, or to
+// the office's formats, ends with `replan`, in the same transaction.
 import error
 import sql { Row }
 import time
@@ -48,6 +48,15 @@ pub fn replan(edit tx: Tx, turn: Turn, edition_id: Int) {
   tx.execute(
     "update {access.requests_to_plan(turn)} set status = 'filled' where id = any({filled})"
   )
+}
+
+// An edition with no open request has nothing queued.
+pub fn replan_every_edition(edit tx: Tx, turn: Turn) {
+  edition_ids = tx.all<Int>("""
+    select distinct edition_id from {access.requests_to_plan(turn)} where status = 'open'
+    order by edition_id
+    """)
+  for edition_id in edition_ids { replan(edit tx, turn, edition_id) }
 }
 
 // Gives a reading's requests its edition, pages and class. Those that were filled are opened too,

@@ -67,7 +67,14 @@ def a_term():
         assert len(call(ADMIN, "GET", "/reports/readings")["readings"]) == 3_006
 
 
+def change_of_formats():
+    for formats in (["braille"], ["text", "audio"]):
+        with timed(f"all of those rearranged for {formats}"):
+            call(ADMIN, "PUT", "/formats", {"formats": formats})
+
+
 with servers(1):
     largest_edition_and_file()
     most_requests()
     a_term()
+    change_of_formats()
