@@ -24,6 +24,7 @@
 - A student who accepts a format that a page is already being made in waits for that work, which takes their class if it's earlier.
 - Converters and proofreaders choose their formats, but not their work. Jobs and portions for the same class time go in order of edition and page.
 - Work that has been started stays with its converter when nobody needs it any more, and is kept for later requests. It's proofread last.
+- A job with pages left is stalled once 72 hours have passed since it was taken or last delivered from, whichever is later. A taken portion is stalled 72 hours after its proofreader took it, or after its delivery if it was taken before the service kept that time. Nothing is released automatically.
 - A portion passes or fails whole, and the verdict is final, so one that passed by mistake can't be recalled. Rejected pages that are still needed go back to the queue, for any converter.
 - A new or changed reading, and a request that isn't on a syllabus, needs a class time in the future. A reading whose class is over can't be requested, so a student who is catching up asks for its pages with the date when they need them. A request that was made before its class keeps its place afterward, until it's filled or canceled.
 - A student has one request for a reading. To change its formats, they cancel it and ask again.

@@ -53,10 +53,10 @@ Every call but `GET /healthz` needs a bearer token. The formats are `text`, `aud
 | `POST /requests/:id/cancel` | its student, coordinator | Cancels a request |
 | `GET /queue?format=` | converter, proofreader, coordinator | The waiting jobs, earliest class first |
 | `POST /jobs` | converter | Takes the first job in some `formats`, or gets 409 `nothing_waiting` |
-| `GET /jobs`, `/jobs/:id` | its converter, coordinator | The unfinished jobs, or any one job, with its `pages_left` and `rejected_portions` |
+| `GET /jobs`, `/jobs/:id` | its converter, coordinator | The unfinished jobs, or any one job, with its `pages_left`, `rejected_portions` and `is_stalled` |
 | `POST /jobs/:id/portions?first_page=&last_page=&file_name=` | its converter | Delivers some of a job's pages. The body is the file |
 | `POST /jobs/:id/release` | its converter, coordinator | Gives back the pages that haven't been delivered |
-| `GET /portions?edition_id=&status=`, `/portions/:id`, `/portions/:id/file` | converter, proofreader, coordinator | Portions, which are `delivered`, `taken`, `passed` or `rejected` |
+| `GET /portions?edition_id=&status=`, `/portions/:id`, `/portions/:id/file` | converter, proofreader, coordinator | Portions, which are `delivered`, `taken`, `passed` or `rejected`. Each shows `is_stalled` |
 | `POST /portions/take` | proofreader | Takes the most urgent portion in some `formats`, or gets 409 `nothing_waiting` |
 | `POST /portions/:id/pass`, `/portions/:id/reject` | its proofreader | Gives the verdict. A rejection has a `note` |
 | `POST /portions/:id/release` | its proofreader, coordinator | Puts a portion back |

@@ -238,5 +238,13 @@ pub Migrations is db.Schema {
         insert into office values (1, array['text', 'audio', 'braille'])
         """,
     ),
+    // When its proofreader took it. It's also null if that was before this step.
+    db.step(
+      "add_portion_taken_at",
+      """
+        alter table portion add taken_at timestamptz;
+        create index portion_by_job on portion (job_id, delivered_at)
+        """,
+    ),
   ]
 }

@@ -19,6 +19,9 @@ pub fn add_routes(edit router: http.Router<Bearer>) {
   router.change("POST /jobs/:id/release", release_job)
 }
 
+// A job or a portion is stalled once someone has held it this long with no progress.
+pub const stalls_after = 72h
+
 // It has no row or id of its own, since the next request may reshape it.
 data WaitingJob is Json, Row {
   edition_id: Int,
@@ -68,6 +71,9 @@ pub data Job is Json, Row {
   // The earliest class that's waiting for one of `pages_left`, if any is.
   needed_by: Moment?,
 
+  // It has pages left, and has been neither taken nor delivered from within `stalls_after`.
+  is_stalled: Bool,
+
   // Tries at these pages that failed proofreading. Each has a note that says what to mend.
   rejected_portions: List<Int>,
 }
@@ -78,6 +84,10 @@ fn jobs_of(holder: JobHolder) -> sql.Rows<Job> {
       array(select number from {access.pages()} where page.job_id = job.id order by number)
         as pages_left,
       (select min(needed_by) from {access.pages()} where page.job_id = job.id) as needed_by,
+      exists (select 1 from {access.pages()} where page.job_id = job.id)
+        and greatest(job.taken_at, (
+          select max(delivered_at) from {access.portions(holder.widen())}
+          where portion.job_id = job.id)) <= now() - {stalls_after} as is_stalled,
       array(
         select id from {access.portions(holder.widen())}
         where status = 'rejected' and portion.edition_id = job.edition_id

@@ -45,12 +45,17 @@ pub data Portion is Json, Row {
 
   // The earliest class that's waiting for one of its pages, if any is.
   needed_by: Moment?,
+
+  // Its proofreader has had it for `jobs.stalls_after`.
+  is_stalled: Bool,
 }
 
 pub fn portions_of(worker: Worker) -> sql.Rows<Portion> {
   """
     select portion.*,
-      (select min(needed_by) from {access.pages()} where page.portion_id = portion.id) as needed_by
+      (select min(needed_by) from {access.pages()} where page.portion_id = portion.id) as needed_by,
+      status = 'taken' and coalesce(taken_at, delivered_at) <= now() - {jobs.stalls_after}
+        as is_stalled
     from {access.portions(worker)}
     """
 }

@@ -29,7 +29,7 @@ fn take_portion(proofreader: Proofreader, edit tx: Tx, skills: Skills) -> Portio
 
   tx.must_change("""
     update {access.portions_to_take(turn, proofreader)}
-    set status = 'taken', proofreader_id = {proofreader.id} where id = {id}
+    set status = 'taken', proofreader_id = {proofreader.id}, taken_at = now() where id = {id}
     """)
   portions.get(edit tx, proofreader.widen(), id)
 }
@@ -79,8 +79,8 @@ fn release(holder: PortionHolder, edit tx: Tx, id: Int) {
   turn = access.wait_for_turn(edit tx, holder)
   portion = portions.get(edit tx, holder.widen(), id)
   changed = tx.execute_and_count("""
-    update {access.portions_held(turn, holder)} set status = 'delivered', proofreader_id = null
-    where id = {portion.id}
+    update {access.portions_held(turn, holder)}
+    set status = 'delivered', proofreader_id = null, taken_at = null where id = {portion.id}
     """)
   if changed == 0 { fail not_held() }
 }
