@@ -5,7 +5,7 @@ import server/scenarios { move_clock }
 import server/test_db
 import ./database
 import ./main
-import ./office { Team, admin, ask, join, test_keys, with_server }
+import ./office { Team, admin, ask, join, test_keys, verdict_on, with_server }
 
 with scenarios
 with Keys, KeyChecks = test_keys()
@@ -22,16 +22,28 @@ fn take_anns_job() -> (Team, Int) {
 
 fn shows_stalled(path: Str) -> Bool { admin().get(path).json_at("is_stalled") == "true" }
 
+fn late_requests() -> Int {
+  admin().get("/reports/students").int_at("students.0.late_requests")
+}
+
+fn is_on_time() -> Bool {
+  verdict_on("ann").starts_with("on time") and late_requests() == 0
+}
+
+fn is_late_with_no_date() -> Bool {
+  verdict_on("ann") == "late and not expected" and late_requests() == 1
+}
+
 type Remedy = deliver | release
 
-test "a job that's held for 72 hours is stalled, until it moves or is released" {
+test "a job that's held for 72 hours makes its reading late, until it moves or is released" {
   remedy = each(Remedy.all)
   with_server(() => {
     (team, job) = take_anns_job()
     move_clock(71h)
-    expect not shows_stalled("/jobs/{job}")
+    expect is_on_time() and not shows_stalled("/jobs/{job}")
     move_clock(2h)
-    expect shows_stalled("/jobs/{job}")
+    expect is_late_with_no_date() and shows_stalled("/jobs/{job}")
     expect team.converter.get("/jobs").json_at("items.0.is_stalled") == "true"
     expect office.queue().is_empty()
 
@@ -43,30 +55,43 @@ test "a job that's held for 72 hours is stalled, until it moves or is released" 
       }
     }
 
-    expect not shows_stalled("/jobs/{job}")
+    expect is_on_time() and not shows_stalled("/jobs/{job}")
     move_clock(71h)
-    expect not shows_stalled("/jobs/{job}")
+    expect is_on_time() and not shows_stalled("/jobs/{job}")
     move_clock(1h)
+    expect if remedy == :deliver { is_late_with_no_date() } else { is_on_time() }
     expect shows_stalled("/jobs/{job}") == (remedy == :deliver)
   })
 }
 
-test "a portion that a proofreader holds for 72 hours is stalled, and can still pass" {
+test "a portion that a proofreader holds for 72 hours makes its reading late, and can still pass" {
   with_server(() => {
     (team, job) = take_anns_job()
     portion = "/portions/{office.deliver(team.converter, job, (1, 10)).int_at("id")}"
     move_clock(100h)
-    expect not shows_stalled(portion) and not shows_stalled("/jobs/{job}")
+    expect is_on_time() and not shows_stalled(portion) and not shows_stalled("/jobs/{job}")
 
     _ = team.take_portion()
     move_clock(71h)
-    expect not shows_stalled(portion)
+    expect is_on_time() and not shows_stalled(portion)
     move_clock(2h)
-    expect shows_stalled(portion)
+    expect is_late_with_no_date() and shows_stalled(portion)
     expect admin().get("/portions?status=taken").json_at("items.0.is_stalled") == "true"
 
     expect team.proofreader.post("{portion}/pass", "").json_at("is_stalled") == "false"
     expect admin().get("/requests/2").text_at("status") == "filled"
+  })
+}
+
+test "stalled work holds up a reading that doesn't depend on it just as other work does" {
+  with_server(() => {
+    _ = take_anns_job()
+    _ = ask(join("bo", :student), office.new_edition("2nd"), (1, 10), [:text], 9)
+
+    // That's 20 pages, at 100 in five days.
+    move_clock(24h * 5)
+    expect verdict_on("bo") == "on time in 1.0 days"
+      and verdict_on("ann") == "late and not expected"
   })
 }
 
