@@ -64,6 +64,7 @@ pub data Unfinished is Row {
   chapter: Int,
   holder: Holder,
   needed_by: Moment?,
+  is_stalled: Bool,  // whether its job or its portion is
 }
 
 // Pages that are worked on together, so that none can be counted on until all are done. Batches

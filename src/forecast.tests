@@ -17,7 +17,15 @@ test "pages take as long as they have been taking" {
 }
 
 fn waiting(format: Format, chapter: Int, needed_by: Moment?) -> Unfinished {
-  Unfinished { edition_id: 1, format, number: 1, chapter, holder: :nobody, needed_by }
+  Unfinished {
+    edition_id: 1,
+    format,
+    number: 1,
+    chapter,
+    holder: :nobody,
+    needed_by,
+    is_stalled: false,
+  }
 }
 
 test "work in hand comes first, then the earliest class, in a line for each format" {

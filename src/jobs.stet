@@ -140,11 +140,14 @@ fn next_job(edit tx: Tx, formats: [Format]) -> WaitingJob? {
   tx.one<WaitingJob>("select * from {waiting_jobs(neighbors)} order by first_page limit 1")
 }
 
-// Lists the jobs that still have pages to deliver.
-fn list_jobs(holder: JobHolder, paging: owned.Wanted<100>) -> Page<Job> {
-  unfinished = jobs_of(holder)
+// The jobs that still have pages to deliver.
+pub fn unfinished(holder: JobHolder) -> sql.Rows<Job> {
+  jobs_of(holder)
     .where("id in (select page.job_id from {access.pages()} where page.job_id is not null)")
-  db.page<Job>(unfinished, "id", paging.page())
+}
+
+fn list_jobs(holder: JobHolder, paging: owned.Wanted<100>) -> Page<Job> {
+  db.page<Job>(unfinished(holder), "id", paging.page())
 }
 
 fn show_job(holder: JobHolder, edit tx: Tx, id: Int) -> Job { get(edit tx, holder, id) }

@@ -24,7 +24,7 @@ spec fn is_well_formed(workload: Workload) -> Bool {
 }
 
 // Whether one of these rows has the sheet done by `limit`. An unfinished one is done when the staff
-// have got through it and all that's ahead of it.
+// have got through it and all that's ahead of it, unless it's stalled.
 spec fn is_done_by(
   workload: Workload,
   passed: [PassedPage],
@@ -36,6 +36,7 @@ spec fn is_done_by(
     or any page in unfinished {
       place = forecast.place_in(workload.unfinished, page)
       sheet_of(page) == sheet
+        and not page.is_stalled
         and workload.paces[Int(page.format)].gets_through(place, workload.now, limit)
     }
 }
@@ -51,6 +52,19 @@ spec fn is_readable_by(workload: Workload, request: Request, limit: Moment) -> B
 
 spec fn will_be_late(workload: Workload, request: Request) -> Bool {
   not is_readable_by(workload, request, request.class_at)
+}
+
+// Whether one of its pages hasn't passed, and all the work that could supply it is stalled.
+spec fn depends_on_stalled_work(workload: Workload, request: Request) -> Bool {
+  any number in request.first_page..=request.last_page {
+    every format in request.formats {
+      sheet = Sheet { edition_id: request.edition_id, number, format }
+      not (any page in workload.passed { page.sheet() == sheet })
+        and not (any page in workload.unfinished {
+          sheet_of(page) == sheet and not page.is_stalled
+        })
+    }
+  }
 }
 
 // Whether the books' outlooks say just what these rows do.

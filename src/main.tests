@@ -21,6 +21,7 @@ data Wish { edition: Pair, from: SmallPage, to: SmallPage, days_away: DaysAway }
 table Pause | length: Duration {
   hours     | 5h
   day       | 24h
+  days      | 73h
   weeks     | 24h * 13
 }
 
@@ -65,7 +66,9 @@ fn formats_in(choice: Choice) -> List<Format> {
 data Sheet { edition: Int, page: Int, format: Format }
 
 // A job's undelivered pages, or a portion's, and the team that has them in hand.
-data Work { sheets: List<Sheet>, holder: Int? }
+data Work { sheets: List<Sheet>, holder: Int?, moved_at: Moment }
+
+fn Work.is_stalled(self) -> Bool { @holder is not none and now() - @moved_at >= 72h }
 
 data Order {
   id: Int,
@@ -140,7 +143,7 @@ fn sheets_of(job: json.Node) -> List<Sheet> {
 }
 
 // Some pages that go together, and the class that the server says they're needed by.
-data Planned { sheets: List<Sheet>, due: Moment? }
+data Planned { sheets: List<Sheet>, due: Moment?, is_stalled: Bool = false }
 
 // Work is handed out by class, with what nobody needs last, and then by edition and page.
 fn Planned.rank(self) -> (Bool, Moment, Int, Int) {
@@ -157,7 +160,9 @@ fn queued_jobs() -> List<Planned> {
 }
 
 fn planned(path: Str, work: Work) -> Planned {
-  Planned { sheets: work.sheets, due: due_of(json.parse(admin().get(path).body).root()) }
+  shown = json.parse(admin().get(path).body)
+  expect shown.at("is_stalled").bool() == work.is_stalled()
+  Planned { sheets: work.sheets, due: due_of(shown.root()), is_stalled: work.is_stalled() }
 }
 
 fn one_of(ids: [Int], pick: u8) -> Int? {
@@ -273,7 +278,7 @@ fn Model.take_job(edit self, team: Int, formats: [Format]) -> Int? {
   (id, sheets) = (reply.int_at("id"), sheets_of(json.parse(reply.body).root()))
   expect waiting.any(job => job.sheets == sheets and job.rank() == first)
   _ = @first_jobs.get_or_insert(sheets[0].format, moment(reply.text_at("taken_at")))
-  @jobs[id] = Work { sheets, holder: team }
+  @jobs[id] = Work { sheets, holder: team, moved_at: now() }
   id
 }
 
@@ -294,6 +299,7 @@ fn Model.take_portion(edit self, team: Int, formats: [Format]) -> Int? {
   id = reply.int_at("id")
   expect ranks.get(id) == ranks.values().min()
   @portions[id].holder = team
+  @portions[id].moved_at = now()
   id
 }
 
@@ -301,12 +307,12 @@ fn Model.deliver(edit self, id: Int, is_whole: Bool) {
   job = @jobs.swap_remove(id) else panic("it's one of the keys")
   var sheets = copy job.sheets
   if not is_whole and sheets.size > 1 {
-    @jobs[id] = Work { sheets: sheets.split_off(1), holder: job.holder }
+    @jobs[id] = Work { sheets: sheets.split_off(1), holder: job.holder, moved_at: now() }
   }
 
   reply =
     office.deliver(@team_of(job).converter, id, (sheets[0].page, sheets[sheets.size - 1].page))
-  @portions[reply.int_at("id")] = Work { sheets, holder: none }
+  @portions[reply.int_at("id")] = Work { sheets, holder: none, moved_at: now() }
 }
 
 fn Model.judge(edit self, id: Int, passes: Bool) {
@@ -377,7 +383,7 @@ fn Model.check(self) {
 // ## The reports
 
 // An unfinished sheet, and the work that it's part of.
-data Pending { sheet: Sheet, due: Moment?, held_by: Role? }
+data Pending { sheet: Sheet, due: Moment?, held_by: Role?, is_stalled: Bool }
 
 fn Model.backlog(self, queued: [Planned], jobs: [Planned], portions: [Planned]) -> List<Pending> {
   being_read = @portions_in_hand().flat_map(id => copy @portions[id].sheets)
@@ -386,7 +392,7 @@ fn Model.backlog(self, queued: [Planned], jobs: [Planned], portions: [Planned]) 
     var held_by: Role? = none
     if being_made.has(sheet) { held_by = :converter }
     if being_read.has(sheet) { held_by = :proofreader }
-    Pending { sheet, due: work.due, held_by }
+    Pending { sheet, due: work.due, held_by, is_stalled: work.is_stalled }
   }))
 }
 
@@ -414,7 +420,7 @@ const never_done = Int.max_value()
 
 fn seconds_for(own: Pending, backlog: [Pending], rates: [Rate]) -> Int {
   Rate { pages, seconds } = rates[Int(own.sheet.format)]
-  if pages == 0 { return never_done }
+  if pages == 0 or own.is_stalled { return never_done }
   ahead = backlog.count(other => {
     other.sheet.format == own.sheet.format
       and (other.held_by is not none
@@ -494,10 +500,19 @@ fn Model.check_students(self, open: [Order], late: [Order]) {
   }
 }
 
-test "the server agrees with a plain model" (actions: Actions) {
+// Without a pace nothing is expected, and generated actions seldom set one.
+fn Model.set_paces(edit self) {
+  for choice in [1, 2, 4] {
+    @act(:ask(0, Wish { edition: 1, from: 12, to: 12, days_away: 1 }, choice))
+    @act(:finish_job(0))
+  }
+}
+
+test "the server agrees with a plain model" (actions: Actions, has_paces: Bool) {
   set_time_limit(120s)
   with_server(() => {
     var model = new_model()
+    if has_paces { model.set_paces() }
     for action in actions {
       model.act(action)
       model.check()

@@ -12,7 +12,9 @@ import server/row
 import server/verbs { Verbs }
 import ./access { Bearer, Coordinator }
 import ./forecast { Outlook, Pace, Unfinished }
+import ./jobs
 import ./pages { Format, Need, PageNumber, Progress, is_ready }
+import ./portions
 import ./requests { Request }
 
 pub fn add_routes(edit router: http.Router<Bearer>) {
@@ -44,6 +46,9 @@ fn load(edit tx: Tx, coordinator: Coordinator) -> Workload {
     where request.status = 'open' order by request.class_at, request.id
     """)
 
+  stalled_jobs = jobs.unfinished(coordinator.widen()).where("is_stalled")
+  stalled_portions = portions.portions_of(coordinator.widen()).where("is_stalled")
+
   // A portion is proofread whole, so all of its pages go with the most urgent one.
   unfinished = tx.all<Unfinished>("""
     select page.edition_id, page.format, page.number, page.chapter,
@@ -51,7 +56,9 @@ fn load(edit tx: Tx, coordinator: Coordinator) -> Workload {
         when portion.status = 'taken' then 'proofreader' else 'nobody' end as holder,
       case when page.stage = 'proofreading'
         then min(page.needed_by) over (partition by page.portion_id)
-        else page.needed_by end as needed_by
+        else page.needed_by end as needed_by,
+      (page.job_id in (select id from {stalled_jobs})
+        or page.portion_id in (select id from {stalled_portions})) is true as is_stalled
     from {access.pages()}
       left join {access.portions(coordinator.widen())} on portion.id = page.portion_id
     where page.stage <> 'passed'
@@ -159,6 +166,13 @@ fn reading_lines(workload: Workload) -> List<ReadingLine> {
   // A reading is shown as late exactly when it will miss its class.
   claim if is_well_formed(workload) {
     every line in result { line.is_late == will_be_late(workload, line.request.value) }
+  }
+
+  // One that can only get a page from stalled work is late, and isn't expected at all.
+  claim every line in result {
+    if is_well_formed(workload) and depends_on_stalled_work(workload, line.request.value) {
+      line.is_late and line.expected_at is none
+    }
   }
 
   // It's expected at the first time when it can be read.
