@@ -11,6 +11,7 @@
 5. A reading that will miss its class at the current pace is never shown as on time. That's its format's one pace, for all of its staff together.
 6. Only I and the coordinators can see what I've requested.
 7. If the office makes a format that I accept, none of my pages waits only in the queue of a format that it doesn't make.
+8. A reading that depends on stalled work is never shown as on time.
 
 ## Other rules that a user would notice
 - An account has one role, so nobody proofreads their own work. Replacing its token is how a coordinator ends someone's access. No write with the old token is saved after that, even one that had begun. A read that had begun is still answered, and work that they hold stays with them until a coordinator releases it.
@@ -25,6 +26,7 @@
 - Converters and proofreaders choose their formats, but not their work. Jobs and portions for the same class time go in order of edition and page.
 - Work that has been started stays with its converter when nobody needs it any more, and is kept for later requests. It's proofread last.
 - A job with pages left is stalled once 72 hours have passed since it was taken or last delivered from, whichever is later. A taken portion is stalled 72 hours after its proofreader took it, or after its delivery if it was taken before the service kept that time. Nothing is released automatically.
+- A stalled page isn't expected in that format, so a reading with no other way to get it is late, and has no expected time. It holds up other work as any that's in hand does.
 - A portion passes or fails whole, and the verdict is final, so one that passed by mistake can't be recalled. Rejected pages that are still needed go back to the queue, for any converter.
 - A new or changed reading, and a request that isn't on a syllabus, needs a class time in the future. A reading whose class is over can't be requested, so a student who is catching up asks for its pages with the date when they need them. A request that was made before its class keeps its place afterward, until it's filled or canceled.
 - A student has one request for a reading. To change its formats, they cancel it and ask again.

@@ -138,13 +138,14 @@ fn books_of(workload: Workload) -> Map<Int, Book> {
     book.outlook[page.number - 1].set(page.format, workload.now)
   }
 
-  // A page that nobody needs any more still takes its place in the line, but has none in a Book.
+  // A page that's stalled, or that nobody needs any more, still takes its place in the line, but
+  // has no time in a Book.
   places = forecast.places(workload.unfinished)
   for at, page in workload.unfinished {
     invariant matches_rows(books, workload, workload.passed, workload.unfinished[..at])
 
     edit book = books.get(page.edition_id) else continue
-    if page.number > book.outlook.size { continue }
+    if page.is_stalled or page.number > book.outlook.size { continue }
     if workload.paces[Int(page.format)].finish_time(places[at], workload.now) is some(ready_at) {
       book.outlook[page.number - 1].set(page.format, ready_at)
     }
@@ -168,10 +169,10 @@ fn reading_lines(workload: Workload) -> List<ReadingLine> {
     every line in result { line.is_late == will_be_late(workload, line.request.value) }
   }
 
-  // One that can only get a page from stalled work is late, and isn't expected at all.
+  // One that can only get a page from stalled work is never on time.
   claim every line in result {
     if is_well_formed(workload) and depends_on_stalled_work(workload, line.request.value) {
-      line.is_late and line.expected_at is none
+      line.is_late
     }
   }
 
