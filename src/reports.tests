@@ -133,22 +133,49 @@ test "one urgent page takes its whole portion ahead of other readings" {
   })
 }
 
-// The forecast doesn't foresee this. It's among the open questions in NOTES.md.
-test "a reading turns late as soon as it comes to depend on a slower format" {
+// Audio goes at 100 pages a day, and braille at 2. Ann accepts either, and both are queued for
+// later classes. More audio is wanted in between.
+fn let_ann_share_two_formats(on_day: Int) -> Team {
+  (team, edition, cy) = (hire_team(), office.new_long_edition(), join("cy", :student))
+  team.set_pace(edition, (101, 200), :audio)
+  team.set_pace(edition, (201, 202), :braille)
+  _ = ask(join("bo", :student), edition, (1, 40), [:braille], 61)
+  _ = ask(cy, edition, (1, 40), [:audio], 61)
+  _ = ask(cy, office.new_long_edition("other"), (1, 400), [:audio], 11)
+  _ = ask(join("ann", :student), edition, (1, 40), [:audio, :braille], on_day)
+  team
+}
+
+fn expect_ann_to_be_first() {
+  expect office.queue()[0] == "audio 1-40 by 04"
+  expect office.verdict_on("ann") == "on time in 0.4 days"
+}
+
+test "I keep my place when a slower format is taken and delivered" {
   with_server(() => {
-    (team, edition, bo) = (hire_team(), new_edition(), join("bo", :student))
-    _ = ask(bo, edition, (21, 30), [:audio], 2)
-    _ = ask(bo, edition, (30, 30), [:braille], 2)
-    for _ in 0..2 { _ = team.finish_next() }
+    team = let_ann_share_two_formats(4)
+    expect_ann_to_be_first()
+    job = office.take_next(team.converter, [:braille])
+    expect_ann_to_be_first()
+    braille = office.deliver(team.converter, job.int_at("id"), (1, 40))
+    expect_ann_to_be_first()
+    for work in [job, braille] { expect work.text_at("needed_by") == office.march(4) }
 
-    // Ann counts on Bo's audio, until his braille is begun first.
-    _ = ask(join("ann", :student), edition, (1, 10), [:audio, :braille], 3)
-    for format in [pages.Format.audio, :braille] { _ = ask(bo, edition, (1, 10), [format], 20) }
-    _ = ask(bo, new_edition("2nd"), (1, 20), [:audio], 9)
-    expect outlook()[0] == "ann 10 on time 03-02"
+    audio = team.convert_next([:audio])
+    expect team.take_portion([:audio]).text_at("needed_by") == office.march(4)
+    expect team.proofreader.post("/portions/{audio}/pass", "").status() == 200
+    expect admin().get("/requests?status=open").text_at("items.0.class_at") == office.march(11)
+    expect admin().get("/requests?status=filled").text_at("items.2.class_at") == office.march(4)
+    expect admin().get("/portions/{braille.int_at("id")}").text_at("needed_by") == office.march(61)
+  })
+}
 
-    _ = office.take_next(team.converter, [:braille])
-    expect outlook()[0] == "ann 10 late 03-04"
+test "a stalled job only makes those late who have no other format" {
+  with_server(() => {
+    _ = office.take_next(let_ann_share_two_formats(7).converter, [:braille])
+    scenarios.move_clock(73h)
+    expect office.verdict_on("bo") == "late and not expected"
+    expect office.verdict_on("ann") == "on time in 1.2 days"
   })
 }
 
