@@ -121,6 +121,10 @@ fn Model.usable(self, order: Order) -> List<Format> {
   if both.is_empty() { order.formats } else { both }
 }
 
+fn Model.can_use(self, sheet: Sheet, order: Order, page: Int) -> Bool {
+  @suits(sheet, order, page) and @usable(order).has(sheet.format)
+}
+
 fn Model.pages_lacking(self, order: Order) -> List<Int> {
   (first, last) = order.lesson.range
   [9, 10, 11, 12].filter(page => {
@@ -145,6 +149,8 @@ fn sheets_of(job: json.Node) -> List<Sheet> {
 // Some pages that go together, and the class that the server says they're needed by.
 data Planned { sheets: List<Sheet>, due: Moment?, is_stalled: Bool = false }
 
+fn Planned.is_due_by(self, class_at: Moment) -> Bool { @due is some(due) and due <= class_at }
+
 // Work is handed out by class, with what nobody needs last, and then by edition and page.
 fn Planned.rank(self) -> (Bool, Moment, Int, Int) {
   (@due is none, @due else Moment.epoch(), @sheets[0].edition, @sheets[0].page)
@@ -163,6 +169,24 @@ fn planned(path: Str, work: Work) -> Planned {
   shown = json.parse(admin().get(path).body)
   expect shown.at("is_stalled").bool() == work.is_stalled()
   Planned { sheets: work.sheets, due: due_of(shown.root()), is_stalled: work.is_stalled() }
+}
+
+fn Model.unfinished(self) -> List<Planned> {
+  queued_jobs()
+    + @jobs.map((id, work) => planned("/jobs/{id}", work))
+    + @portions.map((id, work) => planned("/portions/{id}", work))
+}
+
+// Taking or delivering work in `moved` takes no class off another format that's still being made.
+fn Model.check_places_kept(self, before: [Planned], moved: Format) {
+  for work in @unfinished() {
+    for earlier in before {
+      if earlier.sheets.any(sheet => sheet.format != moved and work.sheets.has(sheet))
+          and earlier.due is some(due) {
+        expect work.is_due_by(due)
+      }
+    }
+  }
 }
 
 fn one_of(ids: [Int], pick: u8) -> Int? {
@@ -269,6 +293,7 @@ fn Model.replace_reading(edit self, which: Int, lesson: Lesson) {
 // The dues that these two go by have been checked since the last action.
 fn Model.take_job(edit self, team: Int, formats: [Format]) -> Int? {
   waiting = queued_jobs().filter(job => formats.has(job.sheets[0].format))
+  before = @unfinished()
   reply = office.take_next(@teams[team].converter, formats)
   first = waiting.map(job => job.rank()).min() else {
     expect reply.status() == 409
@@ -279,6 +304,7 @@ fn Model.take_job(edit self, team: Int, formats: [Format]) -> Int? {
   expect waiting.any(job => job.sheets == sheets and job.rank() == first)
   _ = @first_jobs.get_or_insert(sheets[0].format, moment(reply.text_at("taken_at")))
   @jobs[id] = Work { sheets, holder: team, moved_at: now() }
+  @check_places_kept(before, sheets[0].format)
   id
 }
 
@@ -304,6 +330,7 @@ fn Model.take_portion(edit self, team: Int, formats: [Format]) -> Int? {
 }
 
 fn Model.deliver(edit self, id: Int, is_whole: Bool) {
+  before = @unfinished()
   job = @jobs.swap_remove(id) else panic("it's one of the keys")
   var sheets = copy job.sheets
   if not is_whole and sheets.size > 1 {
@@ -313,6 +340,7 @@ fn Model.deliver(edit self, id: Int, is_whole: Bool) {
   reply =
     office.deliver(@team_of(job).converter, id, (sheets[0].page, sheets[sheets.size - 1].page))
   @portions[reply.int_at("id")] = Work { sheets, holder: none, moved_at: now() }
+  @check_places_kept(before, sheets[0].format)
 }
 
 fn Model.judge(edit self, id: Int, passes: Bool) {
@@ -346,17 +374,20 @@ fn Model.check(self) {
   expect queued.map(job => job.rank()).is_sorted()
 
   // Each page that a student lacks is queued or under way, in time for their class. If they can use
-  // work that's under way, they aren't left waiting for the queue, and otherwise they wait in a
-  // usable format.
+  // work that's under way, all of it is, and so is their first usable format.
   open = @orders.filter(order => @status(order) == "open")
   wanted = open.flat_map(order => @pages_lacking(order).map(page => (copy order, page)))
   for (order, page) in wanted {
-    is_begun = under_way.any(work => @helps(work, order, page))
-    usable = queued.filter(job => @usable(order).has(job.sheets[0].format))
-    awaited = if is_begun { under_way } else { usable }
-    expect awaited.any(work => {
-      @helps(work, order, page) and work.due is some(due) and due <= order.class_at()
-    })
+    begun = under_way.filter(work => @helps(work, order, page))
+    usable = unfinished.filter(work => work.sheets.any(sheet => @can_use(sheet, order, page)))
+    if begun.is_empty() {
+      expect usable.any(job => job.is_due_by(order.class_at()))
+    } else {
+      expect begun.all(work => work.is_due_by(order.class_at()))
+      if usable.min_by(work => Int(work.sheets[0].format)) is some(first) {
+        expect first.is_due_by(order.class_at())
+      }
+    }
   }
 
   // No work keeps the class of a request that has gone or moved.
@@ -365,15 +396,15 @@ fn Model.check(self) {
       or wanted.any(((order, page)) => @helps(work, order, page) and work.due == order.class_at())
   }
 
-  // And a page is only queued for someone who can't use any work that's under way.
+  // A page is only queued for someone who can't use any work that's under way. Its class is theirs,
+  // or that of someone else for whom its format is usable.
   unstarted = wanted.filter(((order, page)) => not under_way.any(work => @helps(work, order, page)))
   for job in queued {
     for sheet in job.sheets {
-      expect unstarted.any(((order, page)) => {
-        @suits(sheet, order, page)
-          and @usable(order).has(sheet.format)
-          and job.due == order.class_at()
-      })
+      expect unstarted.any(((order, page)) => @can_use(sheet, order, page))
+      expect wanted.any(
+        ((order, page)) => @can_use(sheet, order, page) and job.due == order.class_at()
+      )
     }
   }
 

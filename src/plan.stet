@@ -37,19 +37,57 @@ spec fn serves(deadlines: Deadlines, made: [Format], progress: Progress, need: N
   }
 }
 
-// Whether this student is a reason to want the page in `format` by `due`. One who can use work
-// that's already started is never a reason to start more.
-spec fn is_reason(
-  need: Need,
+spec fn lacks(need: Need, progress: Progress) -> Bool {
+  every format in need.formats { progress.get(format) != some(:passed) }
+}
+
+spec fn is_begun_for(need: Need, progress: Progress) -> Bool {
+  any format in need.formats { is_started(progress, format) }
+}
+
+// Whether `format` is the first of this student's usable ones in which the page is queued or begun.
+spec fn is_first_usable(
+  deadlines: Deadlines,
   made: [Format],
   progress: Progress,
+  need: Need,
   format: Format,
-  due: Moment,
+) -> Bool {
+  every other: Format {
+    if Int(other) <= Int(format) {
+      (other == format)
+        == (is_usable(need, made, other)
+          and (is_started(progress, other) or deadlines.get(other) is not none))
+    }
+  }
+}
+
+// Once a page that a student lacks is begun in a format that they accept, all such work is wanted
+// by their class. So is their first usable format.
+spec fn hurries(deadlines: Deadlines, made: [Format], progress: Progress, need: Need) -> Bool {
+  every format in need.formats {
+    if lacks(need, progress)
+        and is_begun_for(need, progress)
+        and (is_started(progress, format)
+          or is_first_usable(deadlines, made, progress, need, format)) {
+      deadlines.get(format) is some(due) and due <= need.class_at
+    }
+  }
+}
+
+// Whether this student is the reason for the page's deadline in `format`.
+spec fn is_reason(
+  deadlines: Deadlines,
+  made: [Format],
+  progress: Progress,
+  need: Need,
+  format: Format,
 ) -> Bool {
   need.formats.has(format)
-    and need.class_at == due
-    and (every other in need.formats { progress.get(other) != some(:passed) })
-    and may_wait_for(need, made, progress, format)
+    and deadlines.get(format) == some(need.class_at)
+    and lacks(need, progress)
+    and (may_wait_for(need, made, progress, format)
+      or is_first_usable(deadlines, made, progress, need, format))
 }
 
 // Returns the deadlines of each page. `needs` should have the earliest class first, so that a later
@@ -63,6 +101,13 @@ pub fn plan(needs: [Need], made: [Format], pages: [Progress], chapters: [Int]) -
   claim every at in 0..pages.size {
     every need in needs {
       if need.first_page <= at + 1 <= need.last_page { serves(result[at], made, pages[at], need) }
+    }
+  }
+
+  // Work that's begun in one format doesn't cost a student their place in the others.
+  claim every at in 0..pages.size {
+    every need in needs {
+      if need.first_page <= at + 1 <= need.last_page { hurries(result[at], made, pages[at], need) }
     }
   }
 
@@ -82,10 +127,22 @@ pub fn plan(needs: [Need], made: [Format], pages: [Progress], chapters: [Int]) -
   // No work is asked for that nobody needs, or sooner than they need it.
   claim every at in 0..pages.size {
     every format: Format {
-      if result[at].get(format) is some(due) {
+      if result[at].get(format) is not none {
         any need in needs {
           need.first_page <= at + 1 <= need.last_page
-            and is_reason(need, made, pages[at], format, due)
+            and is_reason(result[at], made, pages[at], need, format)
+        }
+      }
+    }
+  }
+
+  // A student who can use work that's already started is never the reason to start more.
+  claim every at in 0..pages.size {
+    every format: Format {
+      if result[at].get(format) is not none and not is_started(pages[at], format) {
+        any need in needs {
+          need.first_page <= at + 1 <= need.last_page
+            and may_wait_for(need, made, pages[at], format)
         }
       }
     }
@@ -108,10 +165,22 @@ fn plan_page(
     if need.covers(page) { serves(result, made, progress, need) }
   }
 
+  claim every need in needs {
+    if need.covers(page) { hurries(result, made, progress, need) }
+  }
+
   claim every format: Format {
-    if result.get(format) is some(due) {
+    if result.get(format) is not none {
       any need in needs {
-        need.covers(page) and is_reason(need, made, progress, format, due)
+        need.covers(page) and is_reason(result, made, progress, need, format)
+      }
+    }
+  }
+
+  claim every format: Format {
+    if result.get(format) is not none and not is_started(progress, format) {
+      any need in needs {
+        need.covers(page) and may_wait_for(need, made, progress, format)
       }
     }
   }
