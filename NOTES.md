@@ -1,7 +1,7 @@
 # Notes
 
 ## Open questions about the spec
-- **Should a student be moved to a slower format because its work began first?** Here they are, and it's a known gap in rule 5. Say Ann accepts audio or braille, both are queued for later classes, and she's on time by the audio. If the braille is taken first, it takes her class and the audio goes back to its own. That can make her late, or someone whose braille is now behind hers. The forecast doesn't foresee such a move, though it shows the result at once. Hurrying both formats would protect Ann, at the cost of others in both lines.
+None.
 
 ## Rules that must always hold
 1. My request is filled only when every page has passed proofreading, in my edition and in a format that I accept.
@@ -12,6 +12,7 @@
 6. Only I and the coordinators can see what I've requested.
 7. If the office makes a format that I accept, none of my pages waits only in the queue of a format that it doesn't make.
 8. A reading that depends on stalled work is never shown as on time.
+9. Taking or delivering work in one format never takes my class off another that's still queued or under way.
 
 ## Other rules that a user would notice
 - An account has one role, so nobody proofreads their own work. Replacing its token is how a coordinator ends someone's access. No write with the old token is saved after that, even one that had begun. A read that had begun is still answered, and work that they hold stays with them until a coordinator releases it.
@@ -22,7 +23,8 @@
 - Overlapping requests' shared pages are made once, but a job ends where the class time changes.
 - A request's usable formats are those that it accepts and the office makes, or all that it accepts if none of them is made. A student is a reason to queue or hurry queued pages only in their usable formats. Begun or passed pages count whatever their format, and the office's list refuses no request or job.
 - A page is queued in the fewest formats that give everyone who needs it a usable one. Where there's a choice, it takes the format that its chapter has most of, and then text before audio before braille. So a queued page's format can change when requests or the office's formats do.
-- A student who accepts a format that a page is already being made in waits for that work, which takes their class if it's earlier.
+- Once a page that a student lacks is begun in a format that they accept, their class goes to all such work. It also goes to the first of their usable formats (text, audio, braille) in which the page is queued or begun. They're no reason to queue another format.
+- Any other student's class goes to the first of their usable formats that's queued, unless one of those is wanted by then anyway, for someone else who has nothing begun.
 - Converters and proofreaders choose their formats, but not their work. Jobs and portions for the same class time go in order of edition and page.
 - Work that has been started stays with its converter when nobody needs it any more, and is kept for later requests. It's proofread last.
 - A job with pages left is stalled once 72 hours have passed since it was taken or last delivered from, whichever is later. A taken portion is stalled 72 hours after its proofreader took it, or after its delivery if it was taken before the service kept that time. Nothing is released automatically.

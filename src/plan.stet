@@ -45,6 +45,10 @@ spec fn is_begun_for(need: Need, progress: Progress) -> Bool {
   any format in need.formats { is_started(progress, format) }
 }
 
+spec fn is_queued_or_begun(deadlines: Deadlines, progress: Progress, format: Format) -> Bool {
+  is_started(progress, format) or deadlines.get(format) is not none
+}
+
 // Whether `format` is the first of this student's usable ones in which the page is queued or begun.
 spec fn is_first_usable(
   deadlines: Deadlines,
@@ -56,8 +60,7 @@ spec fn is_first_usable(
   every other: Format {
     if Int(other) <= Int(format) {
       (other == format)
-        == (is_usable(need, made, other)
-          and (is_started(progress, other) or deadlines.get(other) is not none))
+        == (is_usable(need, made, other) and is_queued_or_begun(deadlines, progress, other))
     }
   }
 }
@@ -185,36 +188,118 @@ fn plan_page(
     }
   }
 
+  // The queue is settled first. Otherwise a format that's hurried here would seem to serve some
+  // other student, and cost them their place in the one that they were waiting for.
+  queued = queue_page(needs, made, page, progress, habit)
+  var deadlines = queued
+  for at, need in needs {
+    invariant every format: Format {
+      is_queued_or_begun(deadlines, progress, format)
+          == is_queued_or_begun(queued, progress, format)
+        and if queued.get(format) is some(due) {
+          deadlines.get(format) is some(now_due) and now_due <= due
+        }
+    }
+
+    invariant every done in needs[..at] {
+      if done.covers(page) { hurries(deadlines, made, progress, done) }
+    }
+
+    invariant every format: Format {
+      if deadlines.get(format) is not none {
+        any other in needs {
+          other.covers(page) and is_reason(deadlines, made, progress, other, format)
+        }
+      }
+    }
+
+    if need.covers(page)
+        and is_begun(progress, need.formats)
+        and not is_ready(progress, need.formats) {
+      hurry(edit deadlines, made, progress, need)
+    }
+  }
+
+  deadlines
+}
+
+// Gives a student's class to all the begun work that they accept, and to the first of their usable
+// formats that's begun or queued.
+fn hurry(edit deadlines: Deadlines, made: [Format], progress: Progress, need: Need) {
+  claim every format: Format {
+    deadlines.get(format)
+      == if need.formats.has(format)
+          and (is_started(progress, format)
+            or is_first_usable(old deadlines, made, progress, need, format)) {
+              some(min((old deadlines).get(format) else need.class_at, need.class_at))
+            } else {
+              (old deadlines).get(format)
+            }
+  }
+
+  first = Format.all.first_where(format => {
+    need.formats.has(format)
+      and can_use(need, made, format)
+      and (is_started(progress, format) or deadlines.get(format) is not none)
+  })
+
+  for format in Format.all {
+    if first == format or (need.formats.has(format) and is_started(progress, format)) {
+      deadlines.set(format, min(deadlines.get(format) else need.class_at, need.class_at))
+    }
+  }
+}
+
+// Plans the page for the students who accept no format that it's been begun in.
+fn queue_page(
+  needs: [Need],
+  made: [Format],
+  page: Int,
+  progress: Progress,
+  habit: Habit,
+) -> Deadlines {
+  claim every need in needs {
+    if need.covers(page) and not is_begun_for(need, progress) {
+      serves(result, made, progress, need)
+    }
+  }
+
+  claim every format: Format {
+    if result.get(format) is some(due) {
+      any need in needs {
+        need.covers(page)
+          and not is_begun_for(need, progress)
+          and is_usable(need, made, format)
+          and need.class_at == due
+      }
+    }
+  }
+
   to_queue = fewest_formats(needs, made, page, progress, habit)
   var deadlines = Deadlines {}
   for need in needs {
-    if not need.covers(page) or is_ready(progress, need.formats) { continue }
-    started = furthest_along(progress, need.formats)
+    if not need.covers(page) or is_begun(progress, need.formats) { continue }
     is_served = need.formats.any(format => {
-      (is_started(progress, format) or (started is none and can_use(need, made, format)))
-        and deadlines.get(format) is some(due)
-        and due <= need.class_at
+      can_use(need, made, format) and deadlines.get(format) is some(due) and due <= need.class_at
     })
 
     if is_served { continue }
-    format = started
-      else need.formats.first_where(format => to_queue.has(format) and can_use(need, made, format))
-      else never
+    format = need.formats.first_where(
+      format => to_queue.has(format) and can_use(need, made, format)
+    ) else never
     deadlines.set(format, need.class_at)
   }
 
   deadlines
 }
 
+fn is_begun(progress: Progress, formats: [Format]) -> Bool {
+  formats.any(format => is_started(progress, format))
+}
+
 // Whether `format` is usable, for a student who accepts it.
 fn can_use(need: Need, made: [Format], format: Format) -> Bool {
   made.has(format) or not need.formats.any(other => made.has(other))
-}
-
-// Returns the one of `formats` that's nearest to passing, if staff have started any.
-fn furthest_along(progress: Progress, formats: [Format]) -> Format? {
-  formats.first_where(format => progress.get(format) is some(:proofreading))
-    else formats.first_where(format => is_started(progress, format))
 }
 
 // Every set of formats, with those that take the least work first.

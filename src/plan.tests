@@ -41,7 +41,35 @@ test "finished and started pages are reused" {
   expect plan_one_page(needs, Progress { braille: :passed, text: :queued }) == Deadlines {}
   expect plan_one_page(needs, Progress { braille: :converting }) == Deadlines { braille: day(1) }
   expect plan_one_page(needs, Progress { text: :converting, audio: :proofreading })
-    == Deadlines { audio: day(1) }
+    == Deadlines { text: day(1), audio: day(1) }
+}
+
+test "once a page is begun, a student also hurries their first usable format that's queued" {
+  needs = [
+    need_of(1, 1, [:text, :audio, :braille], 1),
+    need_of(1, 1, [:text], 8),
+    need_of(1, 1, [:audio], 9),
+  ]
+  expect plan_one_page(needs, Progress { braille: :converting })
+    == Deadlines { text: day(1), audio: day(9), braille: day(1) }
+  expect plan_one_page(needs, Progress { text: :converting })
+    == Deadlines { text: day(1), audio: day(9) }
+  expect plan(needs, [:audio, :braille], [Progress { braille: :converting }], [1])
+    == [Deadlines { text: day(8), audio: day(1), braille: day(1) }]
+}
+
+test "a format that's hurried for a classmate doesn't take my class off my own" {
+  needs = [
+    need_of(1, 1, [:braille], 1),
+    need_of(1, 1, [:audio, :braille], 2),
+    need_of(1, 1, [:text, :audio], 3),
+    need_of(1, 1, [:text], 9),
+    need_of(1, 1, [:audio], 9),
+  ]
+
+  expect plan_one_page(needs) == Deadlines { text: day(3), audio: day(9), braille: day(1) }
+  expect plan_one_page(needs, Progress { braille: :converting })
+    == Deadlines { text: day(3), audio: day(2), braille: day(1) }
 }
 
 test "a chapter stays in one format where there's a choice" {
