@@ -550,3 +550,24 @@ test "the server agrees with a plain model" (actions: Actions, has_paces: Bool) 
     }
   })
 }
+
+// Two students accept two formats each, and one page is also wanted in just one. So the chapter's
+// pages have a choice of formats, which taking the other page can tip.
+test "the server agrees with the model while a chapter's formats shift" {
+  (sooner, later, only) = (each(3, 5, 6), each(3, 5, 6), each(1, 2, 4))
+  with_server(() => {
+    var model = new_model()
+    actions: List<Action> = [
+      :ask(0, Wish { edition: 0, from: 9, to: 10, days_away: 1 }, sooner),
+      :ask(1, Wish { edition: 0, from: 9, to: 10, days_away: 2 }, later),
+      :ask(1, Wish { edition: 0, from: 9, to: 9, days_away: 3 }, only),
+      :take_job(0, sooner & later),
+      :convert_everything(0),
+    ]
+
+    for action in actions {
+      model.act(action)
+      model.check()
+    }
+  })
+}
