@@ -1,7 +1,8 @@
 # Notes
 
 ## Open questions about the spec
-None.
+- **How long should rule 9 keep a class that the queue would move?** Taking a job can tip its chapter toward that format, and so move the chapter's other pages. Say Ann accepts audio or braille and shares Bo's braille for pages 1–2, and then pages 3–10 are taken in audio. If a classmate's pages 1–2 now move to audio, the queue's usual rule moves her class there too, and rule 9 says to leave it on the braille. Here both have it, until the edition's next change that isn't a take or a delivery. The alternative is to keep it on both until she has the pages.
+- **Should a reading be expected in a format that the office has stopped making?** Here it is, until that format's pace runs out after 14 days, because converters may still take its jobs. So pages that only wait there can be shown as on time. The alternative is to expect nothing from such a queue.
 
 ## Rules that must always hold
 1. My request is filled only when every page has passed proofreading, in my edition and in a format that I accept.
@@ -22,7 +23,7 @@ None.
 - One request may be filled in several formats. A student who wants just one format lists just one.
 - Overlapping requests' shared pages are made once, but a job ends where the class time changes.
 - A request's usable formats are those that it accepts and the office makes, or all that it accepts if none of them is made. A student is a reason to queue or hurry queued pages only in their usable formats. Begun or passed pages count whatever their format, and the office's list refuses no request or job.
-- A page is queued in the fewest formats that give everyone who needs it a usable one. Where there's a choice, it takes the format that its chapter has most of, and then text before audio before braille. So a queued page's format can change when requests or the office's formats do.
+- A page is queued in the fewest formats that give everyone who needs it a usable one. Where there's a choice, it takes the format that its chapter has most of, and then text before audio before braille. So a queued page's format can change when requests or the office's formats do, or when work on its chapter begins.
 - Once a page that a student lacks is begun in a format that they accept, their class goes to all such work. It also goes to the first of their usable formats (text, audio, braille) in which the page is queued or begun. They're no reason to queue another format.
 - Any other student's class goes to the first of their usable formats that's queued, unless one of those is wanted by then anyway, for someone else who has nothing begun.
 - Converters and proofreaders choose their formats, but not their work. Jobs and portions for the same class time go in order of edition and page.

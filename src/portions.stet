@@ -102,7 +102,7 @@ fn deliver(
     set stage = 'proofreading', job_id = null, portion_id = {portion_id}
     where job_id = {job.id} and number between {first_page} and {last_page}
     """)
-  schedule.replan(edit tx, turn, job.edition_id)
+  schedule.replan(edit tx, turn, job.edition_id, keeps_places: true)
   Created(get(edit tx, converter.widen(), portion_id))
 }
 
