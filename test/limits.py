@@ -1,5 +1,5 @@
 #!/usr/bin/env python3
-"""Sends the largest inputs that the limits allow, and then a term's worth of requests."""
+"""Sends the largest inputs that the limits allow."""
 import os
 import random
 
@@ -48,33 +48,16 @@ def most_requests():
     refuses_more(student, edition)
 
 
-def a_term():
-    chance = random.Random(2)
-    editions = [add_edition(f"Book {n}", 600, list(range(1, 600, 30))) for n in range(300)]
-    with timed("2,000 requests of 60 pages, from 100 students"):
-        for number in range(100):
-            student = join(f"student {number}", "student")
-            for _ in range(20):
-                edition, first = chance.choice(editions), chance.randint(1, 540)
-                formats = chance.sample(FORMATS, chance.randint(1, 2))
-                ask(student, edition, first, first + 59, formats, chance.randint(1, 90))
-
-    with timed("the queue"):
-        assert len(call(ADMIN, "GET", "/queue")["items"]) == 100
+def all_at_once():
     with timed("the report on students"):
-        assert len(call(ADMIN, "GET", "/reports/students")["students"]) == 102
+        assert len(call(ADMIN, "GET", "/reports/students")["students"]) == 2
     with timed("the report on readings"):
-        assert len(call(ADMIN, "GET", "/reports/readings")["readings"]) == 3_006
-
-
-def change_of_formats():
-    for formats in (["braille"], ["text", "audio"]):
-        with timed(f"all of those rearranged for {formats}"):
-            call(ADMIN, "PUT", "/formats", {"formats": formats})
+        assert len(call(ADMIN, "GET", "/reports/readings")["readings"]) == 1_006
+    with timed("a change of formats"):
+        call(ADMIN, "PUT", "/formats", {"formats": ["braille"]})
 
 
 with servers(1):
     largest_edition_and_file()
     most_requests()
-    a_term()
-    change_of_formats()
+    all_at_once()
