@@ -69,10 +69,10 @@ The rules' numbers are those in NOTES.md.
 **Proved,** of the functions that make the decisions (src/pages.stet, src/plan.stet, src/forecast.stet and src/reports.stet). The proofs stop at SQL and at the routes: loading these functions' inputs, saving their answers, and filtering and writing the replies are only tested.
 - Rule 1. A request counts as filled exactly when each of its pages has passed in a format that it accepts.
 - Rules 3 and 4. Each page of an open request has either passed, or is wanted no later than its class, in a format that its student accepts. That holds whichever other requests have gone, though the format may change.
-- Rule 7. A page that hasn't been begun in a format that its student accepts is wanted in one of their usable formats, by their class.
-- If a page has been begun in a format that a student accepts, all such work is wanted by their class, and so is the first of their usable formats that's queued or begun.
+- Rule 7. A page that hasn't been begun in a format that its student accepts is wanted in one of their usable formats, by their class. That every edition is planned again when the formats change is only tested.
+- If a page that a student lacks has been begun in a format that they accept, all such work is wanted by their class, and so is the first of their usable formats that's queued or begun.
 - A plan only wants a page for the class of someone who still lacks it, and only queues it in a usable format of someone who can't use work that's already begun.
-- Rule 5. From the rows that it has loaded, the report shows a reading as late exactly when one of its pages would miss the class in every accepted format. That is, the page is stalled, or at the pace the staff wouldn't get through that page and those ahead of it in time. The pages ahead are just those that NOTES.md describes, and include all of its format's work for earlier classes unless a proofreader already has the page.
+- Rule 5. From the rows that it has loaded, the report shows a reading as late exactly when one of its pages would miss the class in every accepted format. That is, it's stalled there, or at the pace the staff wouldn't get through that page and those ahead of it in time. The pages ahead are just those that NOTES.md describes, and include all of its format's work for earlier classes unless a proofreader already has the page.
 - Rule 8. If all the work that could supply one of a reading's pages is stalled, the reading is late. Finding which jobs and portions are stalled is only tested.
 - A reading's `expected_at` is the first second by which that's done for all of its pages, and is missing only if that's never, or after the year 9999. The reports leave out no open request and no student who has one, and each student's `late_requests` counts their late readings.
 - The pace's period runs from a format's first job, is from 1 to 14 days, and is rounded up to a second. Finding that job and counting the pages that passed are only tested.
@@ -86,8 +86,10 @@ The claims on lateness assume that a page has one row in a format, which the dat
 - A request for a reading has that reading's edition, pages and class, unless it's canceled.
 
 **Only tested:**
-- Rule 4: merging pages into jobs, handing out jobs and portions in order, and the class that work under way shows. A plain model (src/main.tests) checks those and both reports after each generated action, with two students, two syllabuses, two converters, two proofreaders and weeks passing.
+- Rule 4: merging pages into jobs, handing out jobs and portions in order, and the class that work under way shows. A plain model (src/main.tests) checks those and both reports after each generated action, with two students, two syllabuses, two converters, two proofreaders, changes of formats and weeks passing.
 - Rule 5 in practice. Staff work off generated requests as the server hands them out, and have to finish each by its `expected_at`, whether converters or proofreaders set the pace (src/reports.tests).
+- Rule 9. The model checks, across each take and delivery, that no other format's work gets a later class. It's also run through the ways that taking a job can move its chapter's other pages.
+- Which work is stalled. The model keeps its own clock for each job and portion, and src/stalls.tests tries each side of the 72 hours.
 - Rule 6. Every route is tried by another student, and the request routes by each other role (src/access.tests). Scenes are also played twice and compared byte for byte (src/privacy.tests): for a lecturer, with and without requests for their readings; for converters and proofreaders, with different students asking; and for a student, with a classmate asking for different pages. How long a reply takes isn't compared.
 - No write is saved after its caller's token has been replaced. Each route that writes is tried while that happens (src/accounts.tests).
 - Choosing the fewest formats, and the counts of remaining pages.
@@ -95,3 +97,7 @@ The claims on lateness assume that a page has one row in a format, which the dat
 Other tests race the server's callers, crash it during a verdict, search for requests that break a rule or get a 500, and run the largest inputs through the built program.
 
 All changes take turns on one lock. With a term's work (2,000 requests of 60 pages) a request took about 3 ms, and a report about 0.1 s. A change takes longer the more of its edition is requested: about 50 ms with 1,000 open requests for a book of 1,200 pages, and 0.4 s with 2,000 for one of 10,000. Everyone else's changes wait for it, and nothing limits how often a caller writes.
+
+`PUT /formats` plans every edition in one transaction. That took 3 to 5 s with a term's work, and about 6 s for each 100,000 pages that move. Moving 500,000 needed more than the 256 MB of temporary files that the tests' Postgres allows (`temp_file_limit`), so it got 503 and changed nothing.
+
+A queue that an older build planned follows today's rules from its edition's next change. `PUT /formats` brings all of them up to date, even with the same list.
