@@ -72,9 +72,10 @@ The rules' numbers are those in NOTES.md.
 - Rule 7. A page that hasn't been begun in a format that its student accepts is wanted in one of their usable formats, by their class. That every edition is planned again when the formats change is only tested.
 - If a page that a student lacks has been begun in a format that they accept, all such work is wanted by their class, and so is the first of their usable formats that's queued or begun.
 - A plan only wants a page for the class of someone who still lacks it, and only queues it in a usable format of someone who can't use work that's already begun.
-- Rule 5. From the rows that it has loaded, the report shows a reading as late exactly when one of its pages would miss the class in every accepted format. That is, it's stalled there, or at the pace the staff wouldn't get through that page and those ahead of it in time. The pages ahead are just those that NOTES.md describes, and include all of its format's work for earlier classes unless a proofreader already has the page.
+- Rule 5. From the rows that it has loaded, the report shows a reading as late exactly when one of its pages would miss the class in every accepted format. That is, it's stalled there, or it's queued there and the office doesn't make that format, or at the pace the staff wouldn't get through that page and those ahead of it in time. The pages ahead are just those that NOTES.md describes, and include all of its format's work for earlier classes unless a proofreader already has the page.
 - A reading's `expected_at` is the first second by which that's done for all of its pages, and is missing only if that's never, or after the year 9999. The reports leave out no open request and no student who has one, and each student's `late_requests` counts their late readings.
 - Rule 8. If all the work that could supply one of a reading's pages is stalled, the reading is late. Finding which jobs and portions are stalled is only tested.
+- If one of a reading's pages is only queued in formats that the office doesn't make, the reading is late. Finding which pages are queued is only tested.
 - The pace's period runs from a format's first job, is from 1 to 14 days, and is rounded up to a second. Finding that job and counting the pages that passed are only tested.
 
 The claims on lateness assume that a page has one row in a format, which the database checks, and that no class is after the year 9999, which the routes do. They're about the queue as it stands, with one pace for each format, for all of its staff together. So a reading can be shown as on time and turn out late if one converter makes two formats, or if one of several holds its whole job and delivers slowly. That the staff are really handed work in the forecast's order is only tested, with one team and one format.

@@ -64,6 +64,7 @@ pub data Unfinished is Row {
   chapter: Int,
   holder: Holder,
   needed_by: Moment?,
+  is_queued: Bool,
   is_stalled: Bool,  // whether its job or its portion is
 }
 

@@ -24,6 +24,7 @@ fn waiting(format: Format, chapter: Int, needed_by: Moment?) -> Unfinished {
     chapter,
     holder: :nobody,
     needed_by,
+    is_queued: false,
     is_stalled: false,
   }
 }

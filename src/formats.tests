@@ -86,3 +86,36 @@ test "every edition follows the formats, even one that's requested while they're
     expect queue() == ["braille 1-5 by 03", "braille 1-5 by 03", "braille 1-5 by 03"]
   })
 }
+
+test "a page that's queued in a format that isn't made is only expected once it's begun" {
+  with_server(() => {
+    (team, edition) = (office.hire_team(), new_long_edition())
+    team.set_pace(edition, (101, 200), :braille)
+    _ = ask(join("ann", :student), edition, (1, 20), [:braille], 3)
+    expect office.verdict_on("ann") == "on time in 0.2 days"
+
+    _ = make_only([:text])
+    expect queue() == ["braille 1-20 by 03"]
+    expect office.verdict_on("ann") == "late and not expected"
+    expect admin().get("/reports/students").int_at("students.0.late_requests") == 1
+
+    job = office.take_next(team.converter).int_at("id")
+    expect office.verdict_on("ann") == "on time in 0.2 days"
+    _ = office.deliver(team.converter, job, (1, 20))
+    expect office.verdict_on("ann") == "on time in 0.2 days"
+    _ = team.take_portion()
+    expect office.verdict_on("ann") == "on time in 0.2 days"
+  })
+}
+
+test "I'm expected in the format that's made, even if a classmate's that isn't would be quicker" {
+  with_server(() => {
+    (team, edition) = (office.hire_team(), new_long_edition())
+    team.set_pace(edition, (101, 200), :braille)
+    team.set_pace(edition, (201, 202), :text)
+    _ = make_only([:text])
+    _ = ask(join("bo", :student), edition, (1, 20), [:braille], 3)
+    _ = ask(join("ann", :student), edition, (1, 20), [:text, :braille], 3)
+    expect office.verdict_on("ann") == "late in 10.0 days"
+  })
+}

@@ -24,7 +24,8 @@ spec fn is_well_formed(workload: Workload) -> Bool {
 }
 
 // Whether one of these rows has the sheet done by `limit`. An unfinished one is done when the staff
-// have got through it and all that's ahead of it, unless it's stalled.
+// have got through it and all that's ahead of it, unless it's stalled, or queued in a format that
+// the office doesn't make.
 spec fn is_done_by(
   workload: Workload,
   passed: [PassedPage],
@@ -37,6 +38,7 @@ spec fn is_done_by(
       place = forecast.place_in(workload.unfinished, page)
       sheet_of(page) == sheet
         and not page.is_stalled
+        and (workload.made.has(page.format) or not page.is_queued)
         and workload.paces[Int(page.format)].gets_through(place, workload.now, limit)
     }
 }
@@ -63,6 +65,20 @@ spec fn depends_on_stalled_work(workload: Workload, request: Request) -> Bool {
         and not (any page in workload.unfinished {
           sheet_of(page) == sheet and not page.is_stalled
         })
+    }
+  }
+}
+
+// Whether one of its pages is begun in no accepted format, and queued in none that the office
+// makes.
+spec fn depends_on_unmade_format(workload: Workload, request: Request) -> Bool {
+  any number in request.first_page..=request.last_page {
+    every format in request.formats {
+      sheet = Sheet { edition_id: request.edition_id, number, format }
+      not (any page in workload.passed { page.sheet() == sheet })
+        and every page in workload.unfinished {
+          if sheet_of(page) == sheet { page.is_queued and not workload.made.has(format) }
+        }
     }
   }
 }

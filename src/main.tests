@@ -414,16 +414,22 @@ fn Model.check(self) {
 // ## The reports
 
 // An unfinished sheet, and the work that it's part of.
-data Pending { sheet: Sheet, due: Moment?, held_by: Role?, is_stalled: Bool }
+data Pending { sheet: Sheet, due: Moment?, held_by: Role?, is_expected: Bool }
 
 fn Model.backlog(self, queued: [Planned], jobs: [Planned], portions: [Planned]) -> List<Pending> {
   being_read = @portions_in_hand().flat_map(id => copy @portions[id].sheets)
   being_made = jobs.flat_map(job => copy job.sheets)
+  unmade = queued.flat_map(job => job.sheets.filter(sheet => not @made.has(sheet.format)))
   (queued + jobs + portions).flat_map(work => work.sheets.map(sheet => {
     var held_by: Role? = none
     if being_made.has(sheet) { held_by = :converter }
     if being_read.has(sheet) { held_by = :proofreader }
-    Pending { sheet, due: work.due, held_by, is_stalled: work.is_stalled }
+    Pending {
+      sheet,
+      due: work.due,
+      held_by,
+      is_expected: not (work.is_stalled or unmade.has(sheet)),
+    }
   }))
 }
 
@@ -451,7 +457,7 @@ const never_done = Int.max_value()
 
 fn seconds_for(own: Pending, backlog: [Pending], rates: [Rate]) -> Int {
   Rate { pages, seconds } = rates[Int(own.sheet.format)]
-  if pages == 0 or own.is_stalled { return never_done }
+  if pages == 0 or not own.is_expected { return never_done }
   ahead = backlog.count(other => {
     other.sheet.format == own.sheet.format
       and (other.held_by is not none

@@ -30,6 +30,7 @@ data PassedPage is Row { edition_id: Int, format: Format, number: PageNumber }
 data Workload {
   now: Moment,
   paces: [Pace; 3],         // in the order of Format.all
+  made: List<Format>,       // by the office
   open: List<OpenRequest>,  // earliest class first
   unfinished: List<Unfinished>,
   passed: List<PassedPage>,  // those that an open request asks for
@@ -57,6 +58,7 @@ fn load(edit tx: Tx, coordinator: Coordinator) -> Workload {
       case when page.stage = 'proofreading'
         then min(page.needed_by) over (partition by page.portion_id)
         else page.needed_by end as needed_by,
+      page.stage = 'queued' as is_queued,
       (page.job_id in (select id from {stalled_jobs})
         or page.portion_id in (select id from {stalled_portions})) is true as is_stalled
     from {access.pages()}
@@ -77,7 +79,8 @@ fn load(edit tx: Tx, coordinator: Coordinator) -> Workload {
     measure_pace(edit tx, coordinator, :braille, now),
   ]
 
-  Workload { now, paces, open, unfinished, passed }
+  made = row.required(tx.one<List<Format>>("select formats from {access.office()}"))
+  Workload { now, paces, made, open, unfinished, passed }
 }
 
 // Only pages that passed count, so this is the pace of converters and proofreaders together.
@@ -138,14 +141,15 @@ fn books_of(workload: Workload) -> Map<Int, Book> {
     book.outlook[page.number - 1].set(page.format, workload.now)
   }
 
-  // A page that's stalled, or that nobody needs any more, still takes its place in the line, but
-  // has no time in a Book.
+  // A page that's stalled, that's queued in a format that isn't made, or that nobody needs any more
+  // still takes its place in the line, but has no time in a Book.
   places = forecast.places(workload.unfinished)
   for at, page in workload.unfinished {
     invariant matches_rows(books, workload, workload.passed, workload.unfinished[..at])
 
     edit book = books.get(page.edition_id) else continue
     if page.is_stalled or page.number > book.outlook.size { continue }
+    if page.is_queued and not workload.made.has(page.format) { continue }
     if workload.paces[Int(page.format)].finish_time(places[at], workload.now) is some(ready_at) {
       book.outlook[page.number - 1].set(page.format, ready_at)
     }
@@ -172,6 +176,13 @@ fn reading_lines(workload: Workload) -> List<ReadingLine> {
   // One that can only get a page from stalled work is never on time.
   claim every line in result {
     if is_well_formed(workload) and depends_on_stalled_work(workload, line.request.value) {
+      line.is_late
+    }
+  }
+
+  // Nor is one with a page that only waits in the queue of a format that isn't made.
+  claim every line in result {
+    if is_well_formed(workload) and depends_on_unmade_format(workload, line.request.value) {
       line.is_late
     }
   }
