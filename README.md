@@ -56,10 +56,11 @@ Every call but `GET /healthz` needs a bearer token. The formats are `text`, `aud
 | `GET /jobs`, `/jobs/:id` | its converter, coordinator | The unfinished jobs, or any one job, with its `pages_left`, `rejected_portions` and `is_stalled` |
 | `POST /jobs/:id/portions?first_page=&last_page=&file_name=` | its converter | Delivers some of a job's pages. The body is the file |
 | `POST /jobs/:id/release` | its converter, coordinator | Gives back the pages that haven't been delivered |
-| `GET /portions?edition_id=&status=`, `/portions/:id`, `/portions/:id/file` | converter, proofreader, coordinator | Portions, which are `delivered`, `taken`, `passed` or `rejected`. Each shows `is_stalled` |
+| `GET /portions?edition_id=&status=`, `/portions/:id`, `/portions/:id/file` | converter, proofreader, coordinator | Portions, which are `delivered`, `taken`, `passed`, `rejected` or `recalled`. Each shows `is_stalled` |
 | `POST /portions/take` | proofreader | Takes the most urgent portion in some `formats`, or gets 409 `nothing_waiting` |
 | `POST /portions/:id/pass`, `/portions/:id/reject` | its proofreader | Gives the verdict. A rejection has a `note` |
 | `POST /portions/:id/release` | its proofreader, coordinator | Puts a portion back |
+| `POST /portions/:id/recall` | coordinator | Recalls a portion with a `note`, or gets 409 `not_passed`. Its pages count as never made |
 | `GET /reports/students` | coordinator | The remaining pages and late requests of each student who has an open request |
 | `GET /reports/readings?is_late=&student_id=` | coordinator | The pace in each format, and when each open request is expected |
 

@@ -311,3 +311,7 @@ pub fn portions_held(_: Turn, holder: PortionHolder) -> sql.Writable<Portions, s
   taken = Portions.rows().where("status = 'taken'")
   if holder.role == :coordinator { taken } else { taken.where("proofreader_id = {holder.id}") }
 }
+
+pub fn portions_to_recall(_: Turn, _: Coordinator) -> sql.Writable<Portions, sql.Everyone> {
+  Portions.rows().where("status = 'passed'")
+}

@@ -87,6 +87,7 @@ test "no route saves a write after its caller's token has been replaced" {
       check_write(pat, "POST", "/portions/{ending}", body)
     }
 
+    check_write(cora, "POST", "/portions/1/recall", `{"note":"Typos"}`)
     check_write(lee, "DELETE", "/readings/1")
   })
 }

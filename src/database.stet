@@ -165,7 +165,8 @@ pub Migrations is db.Schema {
     ),
     db_rules.on_update("passed_page_never_changes", "page", "old.stage <> 'passed'"),
     db_rules.on_delete("passed_page_is_kept", "page", "old.stage <> 'passed'"),
-    // Passed pages are final, so a filled request only has to be checked when it's written.
+    // Only a recall takes passed pages away, and that has its own rule below. So a filled request
+    // is otherwise just checked when it's written.
     db_rules.on_insert("request_starts_open", "request", "new.status = 'open'"),
     db_rules.on_update(
       "filled_request_has_passed",
@@ -244,6 +245,58 @@ pub Migrations is db.Schema {
       """
         alter table portion add taken_at timestamptz;
         create index portion_by_job on portion (job_id, delivered_at)
+        """,
+    ),
+    // A recalled portion keeps the proofreader who passed it, and the time of that.
+    db.step(
+      "allow_recall",
+      """
+        alter table portion
+          drop constraint verdict_has_time,
+          add constraint verdict_has_time
+            check ((status in ('passed', 'rejected', 'recalled')) = (judged_at is not null)),
+          add constraint recall_has_note check (status <> 'recalled' or note is not null)
+        """,
+    ),
+    db_rules.on_update(
+      "only_a_recall_changes_a_verdict",
+      "portion",
+      """
+        case when new.status = 'recalled'
+          then old.status = 'passed'
+            and (new.job_id, new.edition_id, new.format, new.first_page, new.last_page,
+              new.file_name, new.delivered_at, new.proofreader_id, new.taken_at, new.judged_at)
+            is not distinct from (old.job_id, old.edition_id, old.format, old.first_page,
+              old.last_page, old.file_name, old.delivered_at, old.proofreader_id, old.taken_at,
+              old.judged_at)
+          else old.judged_at is null end
+        """,
+    ),
+    db_rules.drop("verdict_is_final"),
+    db_rules.on_delete(
+      "passed_page_is_kept_until_recall",
+      "page",
+      """
+        old.stage <> 'passed' or exists (
+          select 1 from portion where portion.id = old.portion_id and portion.status = 'recalled')
+        """,
+    ),
+    db_rules.drop("passed_page_is_kept"),
+    db_rules.on_update(
+      "recalled_portion_fills_no_request",
+      "portion",
+      """
+        new.status <> 'recalled' or not exists (
+          select 1 from request
+          where request.edition_id = new.edition_id and request.status = 'filled'
+            and new.format = any(request.formats)
+            and new.first_page <= request.last_page and request.first_page <= new.last_page
+            and request.last_page - request.first_page + 1 <> (
+              select count(distinct number) from page
+              where page.edition_id = request.edition_id
+                and page.format = any(request.formats)
+                and page.number between request.first_page and request.last_page
+                and page.stage = 'passed'))
         """,
     ),
   ]

@@ -21,6 +21,8 @@ fn refuses(rule: Str, statement: sql.Statement) -> Bool {
   false
 }
 
+const verdict_stands: Str = "only_a_recall_changes_a_verdict"
+
 test "the database refuses each write that would break a rule" {
   with_server(() => {
     (ann, edition, team) = (join("ann", :student), new_edition(), hire_team())
@@ -36,7 +38,7 @@ test "the database refuses each write that would break a rule" {
     expect refuses(filled, "update request set status = 'filled' where first_page = 3")
     expect refuses(filled, "update request set formats = array['audio'] where first_page = 1")
     expect refuses("passed_page_was_proofread", "update page set stage = 'passed' where number = 3")
-    expect refuses("verdict_is_final", "update portion set note = 'Typos' where first_page = 1")
+    expect refuses(verdict_stands, "update portion set note = 'Typos' where first_page = 1")
     expect refuses("admin_has_one_token", "update account set token_hash = 'a' where id = 1")
     expect refuses("edition_never_changes", "update edition set label = '2nd'")
     expect refuses(
@@ -48,7 +50,7 @@ test "the database refuses each write that would break a rule" {
     )
 
     expect refuses("page_made_once", "insert into page select * from page where number = 5")
-    expect refuses("passed_page_is_kept", "delete from page where number = 1")
+    expect refuses("passed_page_is_kept_until_recall", "delete from page where number = 1")
     expect refuses(
       "passed_page_never_changes",
       "update page set stage = 'proofreading' where number = 1",
@@ -61,5 +63,40 @@ test "the database refuses each write that would break a rule" {
       "update page set needed_by = needed_by + interval '1 day' where number = 5",
     )
     expect refuses("request_follows_its_reading", "update reading set last_page = 7")
+  })
+}
+
+test "the database refuses a recall that's half done, and any way back from one" {
+  with_server(() => {
+    (ann, edition, team) = (join("ann", :student), new_edition(), hire_team())
+    requests = [1, 2, 3, 4].map(page => ask(ann, edition, (page, page), [:braille], 1 + page))
+
+    // Portion 1 fills a request, 2 has passed for a canceled one, 3 is recalled and 4 is rejected.
+    for _ in 0..3 { _ = team.finish_next() }
+    _ = team.convert_next()
+    _ = team.take_portion()
+    _ = team.proofreader.post("/portions/4/reject", `{"note":"Typos"}`)
+    _ = office.cancel(ann, requests[1].int_at("id"))
+    _ = office.recall(3)
+
+    expect refuses(
+      "recalled_portion_fills_no_request",
+      """
+        with removed as (delete from page where portion_id = 1)
+        update portion set status = 'recalled', note = 'Typos' where id = 1
+        """,
+    )
+    expect refuses(
+      "passed_page_was_proofread",
+      "update portion set status = 'recalled', note = 'Typos' where id = 2",
+    )
+    expect refuses("recall_has_note", "update portion set status = 'recalled' where id = 2")
+    expect refuses(verdict_stands, """
+      with removed as (delete from page where portion_id = 2)
+      update portion set status = 'recalled', note = 'Typos', last_page = 9 where id = 2
+      """)
+    expect refuses(verdict_stands, "update portion set status = 'passed' where id = 3")
+    expect refuses(verdict_stands, "update portion set note = 'Fine' where id = 3")
+    expect refuses(verdict_stands, "update portion set status = 'recalled' where id = 4")
   })
 }

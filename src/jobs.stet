@@ -74,7 +74,8 @@ pub data Job is Json, Row {
   // It has pages left, and has been neither taken nor delivered from within `stalls_after`.
   is_stalled: Bool,
 
-  // Tries at these pages that failed proofreading. Each has a note that says what to mend.
+  // Tries at these pages that failed proofreading, or were recalled. Each has a note that says what
+  // to mend.
   rejected_portions: List<Int>,
 }
 
@@ -90,7 +91,7 @@ fn jobs_of(holder: JobHolder) -> sql.Rows<Job> {
           where portion.job_id = job.id)) <= now() - {stalls_after} as is_stalled,
       array(
         select id from {access.portions(holder.widen())}
-        where status = 'rejected' and portion.edition_id = job.edition_id
+        where status in ('rejected', 'recalled') and portion.edition_id = job.edition_id
           and portion.format = job.format
           and portion.first_page <= job.last_page and job.first_page <= portion.last_page
         order by id) as rejected_portions

@@ -134,6 +134,10 @@ pub fn Team.finish_next(self, formats: [Format] = Format.all) -> Int {
   @pass_next()
 }
 
+pub fn recall(portion_id: Int, note: Str = "Table 2 is missing") -> Reply {
+  admin().post("/portions/{portion_id}/recall", json.object().put("note", note).finish())
+}
+
 // Has some pages of one chapter pass, which sets the format's pace. The queue has to be empty.
 pub fn Team.set_pace(self, edition_id: Int, range: (Int, Int), format: Format) {
   _ = ask(join("zed", :student), edition_id, range, [format], 2)

@@ -26,7 +26,7 @@ pub fn add_routes(edit router: http.Router<Bearer>) {
   router.query("GET /portions/:id/file", download)
 }
 
-pub type Status = delivered | taken | passed | rejected
+pub type Status = delivered | taken | passed | rejected | recalled
 pub Status is Json, Row
 
 pub data Portion is Json, Row {
@@ -41,7 +41,7 @@ pub data Portion is Json, Row {
   delivered_at: Moment,
   proofreader_id: Int?,
   judged_at: Moment?,
-  note: Text?,  // why it was rejected
+  note: Text?,  // why it was rejected or recalled
 
   // The earliest class that's waiting for one of its pages, if any is.
   needed_by: Moment?,

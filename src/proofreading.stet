@@ -1,10 +1,11 @@
-// A proofreader takes a portion, and then passes or rejects all of it.
+// A proofreader takes a portion, and then passes or rejects all of it. A coordinator can recall
+// one that has passed.
 import error
 import json { Json }
 import server/db { Tx }
 import server/http
 import server/verbs { Verbs }
-import ./access { Bearer, PortionHolder, Proofreader, Turn }
+import ./access { Bearer, Coordinator, PortionHolder, Proofreader, Turn }
 import ./jobs { Skills }
 import ./portions { Portion }
 import ./schedule
@@ -14,6 +15,7 @@ pub fn add_routes(edit router: http.Router<Bearer>) {
   router.change("POST /portions/:id/pass", pass)
   router.change("POST /portions/:id/reject", reject)
   router.change("POST /portions/:id/release", release)
+  router.change("POST /portions/:id/recall", recall)
 }
 
 // Hands out the portion for the earliest class. Those that nobody is waiting for come last.
@@ -46,10 +48,10 @@ fn pass(proofreader: Proofreader, edit tx: Tx, id: Int) -> Portion {
 }
 
 type Note = Text where not it.is_blank() and it.char_count() <= 10_000
-data Rejection is Json { note: Note }
+data Remark is Json { note: Note }
 
 // Any of its pages that are still needed are queued again, for their own class.
-fn reject(proofreader: Proofreader, edit tx: Tx, id: Int, rejection: Rejection) -> Portion {
+fn reject(proofreader: Proofreader, edit tx: Tx, id: Int, rejection: Remark) -> Portion {
   turn = access.wait_for_turn(edit tx, proofreader)
   portion = judge(edit tx, turn, proofreader, id, :rejected, rejection.note)
   tx.execute("delete from {access.editable_pages(turn)} where portion_id = {id}")
@@ -87,4 +89,22 @@ fn release(holder: PortionHolder, edit tx: Tx, id: Int) {
 
 fn not_held() -> error.Error {
   error.conflict("That portion isn't waiting for your verdict.", code: "not_held")
+}
+
+// Its pages count as never made. The file stays, for the staff to mend.
+fn recall(coordinator: Coordinator, edit tx: Tx, id: Int, reason: Remark) -> Portion {
+  turn = access.wait_for_turn(edit tx, coordinator)
+  portion = portions.get(edit tx, coordinator.widen(), id)
+  if portion.status != :passed {
+    fail error.conflict("Only a passed portion can be recalled.", code: "not_passed")
+  }
+
+  tx.must_change("""
+    update {access.portions_to_recall(turn, coordinator)}
+    set status = 'recalled', note = {reason.note} where id = {id}
+    """)
+  tx.execute("delete from {access.editable_pages(turn)} where portion_id = {id}")
+  schedule.unfill_requests(edit tx, turn, portion.edition_id)
+  schedule.replan(edit tx, turn, portion.edition_id)
+  portions.get(edit tx, coordinator.widen(), id)
 }

@@ -20,6 +20,7 @@ data PageRow is Row {
 }
 
 data OpenRequest is Row { id: Int, need: Need }
+data FilledRequest is Row { id: Int, need: Need }
 
 // A time in the past would put its pages ahead of everyone else's.
 pub fn check_class_time(class_at: Moment) {
@@ -78,6 +79,17 @@ pub fn withdraw_requests(edit tx: Tx, turn: Turn, reading_id: Int) {
     update {access.requests_to_plan(turn)} set status = 'withdrawn'
     where reading_id = {reading_id} and status = 'open'
     """)
+}
+
+// Reopens the filled requests that a recall has left without a page.
+pub fn unfill_requests(edit tx: Tx, turn: Turn, edition_id: Int) {
+  progress = progress_of(edit tx, editions.get(edit tx, edition_id))
+  requests = access.requests_to_plan(turn)
+  filled = tx.all<FilledRequest>(
+    "select * from {requests} where edition_id = {edition_id} and status = 'filled'"
+  )
+  ids = filled.filter(request => not is_filled(request.need, progress)).map(request => request.id)
+  tx.execute("update {requests} set status = 'open' where id = any({ids})")
 }
 
 pub fn progress_of(edit tx: Tx, edition: Edition) -> List<Progress> {
