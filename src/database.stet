@@ -299,5 +299,11 @@ pub Migrations is db.Schema {
                 and page.stage = 'passed'))
         """,
     ),
+    // A drop clears `reading_id`, so this is all that tells such a request from one that never had
+    // a reading. It's also false if the drop was before this step.
+    db.step(
+      "add_request_is_dropped",
+      "alter table request add is_dropped boolean not null default false",
+    ),
   ]
 }

@@ -1,10 +1,15 @@
 // A coordinator recalls a portion that has passed.
 import json
 import keys { KeyChecks }
+import sql
 import server/scenarios { TestClient, move_clock }
+import server/test_db
 import ./access { Role }
+import ./database
+import ./main
 import ./office {
-  admin, ask, hire_team, join, new_long_edition, queue, recall, statuses, test_keys, with_server,
+  admin, ask, ask_for_reading, hire_team, join, new_long_edition, queue, recall, statuses,
+  test_keys, with_server,
 }
 
 with scenarios
@@ -114,5 +119,68 @@ test "only a coordinator recalls, with a note, and only a portion that has passe
     expect recall(portion, "é".repeat(10_000)).status() == 200
     expect_not_passed(portion)
     expect team.proofreader.post("/portions/{portion}/pass", "").text_at("code") == "not_held"
+  })
+}
+
+test "last term's readers don't jump the queue, but follow their reading to a new class" {
+  with_server(() => {
+    (ann, bo, cy) = (join("ann", :student), join("bo", :student), join("cy", :student))
+    (class, edition) = (office.new_class(), new_long_edition())
+    readings = [2, 11].map(day => class.assign(edition, (1, 20), day).int_at("id"))
+    _ = ask_for_reading(ann, readings[0], [:braille])
+    _ = ask_for_reading(bo, readings[1], [:braille])
+    cys = ask(cy, edition, (1, 20), [:braille], 6).int_at("id")
+    portion = hire_team().finish_next()
+    _ = class.lecturer.delete("/readings/{readings[1]}")
+    _ = office.cancel(cy, cys)
+    move_clock(48h)
+    expect statuses(admin()) == ["filled", "canceled", "filled"]
+
+    _ = recall(portion)
+    expect statuses(ann) == ["withdrawn"] and statuses(bo) == ["withdrawn"]
+    expect statuses(cy) == ["canceled"] and queue().is_empty()
+    expect admin().get("/reports/readings").json_at("readings") == "[]"
+    expect admin().get("/reports/students").json_at("students") == "[]"
+
+    _ = class.lecturer.patch("/readings/{readings[0]}", office.assignment(edition, (1, 20), 10))
+    expect statuses(ann) == ["open"] and queue() == ["braille 1-20 by 10"]
+  })
+}
+
+test "a withdrawn request stays so through another recall, and its student can ask again" {
+  with_server(() => {
+    (ann, team, edition) = (join("ann", :student), hire_team(), new_long_edition())
+    _ = ask(ann, edition, (1, 20), [:braille], 2)
+    first = team.finish_next()
+    move_clock(48h)
+    _ = recall(first)
+    _ = ask(ann, edition, (1, 20), [:braille], 9)
+    second = team.finish_next()
+    expect statuses(ann) == ["withdrawn", "filled"]
+
+    _ = recall(second)
+    expect statuses(ann) == ["withdrawn", "open"] and queue() == ["braille 1-20 by 09"]
+  })
+}
+
+// One portion fills two requests. The first one's class is over.
+const passed_before_the_upgrade: Sql = """
+  insert into account (name, role)
+    values ('con', 'converter'), ('pat', 'proofreader'), ('ann', 'student');
+  insert into edition values (1, 'Optics', 'Newton', '1st', 30, array[1]);
+  insert into job values (1, 2, 1, 'text', 1, 1, 1, now());
+  insert into portion values (1, 1, 1, 'text', 1, 1, 'a', 'passed', now(), 3, now());
+  insert into page values (1, 'text', 1, 1, 'passed', null, null, 1);
+  insert into request values
+    (1, 4, 1, 1, 1, array['text'], now(), 'open'),
+    (2, 4, 1, 1, 1, array['text'], now() + interval '4 days', 'open');
+  update request set status = 'filled'
+  """
+
+test "a portion that passed before there were recalls can be recalled" {
+  old_steps = database.Migrations.steps[..24]  // as far as add_portion_taken_at
+  test_db.run(main.main, old_steps, inserts: [passed_before_the_upgrade], () => {
+    expect recall(1).status() == 200
+    expect statuses(admin()) == ["withdrawn", "open"] and queue() == ["text 1-1 by 05"]
   })
 }

@@ -24,7 +24,8 @@ pub fn add_routes(edit router: http.Router<Bearer>) {
 const max_open_requests = 1_000
 const max_open_pages = 100_000
 
-// A request is withdrawn if its reading leaves the syllabus before it has been filled.
+// A request is withdrawn if its reading leaves the syllabus before it has been filled, or if a
+// recall takes its pages once its class is over or its reading has been dropped.
 pub type Status = open | filled | canceled | withdrawn
 pub Status is Json, Row
 

@@ -9,6 +9,7 @@ import ./access { Turn }
 import ./editions { Edition }
 import ./pages { Format, Need, PageNumber, Progress, Stage, is_filled }
 import ./plan { Deadlines }
+import ./requests { Status }
 
 data PageRow is Row {
   edition_id: Int,
@@ -20,7 +21,7 @@ data PageRow is Row {
 }
 
 data OpenRequest is Row { id: Int, need: Need }
-data FilledRequest is Row { id: Int, need: Need }
+data FilledRequest is Row { id: Int, need: Need, is_dropped: Bool }
 
 // A time in the past would put its pages ahead of everyone else's.
 pub fn check_class_time(class_at: Moment) {
@@ -74,22 +75,49 @@ pub fn follow_reading(edit tx: Tx, turn: Turn, reading_id: Int) {
     """)
 }
 
+// Withdraws a dropped reading's open requests. The filled ones stay, but a recall won't reopen
+// them.
 pub fn withdraw_requests(edit tx: Tx, turn: Turn, reading_id: Int) {
   tx.execute("""
-    update {access.requests_to_plan(turn)} set status = 'withdrawn'
-    where reading_id = {reading_id} and status = 'open'
+    update {access.requests_to_plan(turn)}
+    set reading_id = null, is_dropped = true,
+      status = case when status = 'open' then 'withdrawn' else status end
+    where reading_id = {reading_id}
     """)
 }
 
-// Reopens the filled requests that a recall has left without a page.
+// Reopens or withdraws the filled requests that a recall has left without a page.
 pub fn unfill_requests(edit tx: Tx, turn: Turn, edition_id: Int) {
   progress = progress_of(edit tx, editions.get(edit tx, edition_id))
-  requests = access.requests_to_plan(turn)
+  rows = access.requests_to_plan(turn)
   filled = tx.all<FilledRequest>(
-    "select * from {requests} where edition_id = {edition_id} and status = 'filled'"
+    "select * from {rows} where edition_id = {edition_id} and status = 'filled'"
   )
-  ids = filled.filter(request => not is_filled(request.need, progress)).map(request => request.id)
-  tx.execute("update {requests} set status = 'open' where id = any({ids})")
+
+  now = Clock.now()
+  for status, group in filled.group_by(request => status_after_recall(request, progress, now)) {
+    if status == :filled { continue }
+    ids = group.map(request => request.id)
+    tx.execute("update {rows} set status = {status} where id = any({ids})")
+  }
+}
+
+fn status_after_recall(request: FilledRequest, progress: [Progress], now: Moment) -> Status {
+  claim (result == :filled) == every page in request.need.first_page..=request.need.last_page {
+    any format in request.need.formats { progress[page - 1].get(format) == some(:passed) }
+  }
+
+  // Last term's readers don't jump the queue.
+  claim if result == :open { now < request.need.class_at and not request.is_dropped }
+
+  // Nobody who still needs their pages loses their request.
+  claim if now < request.need.class_at and not request.is_dropped { result is :open | :filled }
+  claim result != :canceled
+
+  require request.need.last_page <= progress.size
+
+  if is_filled(request.need, progress) { return :filled }
+  if request.is_dropped or request.need.class_at <= now { :withdrawn } else { :open }
 }
 
 pub fn progress_of(edit tx: Tx, edition: Edition) -> List<Progress> {
