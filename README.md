@@ -48,7 +48,7 @@ Every call but `GET /healthz` needs a bearer token. The formats are `text`, `aud
 | `POST /readings/:id/requests` | student | Requests a reading in any of some `formats`, or gets 409 `class_over` |
 | `POST /requests` | student | Requests other pages: `edition_id`, `first_page`, `last_page`, `formats` and `class_at` |
 | `GET /requests?student_id=&status=` | its student, coordinator | Lists requests, which are `open`, `filled`, `canceled` or `withdrawn` |
-| `GET /requests/:id` | its student, coordinator | The pages left in each chapter, and the portions that are ready |
+| `GET /requests/:id` | its student, coordinator | The pages left in each chapter, the `portions` that are ready, and the `recalled_portions` with their notes |
 | `GET /requests/:id/portions/:portion_id/file` | its student, coordinator | Downloads a portion that has passed |
 | `POST /requests/:id/cancel` | its student, coordinator | Cancels a request |
 | `GET /queue?format=` | converter, proofreader, coordinator | The waiting jobs, earliest class first |

@@ -278,16 +278,25 @@ pub fn portions(_: Worker) -> sql.Rows<Portions> { Portions.rows().read_only() }
 
 pub fn files(_: Worker) -> sql.Rows<Files> { Files.rows().read_only() }
 
-// A student reaches a portion only once it has passed, and through a request of theirs that it
-// helps to fill.
-pub fn portions_for(reader: Reader, request_id: Int) -> sql.Rows<Portions> {
+fn portions_matching(reader: Reader, request_id: Int) -> sql.Rows<Portions> {
   Portions.rows().read_only().where("""
-    portion.status = 'passed' and exists (
+    exists (
       select 1 from {requests(reader)}
       where request.id = {request_id} and request.edition_id = portion.edition_id
         and portion.format = any(request.formats)
         and portion.first_page <= request.last_page and request.first_page <= portion.last_page)
     """)
+}
+
+// A student reaches a portion only while it's passed, and through a request of theirs that it helps
+// to fill.
+pub fn portions_for(reader: Reader, request_id: Int) -> sql.Rows<Portions> {
+  portions_matching(reader, request_id).where("portion.status = 'passed'")
+}
+
+// They're told of these, but can't reach their files.
+pub fn recalled_portions_for(reader: Reader, request_id: Int) -> sql.Rows<Portions> {
+  portions_matching(reader, request_id).where("portion.status = 'recalled'")
 }
 
 pub fn files_for(reader: Reader, request_id: Int) -> sql.Rows<Files> {

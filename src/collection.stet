@@ -29,10 +29,20 @@ data ReadyPortion is Row {
   file_name: Text,
 }
 
+data RecalledPortion is Row {
+  id: Int,
+  format: Format,
+  first_page: PageNumber,
+  last_page: PageNumber,
+  file_name: Text,
+  note: Text,
+}
+
 data RequestInFull is Json {
   request: Flat<Request>,
   chapters: List<Chapter>,
   portions: List<ReadyPortion>,
+  recalled_portions: List<RecalledPortion>,
 }
 
 fn show_request(reader: Reader, edit tx: Tx, id: Int) -> RequestInFull {
@@ -51,7 +61,11 @@ fn show_request(reader: Reader, edit tx: Tx, id: Int) -> RequestInFull {
 
   portions =
     tx.all<ReadyPortion>("select * from {access.portions_for(reader, id)} order by first_page, id")
-  RequestInFull { request: Flat(request), chapters: chapters.values(), portions }
+  recalled_portions = tx.all<RecalledPortion>("""
+    select * from {access.recalled_portions_for(reader, id)} where note is not null
+    order by first_page, id
+    """)
+  RequestInFull { request: Flat(request), chapters: chapters.values(), portions, recalled_portions }
 }
 
 fn download(reader: Reader, edit tx: Tx, id: Int, portion_id: Int) -> http.Response {

@@ -2,7 +2,7 @@
 import json
 import keys { KeyChecks }
 import sql
-import server/scenarios { TestClient, move_clock }
+import server/scenarios { TestClient, kill, move_clock, start }
 import server/test_db
 import ./access { Role }
 import ./database
@@ -18,6 +18,78 @@ with Keys, KeyChecks = test_keys()
 fn pages_left(student: TestClient, request_id: Int) -> List<Int> {
   shown = json.parse(student.get("/requests/{request_id}").body)
   shown.at("chapters").items().list().flat_map(part => part.at("pages_left").decode<List<Int>>())
+}
+
+// The ids in a request's `portions`, and those in its `recalled_portions`.
+fn listed(reader: TestClient, request_id: Int) -> (List<Int>, List<Int>) {
+  shown = json.parse(reader.get("/requests/{request_id}").body)
+  (
+    shown.at("portions").items().map(portion => portion.at("id").int()),
+    shown.at("recalled_portions").items().map(portion => portion.at("id").int()),
+  )
+}
+
+test "a recalled portion's pages are made again, and its students are told not to trust it" {
+  with_server(() => {
+    (ann, bo, team) = (join("ann", :student), join("bo", :student), hire_team())
+    edition = new_long_edition()
+    anns = ask(ann, edition, (1, 20), [:braille], 6).int_at("id")
+    portion = team.finish_next()
+    requests = [(ann, anns), (bo, ask(bo, edition, (11, 30), [:braille], 4).int_at("id"))]
+    expect listed(ann, anns) == ([portion], [])
+    _ = recall(portion)
+
+    for is_restarted in [false, true] {
+      if is_restarted {
+        kill()
+        start([])
+      }
+
+      for (student, id) in requests {
+        expect statuses(student) == ["open"] and pages_left(student, id).size == 20
+        expect listed(student, id) == ([], [portion])
+        expect student.get("/requests/{id}").json_at("recalled_portions.0")
+          == `{"id":1,"format":"braille","first_page":1,"last_page":20,"file_name":"part.brf",`
+            + `"note":"Table 2 is missing"}`
+        expect student.get("/requests/{id}/portions/{portion}/file").status() == 404
+      }
+
+      expect team.converter.get("/portions/{portion}/file").status() == 200
+      expect queue() == ["braille 11-30 by 04", "braille 1-10 by 06"]
+    }
+
+    for range in [(11, 30), (1, 10)] {
+      job = office.take_next(team.converter)
+      expect job.json_at("rejected_portions") == "[{portion}]"
+      _ = office.deliver(team.converter, job.int_at("id"), range)
+      _ = team.pass_next()
+    }
+
+    expect listed(ann, anns) == ([3, 2], [portion])
+    for (student, id) in requests {
+      expect statuses(student) == ["filled"]
+      expect student.get("/requests/{id}/portions/{portion}/file").status() == 404
+    }
+  })
+}
+
+test "a later request lists a recalled portion only if it would have listed the passed one" {
+  with_server(() => {
+    (ann, edition) = (join("ann", :student), new_long_edition())
+    _ = ask(ann, edition, (1, 20), [:braille], 6)
+    portion = hire_team().finish_next()
+    _ = recall(portion)
+
+    bo = join("bo", :student)
+    expect listed(bo, ask(bo, edition, (20, 21), [:braille], 9).int_at("id")) == ([], [portion])
+    for other in [
+      ask(bo, edition, (21, 22), [:braille], 9),
+      ask(bo, edition, (1, 20), [:text], 9),
+      ask(bo, new_long_edition("2nd"), (1, 20), [:braille], 9),
+    ] {
+      expect listed(bo, other.int_at("id")) == ([], [])
+    }
+  })
 }
 
 test "a recall reopens just the filled requests that now lack a page" {
@@ -139,6 +211,7 @@ test "last term's readers don't jump the queue, but follow their reading to a ne
     _ = recall(portion)
     expect statuses(ann) == ["withdrawn"] and statuses(bo) == ["withdrawn"]
     expect statuses(cy) == ["canceled"] and queue().is_empty()
+    for at, student in [ann, bo, cy] { expect listed(student, at + 1) == ([], [portion]) }
     expect admin().get("/reports/readings").json_at("readings") == "[]"
     expect admin().get("/reports/students").json_at("students") == "[]"
 
