@@ -50,6 +50,8 @@ Every call but `GET /healthz` needs a bearer token. The formats are `text`, `aud
 | `GET /requests?student_id=&status=` | its student, coordinator | Lists requests, which are `open`, `filled`, `canceled` or `withdrawn` |
 | `GET /requests/:id` | its student, coordinator | The pages left in each chapter, the `portions` that are ready, and the `recalled_portions` with their notes |
 | `GET /requests/:id/portions/:portion_id/file` | its student, coordinator | Downloads a portion that has passed |
+| `POST /requests/:id/portions/:portion_id/complaints` | its student | Complains of such a portion with a `note`, or gets 409 `already_reported` |
+| `GET /complaints?status=` | its student, coordinator | Lists complaints, oldest first. They're `open`, `dismissed` or `upheld` |
 | `POST /requests/:id/cancel` | its student, coordinator | Cancels a request |
 | `GET /queue?format=` | converter, proofreader, coordinator | The waiting jobs, earliest class first |
 | `POST /jobs` | converter | Takes the first job in some `formats`, or gets 409 `nothing_waiting` |

@@ -324,3 +324,27 @@ pub fn portions_held(_: Turn, holder: PortionHolder) -> sql.Writable<Portions, s
 pub fn portions_to_recall(_: Turn, _: Coordinator) -> sql.Writable<Portions, sql.Everyone> {
   Portions.rows().where("status = 'passed'")
 }
+
+pub type Complaints {}
+
+Complaints is tables.Shared {
+  name = "complaint"
+  fixed = ["student_id", "request_id", "portion_id", "note"]
+}
+
+pub Complaints is row_ids.Table {
+  Key = Int
+  fn column() -> row_ids.Column { Complaints.whole().ids_in("id") }
+}
+
+// A complaint gives away a request, so it's as private as one.
+fn complaints_of(reader: Reader) -> sql.Writable<Complaints, sql.Everyone> {
+  if reader.role == :coordinator { return Complaints.rows() }
+  Complaints.rows().restrict_to("student_id = {reader.id}")
+}
+
+pub fn complaints(reader: Reader) -> sql.Rows<Complaints> { complaints_of(reader).read_only() }
+
+pub fn complaints_to_make(_: Turn, student: Student) -> sql.Writable<Complaints, sql.Everyone> {
+  complaints_of(student.widen()).restrict_to("status = 'open'")
+}

@@ -19,7 +19,14 @@ fn set_up_student(name: Str) -> Customer {
   readings = Format.all.map(_ => class.assign(editions[0], (9, 10), 9).int_at("id"))
   for format in Format.all {
     request = office.ask_for_reading(student, readings[Int(format)], [format]).int_at("id")
-    _ = student.get("/requests/{request}/portions/{team.finish_next([format])}/file")
+    portion = team.finish_next([format])
+    _ = student.get("/requests/{request}/portions/{portion}/file")
+
+    // The last portion is left for the test's own complaints.
+    if format != :braille {
+      _ = office.complain(student, request, portion, "{name} found typos")
+    }
+
     for edition in editions[1..] { _ = ask(student, edition, (9, 10), [format], 20) }
     for _ in 0..2 { _ = team.convert_next([format]) }
   }
@@ -46,7 +53,8 @@ fn set_up_student(name: Str) -> Customer {
       "/reports/*",
       "PATCH DELETE /readings/:id",
     ],
-    refused: others.map(client => (client, "/requests/*")),
+    refused: others.map(client => (client, "/requests/*"))
+      + others.map(client => (client, "/complaints/*")),
   }
 }
 

@@ -305,5 +305,23 @@ pub Migrations is db.Schema {
       "add_request_is_dropped",
       "alter table request add is_dropped boolean not null default false",
     ),
+    db.step(
+      "create_complaint",
+      """
+        create table complaint (
+          id bigserial primary key,
+          student_id bigint not null references account,
+          request_id bigint not null references request,
+          portion_id bigint not null references portion,
+          note text not null,
+          status text not null,
+          answer text,
+          constraint closed_complaint_has_answer check ((status = 'open') = (answer is null)));
+        create unique index portion_reported_once on complaint (portion_id, student_id)
+          where status = 'open';
+        create index complaint_by_student on complaint (student_id, id);
+        create index complaint_by_status on complaint (status, id)
+        """,
+    ),
   ]
 }

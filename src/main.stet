@@ -11,6 +11,7 @@ import server/http
 import ./access
 import ./accounts
 import ./collection
+import ./complaints
 import ./database
 import ./editions
 import ./formats
@@ -30,6 +31,7 @@ fn add_routes(edit router: http.Router<access.Bearer>) {
   portions.add_routes(edit router)
   proofreading.add_routes(edit router)
   collection.add_routes(edit router)
+  complaints.add_routes(edit router)
   syllabus.add_routes(edit router)
   reports.add_routes(edit router)
   router.health("/healthz", () => true)

@@ -134,6 +134,16 @@ pub fn Team.finish_next(self, formats: [Format] = Format.all) -> Int {
   @pass_next()
 }
 
+pub fn complain(
+  student: TestClient,
+  request_id: Int,
+  portion_id: Int,
+  note: Str = "Typos",
+) -> Reply {
+  body = json.object().put("note", note).finish()
+  student.post("/requests/{request_id}/portions/{portion_id}/complaints", body)
+}
+
 pub fn recall(portion_id: Int, note: Str = "Table 2 is missing") -> Reply {
   admin().post("/portions/{portion_id}/recall", json.object().put("note", note).finish())
 }

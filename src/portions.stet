@@ -50,6 +50,10 @@ pub data Portion is Json, Row {
   is_stalled: Bool,
 }
 
+// What someone says of a portion, in a rejection, a recall, a complaint or its dismissal.
+pub data Remark is Json { note: Note }
+pub type Note = Text where not it.is_blank() and it.char_count() <= 10_000
+
 pub fn portions_of(worker: Worker) -> sql.Rows<Portion> {
   """
     select portion.*,

@@ -1,6 +1,7 @@
-// Rule 6. A request shows that its student has a disability, and a count, an order or a refusal
-// could give that away. So each scene is played in two worlds that differ only in a request, and
-// everyone else has to be sent the same bytes in both. After the scene they also try every route.
+// Rules 6 and 11. A request shows that its student has a disability, and a count, an order or a
+// refusal could give that away. So each scene is played in two worlds that differ only in a
+// request, and everyone else has to be sent the same bytes in both. After the scene they also try
+// every route.
 import keys { KeyChecks }
 import server/scenarios { Reply, TestClient, anonymous }
 import server/two_worlds
@@ -118,5 +119,24 @@ test "a student can't tell what a classmate has requested" {
     expect bo.get("/requests/{request.int_at("id")}").status() == 404
     expect office.cancel(bo, request.int_at("id")).status() == 404
     worlds.also_get(["/requests?student_id={request.int_at("student_id")}"])
+  })
+}
+
+// A classmate's complaint would show by its id that there had been another, so Bo makes his first.
+test "a classmate and the staff can't tell that I've complained" {
+  set_time_limit(5m)
+  two_worlds.run(with_server, worlds => {
+    (ann, bo, team, class) = (join("ann", :student), join("bo", :student), hire_team(), new_class())
+    reading = class.assign(new_edition(), (1, 5), 9).int_at("id")
+    requests = [ann, bo].map(each => ask_for_reading(each, reading, [:braille]).int_at("id"))
+    portion = team.finish_next()
+    _ = office.complain(bo, requests[1], portion)
+    _ = worlds.secretly(
+      owner: ann,
+      outsiders: [bo, class.lecturer, team.converter, team.proofreader],
+      () => office.complain(ann, requests[0], portion),
+    )
+
+    expect office.complain(bo, requests[0], portion).status() == 404
   })
 }

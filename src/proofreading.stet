@@ -1,13 +1,12 @@
 // A proofreader takes a portion, and then passes or rejects all of it. A coordinator can recall
 // one that has passed.
 import error
-import json { Json }
 import server/db { Tx }
 import server/http
 import server/verbs { Verbs }
 import ./access { Bearer, Coordinator, PortionHolder, Proofreader, Turn }
 import ./jobs { Skills }
-import ./portions { Portion }
+import ./portions { Portion, Remark }
 import ./schedule
 
 pub fn add_routes(edit router: http.Router<Bearer>) {
@@ -46,9 +45,6 @@ fn pass(proofreader: Proofreader, edit tx: Tx, id: Int) -> Portion {
   schedule.replan(edit tx, turn, portion.edition_id)
   portions.get(edit tx, proofreader.widen(), id)
 }
-
-type Note = Text where not it.is_blank() and it.char_count() <= 10_000
-data Remark is Json { note: Note }
 
 // Any of its pages that are still needed are queued again, for their own class.
 fn reject(proofreader: Proofreader, edit tx: Tx, id: Int, rejection: Remark) -> Portion {
