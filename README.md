@@ -52,6 +52,7 @@ Every call but `GET /healthz` needs a bearer token. The formats are `text`, `aud
 | `GET /requests/:id/portions/:portion_id/file` | its student, coordinator | Downloads a portion that has passed |
 | `POST /requests/:id/portions/:portion_id/complaints` | its student | Complains of such a portion with a `note`, or gets 409 `already_reported` |
 | `GET /complaints?status=` | its student, coordinator | Lists complaints, oldest first. They're `open`, `dismissed` or `upheld` |
+| `POST /complaints/:id/dismiss` | coordinator | Dismisses a complaint with a `note`, which becomes its `answer`, or gets 409 `not_open` |
 | `POST /requests/:id/cancel` | its student, coordinator | Cancels a request |
 | `GET /queue?format=` | converter, proofreader, coordinator | The waiting jobs, earliest class first |
 | `POST /jobs` | converter | Takes the first job in some `formats`, or gets 409 `nothing_waiting` |
@@ -62,7 +63,7 @@ Every call but `GET /healthz` needs a bearer token. The formats are `text`, `aud
 | `POST /portions/take` | proofreader | Takes the most urgent portion in some `formats`, or gets 409 `nothing_waiting` |
 | `POST /portions/:id/pass`, `/portions/:id/reject` | its proofreader | Gives the verdict. A rejection has a `note` |
 | `POST /portions/:id/release` | its proofreader, coordinator | Puts a portion back |
-| `POST /portions/:id/recall` | coordinator | Recalls a portion with a `note`, or gets 409 `not_passed`. Its pages count as never made |
+| `POST /portions/:id/recall` | coordinator | Recalls a portion with a `note`, or gets 409 `not_passed`. Its pages count as never made, and its open complaints are upheld |
 | `GET /reports/students` | coordinator | The remaining pages and late requests of each student who has an open request |
 | `GET /reports/readings?is_late=&student_id=` | coordinator | The pace in each format, and when each open request is expected |
 

@@ -348,3 +348,7 @@ pub fn complaints(reader: Reader) -> sql.Rows<Complaints> { complaints_of(reader
 pub fn complaints_to_make(_: Turn, student: Student) -> sql.Writable<Complaints, sql.Everyone> {
   complaints_of(student.widen()).restrict_to("status = 'open'")
 }
+
+pub fn complaints_to_answer(_: Turn, _: Coordinator) -> sql.Writable<Complaints, sql.Everyone> {
+  Complaints.rows().where("status = 'open'")
+}

@@ -51,6 +51,7 @@ fn set_up_student(name: Str) -> Customer {
       "/jobs/*",
       "/portions/*",
       "/reports/*",
+      "/complaints/:id/dismiss",
       "PATCH DELETE /readings/:id",
     ],
     refused: others.map(client => (client, "/requests/*"))

@@ -88,6 +88,7 @@ test "no route saves a write after its caller's token has been replaced" {
     }
 
     check_write(ann, "POST", "/requests/1/portions/1/complaints", `{"note":"Typos"}`)
+    check_write(cora, "POST", "/complaints/1/dismiss", `{"note":"It's fine"}`)
     check_write(cora, "POST", "/portions/1/recall", `{"note":"Typos"}`)
     check_write(lee, "DELETE", "/readings/1")
   })

@@ -1,4 +1,4 @@
-// A student tells the coordinators of a bad file.
+// A student tells the coordinators of a bad file. They dismiss the complaint, or recall the file.
 import error
 import json { Json }
 import sql { Row }
@@ -7,12 +7,13 @@ import server/http { Created }
 import server/owned
 import server/row_ids { Id }
 import server/verbs { Verbs }
-import ./access { Bearer, Complaints, Reader, Student }
+import ./access { Bearer, Complaints, Coordinator, Reader, Student, Turn }
 import ./portions { Remark }
 
 pub fn add_routes(edit router: http.Router<Bearer>) {
   router.change("POST /requests/:id/portions/:portion_id/complaints", add_complaint)
   router.read("GET /complaints", list_complaints)
+  router.change("POST /complaints/:id/dismiss", dismiss)
 }
 
 // A complaint is upheld when its portion is recalled.
@@ -56,4 +57,21 @@ fn list_complaints(reader: Reader, filter: Filter, paging: owned.Wanted<100>) ->
   var rows = access.complaints(reader)
   if filter.status is some(status) { rows = rows.where("status = {status}") }
   db.page<Complaint>(rows, "id", paging.page())
+}
+
+fn dismiss(coordinator: Coordinator, edit tx: Tx, id: Int, answer: Remark) -> Complaint {
+  turn = access.wait_for_turn(edit tx, coordinator)
+  _ = error.found(tx.find<Complaint>(access.complaints(coordinator.widen()), id))
+  tx.execute_one<Complaint>("""
+    update {access.complaints_to_answer(turn, coordinator)}
+    set status = 'dismissed', answer = {answer.note} where id = {id} returning *
+    """)
+    else fail error.conflict("That complaint has been answered.", code: "not_open")
+}
+
+pub fn uphold(edit tx: Tx, turn: Turn, coordinator: Coordinator, portion_id: Int, answer: Str) {
+  tx.execute("""
+    update {access.complaints_to_answer(turn, coordinator)}
+    set status = 'upheld', answer = {answer} where portion_id = {portion_id}
+    """)
 }

@@ -1,7 +1,7 @@
 import json
 import keys { KeyChecks }
 import tasks
-import server/scenarios { TestClient }
+import server/scenarios { Reply, TestClient, kill, start }
 import ./access { Role }
 import ./office { admin, ask, complain, hire_team, join, queue, statuses, test_keys, with_server }
 
@@ -14,6 +14,10 @@ fn share_a_portion() -> (TestClient, TestClient) {
   for student in [ann, bo] { _ = ask(student, edition, (1, 20), [:braille], 6) }
   _ = hire_team().finish_next()
   (ann, bo)
+}
+
+fn send_dismissal(id: Int, note: Str = "The print has that too") -> Reply {
+  admin().post("/complaints/{id}/dismiss", json.object().put("note", note).finish())
 }
 
 // Describes each complaint as in "1 dismissed: The print has that too".
@@ -86,5 +90,93 @@ test "of two complaints that a student sends at once, one is saved" {
     (ann, _) = share_a_portion()
     replies = simulate(only: [], () => tasks.map_index(2, _ => complain(ann, 1, 1).status()))
     expect replies.sorted() == [201, 409] and complaints_of(ann) == ["1 open"]
+  })
+}
+
+fn expect_not_open(id: Int) {
+  refusal = send_dismissal(id, "Again")
+  expect refusal.status() == 409 and refusal.text_at("code") == "not_open"
+}
+
+test "a coordinator dismisses a complaint once, and its student can complain again" {
+  with_server(() => {
+    (ann, _) = share_a_portion()
+    _ = complain(ann, 1, 1)
+    others = [Role.lecturer, :converter, :proofreader].map(role => join(role.name, role))
+    for caller in others + [copy ann] {
+      expect caller.post("/complaints/1/dismiss", `{"note":"It's fine"}`).status() == 403
+    }
+
+    for wrong in [" ", "é".repeat(10_001)] { expect send_dismissal(1, wrong).status() == 400 }
+    expect send_dismissal(99).status() == 404
+
+    reply = send_dismissal(1)
+    expect reply.status() == 200 and ann.get("/complaints").json_at("items") == "[{reply.body}]"
+    expect_not_open(1)
+    expect complain(ann, 1, 1).status() == 201
+    expect complaints_of(ann) == ["1 dismissed: The print has that too", "2 open"]
+    expect complaints_of(ann, "?status=open") == ["2 open"]
+    expect statuses(ann) == ["filled"]
+  })
+}
+
+test "a recall upholds its portion's open complaints, and no others" {
+  with_server(() => {
+    (ann, bo) = share_a_portion()
+    other = ask(ann, 1, (21, 30), [:braille], 9).int_at("id")
+    _ = complain(ann, other, hire_team().finish_next())
+    _ = send_dismissal(complain(ann, 1, 1).int_at("id"))
+    _ = complain(ann, 1, 1)
+    _ = complain(bo, 2, 1)
+
+    _ = office.recall(1)
+    kill()
+    start([])
+    expect complaints_of(admin()) == [
+      "1 open",
+      "2 dismissed: The print has that too",
+      "3 upheld: Table 2 is missing",
+      "4 upheld: Table 2 is missing",
+    ]
+
+    expect_not_open(3)
+    expect complain(ann, 1, 1).status() == 404
+  })
+}
+
+test "a complaint that's sent during a recall is upheld or refused, and never left open" {
+  with_server(() => {
+    (ann, bo) = share_a_portion()
+    _ = complain(bo, 2, 1)
+    replies = simulate(only: [], () => tasks.map_index(3, i => match i {
+      0 => complain(ann, 1, 1).status()
+      1 => send_dismissal(1).status()
+      else => office.recall(1).status()
+    }))
+
+    upheld = "upheld: Table 2 is missing"
+    expect replies is [201 | 404, 200 | 409, 200]
+    expect complaints_of(ann) == if replies[0] == 201 { ["2 {upheld}"] } else { List<Text>() }
+    expect complaints_of(bo)
+      == [if replies[1] == 200 { "1 dismissed: The print has that too" } else { "1 {upheld}" }]
+  })
+}
+
+test "whatever fails during a recall, all of it is saved or none" {
+  set_time_limit(120s)
+  with_server(() => {
+    (ann, _) = share_a_portion()
+    _ = complain(ann, 1, 1)
+    (coordinator, note) = (admin().with_header("idempotency-key", "k"), `{"note":"Typos"}`)
+    reply = simulate(() => coordinator.post("/portions/1/recall", note))
+    if admin().get("/portions/1").text_at("status") == "passed" {
+      expect reply.end is not :status(200)
+      expect complaints_of(ann) == ["1 open"] and statuses(ann) == ["filled"] and queue().is_empty()
+    } else {
+      expect complaints_of(ann) == ["1 upheld: Typos"] and statuses(ann) == ["open"]
+    }
+
+    expect coordinator.post("/portions/1/recall", note).status() == 200
+    expect complaints_of(ann) == ["1 upheld: Typos"] and queue() == ["braille 1-20 by 06"]
   })
 }

@@ -323,5 +323,15 @@ pub Migrations is db.Schema {
         create index complaint_by_status on complaint (status, id)
         """,
     ),
+    db_rules.on_update("answer_is_final", "complaint", "old.status = 'open'"),
+    db_rules.always(
+      "open_complaint_is_of_passed_portion",
+      "complaint",
+      """
+        status <> 'open' or exists (
+          select 1 from portion
+          where portion.id = complaint.portion_id and portion.status = 'passed')
+        """,
+    ),
   ]
 }

@@ -100,3 +100,21 @@ test "the database refuses a recall that's half done, and any way back from one"
     expect refuses(verdict_stands, "update portion set status = 'recalled' where id = 4")
   })
 }
+
+test "the database keeps a complaint in step with its portion" {
+  with_server(() => {
+    ann = join("ann", :student)
+    request = ask(ann, new_edition(), (1, 2), [:braille], 2).int_at("id")
+    portion = hire_team().finish_next()
+    _ = office.complain(ann, request, portion)
+    _ = office.cancel(ann, request)
+    expect refuses("closed_complaint_has_answer", "update complaint set status = 'dismissed'")
+    expect refuses(
+      "open_complaint_is_of_passed_portion",
+      "with removed as (delete from page) update portion set status = 'recalled', note = 'Typos'",
+    )
+
+    _ = office.recall(portion)
+    expect refuses("answer_is_final", "update complaint set status = 'dismissed'")
+  })
+}

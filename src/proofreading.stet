@@ -5,6 +5,7 @@ import server/db { Tx }
 import server/http
 import server/verbs { Verbs }
 import ./access { Bearer, Coordinator, PortionHolder, Proofreader, Turn }
+import ./complaints
 import ./jobs { Skills }
 import ./portions { Portion, Remark }
 import ./schedule
@@ -100,6 +101,7 @@ fn recall(coordinator: Coordinator, edit tx: Tx, id: Int, reason: Remark) -> Por
     set status = 'recalled', note = {reason.note} where id = {id}
     """)
   tx.execute("delete from {access.editable_pages(turn)} where portion_id = {id}")
+  complaints.uphold(edit tx, turn, coordinator, id, reason.note)
   schedule.unfill_requests(edit tx, turn, portion.edition_id)
   schedule.replan(edit tx, turn, portion.edition_id)
   portions.get(edit tx, coordinator.widen(), id)
