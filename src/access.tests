@@ -19,13 +19,7 @@ fn set_up_student(name: Str) -> Customer {
   readings = Format.all.map(_ => class.assign(editions[0], (9, 10), 9).int_at("id"))
   for format in Format.all {
     request = office.ask_for_reading(student, readings[Int(format)], [format]).int_at("id")
-    portion = team.finish_next([format])
-    _ = student.get("/requests/{request}/portions/{portion}/file")
-
-    // The last portion is left for the test's own complaints.
-    if format != :braille {
-      _ = office.complain(student, request, portion, "{name} found typos")
-    }
+    _ = student.get("/requests/{request}/portions/{team.finish_next([format])}/file")
 
     for edition in editions[1..] { _ = ask(student, edition, (9, 10), [format], 20) }
     for _ in 0..2 { _ = team.convert_next([format]) }
@@ -39,6 +33,13 @@ fn set_up_student(name: Str) -> Customer {
   _ = class.lecturer.patch("/readings/{readings[0]}", office.assignment(editions[0], (10, 10), 8))
 
   _ = office.make_only(Format.all)
+
+  // This is for the earliest class, so a replay's staff are handed its pages too.
+  urgent =
+    ask(student, office.new_edition("{name.size}{name[..1]}u"), (9, 10), [:text], 2).int_at("id")
+  portion = team.finish_next([:text])
+  dismissed = office.complain(student, urgent, portion, "{name} found typos").int_at("id")
+  _ = admin().post("/complaints/{dismissed}/dismiss", `{"note":"The print has that too"}`)
 
   others = [class.lecturer, team.converter, team.proofreader]
   Customer {

@@ -138,5 +138,17 @@ test "a classmate and the staff can't tell that I've complained" {
     )
 
     expect office.complain(bo, requests[0], portion).status() == 404
+
+    // This leaves work in the staff's hands, for their routes to act on.
+    for page in 6..=8 { _ = ask(bo, 1, (page, page), [:braille], page) }
+    _ = team.convert_next()
+    _ = team.proofreader.post("/portions/{team.take_portion().int_at("id")}/release", "")
+    _ = team.proofreader.post(
+      "/portions/{team.take_portion().int_at("id")}/reject",
+      `{"note":"No"}`,
+    )
+    _ = team.convert_next()
+    _ = team.take_portion()
+    _ = office.take_next(team.converter)
   })
 }
