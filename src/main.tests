@@ -7,6 +7,7 @@ import server/scenarios { TestClient, kill, start }
 import ./access { Role }
 import ./office { Class, Team, admin, now, test_keys, with_server }
 import ./pages { Format }
+import ./portions
 
 with scenarios
 with Keys, KeyChecks = test_keys()
@@ -39,6 +40,9 @@ type Action =
   | release_portion(u8)
   | pass(u8)
   | reject(u8)
+  | complain(u8, u8)
+  | dismiss(u8)
+  | recall(u8)
   | convert_everything(Pair)
   | finish_job(Pair)
   | restart
@@ -76,8 +80,14 @@ data Order {
   lesson: Lesson,
   formats: List<Format>,
   follows: Int? = none,  // which of the two readings
+  is_dropped: Bool = false,
   ended_as: Text? = none,
 }
+
+// A portion that has had a verdict.
+data File { sheets: List<Sheet>, status: portions.Status }
+
+data Complaint { id: Int, student: Int, portion: Int, status: Text = "open" }
 
 // Each is on a different lecturer's syllabus.
 data Reading { class: Class, id: Int, lesson: Lesson }
@@ -96,6 +106,8 @@ type Model {
   jobs: Map<Int, Work> = Map(),
   portions: Map<Int, Work> = Map(),
   passed: Map<Sheet, Moment> = Map(),
+  files: Map<Int, File> = Map(),
+  complaints: List<Complaint> = [],
   first_jobs: Map<Format, Moment> = Map(),
 }
 
@@ -249,6 +261,18 @@ fn Model.act(edit self, action: Action) {
         @judge(id, passes: action is :pass(_))
       }
     }
+    :complain(order, file) => if not @orders.is_empty()
+        and one_of(@files.keys(), file) is some(id) {
+      @complain(@orders[Int(order) % @orders.size], id)
+    }
+    :dismiss(pick) => if not @complaints.is_empty() {
+      edit complaint = @complaints[Int(pick) % @complaints.size]
+      reply = admin().post("/complaints/{complaint.id}/dismiss", `{"note":"It's fine"}`)
+      expect reply.status() == if complaint.status == "open" { 200 } else { 409 }
+      if complaint.status == "open" { complaint.status = "dismissed" }
+      @check_complaints()
+    }
+    :recall(pick) => if one_of(@files.keys(), pick) is some(id) { @recall(id) }
     :convert_everything(team) => while @take_job(team, Format.all) is some(id) {
       @deliver(id, is_whole: true)
     }
@@ -273,7 +297,9 @@ fn Model.change_reading(edit self, which: Int, lesson: Lesson) {
 
   reading.lesson = lesson
   for edit order in @orders {
-    if order.follows == which { order.lesson = lesson }
+    if order.follows != which { continue }
+    order.lesson = lesson
+    order.ended_as = none
   }
 }
 
@@ -285,6 +311,7 @@ fn Model.replace_reading(edit self, which: Int, lesson: Lesson) {
     if @orders[at].follows != which { continue }
     if @status(@orders[at]) == "open" { @orders[at].ended_as = "withdrawn" }
     @orders[at].follows = none
+    @orders[at].is_dropped = true
   }
 
   @readings[which] = assign(class, lesson)
@@ -302,6 +329,11 @@ fn Model.take_job(edit self, team: Int, formats: [Format]) -> Int? {
 
   (id, sheets) = (reply.int_at("id"), sheets_of(json.parse(reply.body).root()))
   expect waiting.any(job => job.sheets == sheets and job.rank() == first)
+  failed = @files.keys().filter(portion => {
+    @files[portion].status != :passed and @files[portion].sheets.any(sheet => sheets.has(sheet))
+  })
+
+  expect reply.json_at("rejected_portions") == json.encode(failed.sorted())
   _ = @first_jobs.get_or_insert(sheets[0].format, moment(reply.text_at("taken_at")))
   @jobs[id] = Work { sheets, holder: team, moved_at: now() }
   @check_places_kept(before, sheets[0].format)
@@ -347,8 +379,82 @@ fn Model.judge(edit self, id: Int, passes: Bool) {
   portion = @portions.swap_remove(id) else panic("it's one of the keys")
   (verdict, body) = if passes { ("pass", "") } else { ("reject", `{"note":"Typos"}`) }
   expect @team_of(portion).proofreader.post("/portions/{id}/{verdict}", body).status() == 200
+  @files[id] = File { sheets: portion.sheets, status: if passes { :passed } else { :rejected } }
   if not passes { return }
   for sheet in portion.sheets { @passed[sheet] = now() }
+}
+
+fn Model.files_of(self, order: Order, status: portions.Status) -> List<Int> {
+  (first, last) = order.lesson.range
+  @files.keys().sorted().filter(id => {
+    @files[id].status == status
+      and @files[id].sheets.any(
+        sheet => first <= sheet.page <= last and @suits(sheet, order, sheet.page)
+      )
+  })
+}
+
+fn Model.complain(edit self, order: Order, portion: Int) {
+  reply = office.complain(@students[order.student], order.id, portion)
+  if not @files_of(order, :passed).has(portion) {
+    expect reply.status() == 404
+  } else if @complaints.any(each => {
+    each.student == order.student and each.portion == portion and each.status == "open"
+  }) {
+    expect reply.status() == 409
+  } else {
+    @complaints.push(Complaint { id: reply.int_at("id"), student: order.student, portion })
+  }
+
+  @check_complaints()
+}
+
+fn Model.recall(edit self, id: Int) {
+  reply = office.recall(id)
+  expect reply.status() == if @files[id].status == :passed { 200 } else { 409 }
+  if @files[id].status != :passed { return }
+
+  before = @orders.map(order => @status(order))
+  @files[id].status = :recalled
+  for sheet in @files[id].sheets { _ = @passed.swap_remove(sheet) }
+  for edit complaint in @complaints {
+    if complaint.portion == id and complaint.status == "open" { complaint.status = "upheld" }
+  }
+
+  for at in 0..@orders.size {
+    would_reopen = before[at] == "filled" and @status(@orders[at]) == "open"
+    if would_reopen and (@orders[at].lesson.is_over() or @orders[at].is_dropped) {
+      @orders[at].ended_as = "withdrawn"
+    }
+  }
+
+  @check_complaints()
+  @check_files()
+}
+
+fn Model.check_complaints(self) {
+  for student, client in @students {
+    listed = json.parse(client.get("/complaints").body)
+    expect listed.at("items").items().map(item => (item.at("id").int(), item.at("status").text()))
+      == @complaints.filter(each => each.student == student).map(each => (each.id, each.status))
+  }
+}
+
+// Each request lists its passed and its recalled portions, and downloads just the passed ones.
+fn Model.check_files(self) {
+  for order in @orders {
+    (student, path) = (@students[order.student], "/requests/{order.id}")
+    (shown, ready) = (json.parse(student.get(path).body), @files_of(order, :passed))
+    recalled = @files_of(order, :recalled)
+    for (field, ids) in [("portions", copy ready), ("recalled_portions", copy recalled)] {
+      expect shown.at(field).items().map(item => item.at("id").int()).sorted() == ids
+    }
+
+    for id in ready + recalled {
+      expect student.get("{path}/portions/{id}/file").status()
+        == if ready.has(id) { 200 } else { 404 }
+    }
+  }
 }
 
 fn Model.helps(self, work: Planned, order: Order, page: Int) -> Bool {
@@ -554,6 +660,49 @@ test "the server agrees with a plain model" (actions: Actions, has_paces: Bool) 
       model.act(action)
       model.check()
     }
+
+    model.check_files()
+  })
+}
+
+// Generated actions seldom get as far as a filled request. Here Ann's is for a reading, and its
+// first page may have passed in another format too. Something befalls it before each recall.
+test "the server agrees with the model through recalls" {
+  wish = Wish { edition: 0, from: 9, to: 10, days_away: 2 }
+  befalls: List<Action> = [
+    :complain(0, 0),
+    :cancel(0),
+    :pause(:days),
+    :replace_reading(0, wish),
+    :change_reading(0, Wish { ..wish, to: 9 }),
+  ]
+
+  (first, second, accepted) = (befalls[each(0..5)], befalls[each(0..5)], each(4, 5))
+  with_server(() => {
+    var model = new_model()
+    actions: List<Action> = [
+      :ask_for_reading(0, 0, accepted),
+      :ask(1, Wish { ..wish, to: 11 }, 4),
+      :convert_everything(0),
+      :pass(0),
+      :pass(0),
+      :ask(1, Wish { ..wish, to: 9 }, 1),
+      :finish_job(0),
+      first,
+      :recall(0),
+      :finish_job(0),
+      second,
+      :recall(3),
+      :recall(2),
+      :change_reading(0, wish),
+    ]
+
+    for action in actions {
+      model.act(action)
+      model.check()
+    }
+
+    model.check_files()
   })
 }
 
