@@ -319,6 +319,7 @@ pub Migrations is db.Schema {
           constraint closed_complaint_has_answer check ((status = 'open') = (answer is null)));
         create unique index portion_reported_once on complaint (portion_id, student_id)
           where status = 'open';
+        create index complaint_by_portion on complaint (portion_id);
         create index complaint_by_student on complaint (student_id, id);
         create index complaint_by_status on complaint (status, id)
         """,
