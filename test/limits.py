@@ -8,6 +8,7 @@ from service import ADMIN, add_edition, ask, call, in_days, join, send, servers,
 FORMATS = ["text", "audio", "braille"]
 MAX_PAGES = 10_000
 MAX_FILE = 32 << 20
+LONGEST_NOTE = "\N{BOOKS}" * 10_000  # 12 bytes each in JSON
 
 
 def refuses_more(student, edition):
@@ -36,6 +37,7 @@ def largest_edition_and_file():
         path = f"/requests/{request['id']}"
         assert call(student, "GET", path)["status"] == "filled"
         assert call(student, "GET", f"{path}/portions/{portion['id']}/file") == content
+    return student, request, portion
 
 
 def most_requests():
@@ -57,7 +59,32 @@ def all_at_once():
         call(ADMIN, "PUT", "/formats", {"formats": ["braille"]})
 
 
+def largest_recall(student, request, portion):
+    path, note = f"/requests/{request['id']}", {"note": LONGEST_NOTE}
+    complaints = f"{path}/portions/{portion['id']}/complaints"
+    with timed("a page of complaints, with the longest notes and answers"):
+        for _ in range(100):
+            complaint = call(student, "POST", complaints, note)
+            call(ADMIN, "POST", f"/complaints/{complaint['id']}/dismiss", note)
+        listed = call(student, "GET", "/complaints")["items"]
+        assert [(each["note"], each["answer"]) for each in listed] == [(LONGEST_NOTE,) * 2] * 100
+
+    # The portion filled four requests, which made room for four more.
+    for _ in range(4):
+        ask(student, request["edition_id"], 1, MAX_PAGES, ["audio"], 70)
+    refuses_more(student, request["edition_id"])
+    call(student, "POST", complaints, note)
+    with timed("a recall of 10,000 pages, which takes their student past the limit"):
+        call(ADMIN, "POST", f"/portions/{portion['id']}/recall", note)
+
+    assert len(call(student, "GET", "/requests?status=open")["items"]) == 14
+    assert call(student, "GET", path)["recalled_portions"][0]["note"] == LONGEST_NOTE
+    assert call(student, "GET", "/complaints?status=upheld")["items"][0]["answer"] == LONGEST_NOTE
+    refuses_more(student, request["edition_id"])
+
+
 with servers(1):
-    largest_edition_and_file()
+    student, request, portion = largest_edition_and_file()
     most_requests()
     all_at_once()
+    largest_recall(student, request, portion)
