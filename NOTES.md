@@ -1,7 +1,7 @@
 # Notes
 
 ## Open questions about the spec
-None.
+- **Should filled requests count toward some limit?** They count toward none, and a recall reopens them all, as the ticket says. So one student can ask for a finished book thousands of times, and its recall then slows every change to that edition, or runs out of time, until a coordinator cancels those requests. The alternative is to count filled requests whose class is still to come.
 
 ## Rules that must always hold
 1. My request is filled only when every page has passed proofreading, in my edition and in a format that I accept.

@@ -1,6 +1,6 @@
 # Accessible Readings on Time
 
-An HTTP service on Postgres that fills blind students' reading orders chapter by chapter. Students ask for pages in the formats that they accept, converters deliver them, and proofreaders pass them. Overlapping requests share work, the earliest class goes first, and coordinators see what will be late. SPEC.md has the brief, and NOTES.md the decisions that it left open.
+An HTTP service on Postgres that fills blind students' reading orders chapter by chapter. Students ask for pages in the formats that they accept, converters deliver them, and proofreaders pass them. Overlapping requests share work, the earliest class goes first, and coordinators see what will be late. A student can complain of a bad file, and a coordinator can recall it. SPEC.md has the brief, and NOTES.md the decisions that it left open.
 
 ## Running it
 Postgres 14 or later has to be installed.
@@ -70,8 +70,9 @@ Every call but `GET /healthz` needs a bearer token. The formats are `text`, `aud
 ## What's proved, checked and tested
 The rules' numbers are those in NOTES.md.
 
-**Proved,** of the functions that make the decisions (src/pages.stet, src/plan.stet, src/forecast.stet and src/reports.stet). The proofs stop at SQL and at the routes: loading these functions' inputs, saving their answers, and filtering and writing the replies are only tested.
+**Proved,** of the functions that make the decisions (src/pages.stet, src/plan.stet, src/schedule.stet, src/forecast.stet and src/reports.stet). The proofs stop at SQL and at the routes: loading these functions' inputs, saving their answers, and filtering and writing the replies are only tested.
 - Rule 1. A request counts as filled exactly when each of its pages has passed in a format that it accepts.
+- After a recall, a filled request stays filled exactly when each of its pages has still passed in a format that it accepts. Otherwise it reopens if its class is still to come and its reading wasn't dropped, and is withdrawn if not. Recording the drop is only tested.
 - Rules 3 and 4. Each page of an open request has either passed, or is wanted no later than its class, in a format that its student accepts. That holds whichever other requests have gone, though the format may change.
 - Rule 7. A page that hasn't been begun in a format that its student accepts is wanted in one of their usable formats, by their class. That every edition is planned again when the formats change is only tested.
 - If a page that a student lacks has been begun in a format that they accept, all such work is wanted by their class, and so is the first of their usable formats that's queued or begun.
@@ -86,23 +87,31 @@ The claims on lateness assume that a page has one row in a format, which the dat
 
 **Checked by the database at every commit** (src/database.stet), whichever route or copy of the server writes:
 - A page has at most one row in a format, so it can't be queued twice.
-- A filled request has all of its pages passed, in its edition and formats. A passed page belongs to a passed portion of that edition and format, and is never changed or removed.
+- A filled request has all of its pages passed, in its edition and formats. A passed page belongs to a passed portion of that edition and format, and is never changed. It's only removed once that portion is recalled.
+- A verdict only changes by the recall of a passed portion, and that's final. A recall leaves none of the portion's pages passed, no request filled that lacks one, and no complaint about it open.
+- A student has at most one open complaint about a portion, and an answered one never changes.
 - Each page of an open request has passed, or is queued or under way for a class no later than its own.
 - A request for a reading has that reading's edition, pages and class, unless it's canceled.
 
 **Only tested:**
-- Rule 4: merging pages into jobs, handing out jobs and portions in order, and the class that work under way shows. A plain model (src/main.tests) checks those and both reports after each generated action, with two students, two syllabuses, two converters, two proofreaders, changes of formats and weeks passing.
+- Rule 4: merging pages into jobs, handing out jobs and portions in order, and the class that work under way shows. A plain model (src/main.tests) checks those and both reports after each generated action, with two students, two syllabuses, two converters, two proofreaders, changes of formats, complaints, recalls and weeks passing.
 - Rule 5 in practice. Staff work off generated requests as the server hands them out, and have to finish each by its `expected_at`, whether converters or proofreaders set the pace (src/reports.tests).
 - Rule 9. The model checks, across each take and delivery, that no other format's work gets a later class. It's also run through the ways that taking a job can move its chapter's other pages.
 - Which work is stalled. The model keeps its own clock for each job and portion, and src/stalls.tests tries each side of the 72 hours.
 - Rule 6. Every route is tried by another student, and the request routes by each other role (src/access.tests). Scenes are also played twice and compared byte for byte (src/privacy.tests): for a lecturer, with and without requests for their readings; for converters and proofreaders, with different students asking; and for a student, with a classmate asking for different pages. How long a reply takes isn't compared.
+- Rule 10, that no student can download a recalled portion. The model checks each request's portions, recalled portions and downloads after each recall. A download that had begun is still finished.
+- Rule 11. The routes for complaints are tried as for rule 6, and a scene is played with and without a student's complaint, for a classmate and the staff.
 - No write is saved after its caller's token has been replaced. Each route that writes is tried while that happens (src/accounts.tests).
 - Choosing the fewest formats, and the counts of remaining pages.
 
-Other tests race the server's callers, crash it during a verdict, search for requests that break a rule or get a 500, and run the largest inputs through the built program.
+Other tests race the server's callers, crash it during a verdict and a recall, search for requests that break a rule or get a 500, and run the largest inputs through the built program.
 
 All changes take turns on one lock. With a term's work (2,000 requests of 60 pages) a request took about 3 ms, and a report about 0.1 s. A change takes longer the more of its edition is requested: about 50 ms with 1,000 open requests for a book of 1,200 pages, and 0.4 s with 2,000 for one of 10,000. Everyone else's changes wait for it, and nothing limits how often a caller writes.
 
 `PUT /formats` plans every edition in one transaction. That took 3 to 5 s with a term's work, and about 6 s for each 100,000 pages that move. Moving 500,000 needed more than the 256 MB of temporary files that the tests' Postgres allows (`temp_file_limit`), so it got 503 and changed nothing.
+
+A recall costs about as much as taking a job for the requests that it reopens: under 1 s for a portion of 10,000 pages and a few requests, and 13 to 20 s if 2,000 to 5,000 requests want all of it. One that runs past a request's 30 s changes nothing.
+
+A build from before recalls can't read a recalled portion, so stop every such copy before the first recall.
 
 A queue that an older build planned follows today's rules from its edition's next change. `PUT /formats` brings all of them up to date, even with the same list.
