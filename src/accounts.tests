@@ -73,6 +73,7 @@ test "no route saves a write after its caller's token has been replaced" {
     pages = office.assignment(1, (1, 3), 9).replace("\{", `{"formats":["audio"],`)
     check_write(ann, "POST", "/readings/1/requests", formats)
     check_write(ann, "POST", "/requests", pages)
+    check_write(ann, "PATCH", "/requests/2", formats)
     check_write(ann, "POST", "/requests/2/cancel")
 
     check_write(con, "POST", "/jobs", formats)

@@ -83,6 +83,10 @@ pub fn ask(
   student.post("/requests", body.finish())
 }
 
+pub fn change_formats(client: TestClient, request_id: Int, formats: [Format]) -> Reply {
+  client.patch("/requests/{request_id}", json.object().put("formats", formats).finish())
+}
+
 pub fn cancel(client: TestClient, request_id: Int) -> Reply {
   client.post("/requests/{request_id}/cancel", "")
 }
@@ -171,6 +175,11 @@ pub fn statuses(student: TestClient) -> List<Text> {
     .at("items")
     .items()
     .map(item => item.at("status").text())
+}
+
+pub fn pages_left(student: TestClient, request_id: Int) -> List<Int> {
+  shown = json.parse(student.get("/requests/{request_id}").body)
+  shown.at("chapters").items().list().flat_map(part => part.at("pages_left").decode<List<Int>>())
 }
 
 pub data Class { lecturer: TestClient, course_id: Int }

@@ -8,17 +8,12 @@ import ./access { Role }
 import ./database
 import ./main
 import ./office {
-  admin, ask, ask_for_reading, hire_team, join, new_long_edition, queue, recall, statuses,
-  test_keys, with_server,
+  admin, ask, ask_for_reading, hire_team, join, new_long_edition, pages_left, queue, recall,
+  statuses, test_keys, with_server,
 }
 
 with scenarios
 with Keys, KeyChecks = test_keys()
-
-fn pages_left(student: TestClient, request_id: Int) -> List<Int> {
-  shown = json.parse(student.get("/requests/{request_id}").body)
-  shown.at("chapters").items().list().flat_map(part => part.at("pages_left").decode<List<Int>>())
-}
 
 // The ids in a request's `portions`, and those in its `recalled_portions`.
 fn listed(reader: TestClient, request_id: Int) -> (List<Int>, List<Int>) {

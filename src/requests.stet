@@ -17,6 +17,7 @@ pub fn add_routes(edit router: http.Router<Bearer>) {
   router.change("POST /requests", request_pages)
   router.change("POST /readings/:id/requests", request_reading)
   router.read("GET /requests", list_requests)
+  router.change("PATCH /requests/:id", change_formats)
   router.change("POST /requests/:id/cancel", cancel)
 }
 
@@ -112,6 +113,24 @@ fn check_quota(edit tx: Tx, student: Student, new: Need) {
   if open.size >= max_open_requests or page_count > max_open_pages {
     fail error.conflict("You have too many requests or pages open.", code: "over_quota")
   }
+}
+
+// A filled request may lack pages in its new formats. So it's opened too, and `replan` fills it
+// again unless it does.
+fn change_formats(reader: Reader, edit tx: Tx, id: Int, choice: Choice) -> Request {
+  turn = access.wait_for_turn(edit tx, reader)
+  requests = access.editable_requests(turn, reader)
+  request = error.found(tx.find<Request>(requests, id))
+  if request.status is :canceled | :withdrawn {
+    fail error.conflict("That request was canceled or withdrawn.", code: "request_ended")
+  }
+
+  formats = Format.all.filter(format => choice.formats.has(format))
+  tx.must_change(
+    "update {requests} set formats = {formats}::text[], status = 'open' where id = {id}"
+  )
+  schedule.replan(edit tx, turn, request.edition_id)
+  row.required(tx.find<Request>(requests, id))
 }
 
 // The student's other requests, and everyone else's, keep the pages that they need.

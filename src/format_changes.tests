@@ -1,0 +1,188 @@
+// A student changes the formats of a request that they already have.
+import keys { KeyChecks }
+import server/scenarios { TestClient, kill, move_clock, start }
+import ./access { Role }
+import ./office {
+  admin, ask, ask_for_reading, change_formats, hire_team, join, new_class, new_long_edition,
+  pages_left, queue, statuses, test_keys, with_server,
+}
+
+with scenarios
+with Keys, KeyChecks = test_keys()
+
+fn can_download(student: TestClient, request_id: Int, portion_id: Int) -> Bool {
+  status = student.get("/requests/{request_id}/portions/{portion_id}/file").status()
+  expect status is 200 | 404
+  status == 200
+}
+
+test "my pages move to my new format, and a classmate keeps theirs" {
+  with_server(() => {
+    (ann, edition) = (join("ann", :student), new_long_edition())
+    asked = ask(ann, edition, (1, 20), [:braille], 6)
+    _ = ask(join("bo", :student), edition, (1, 10), [:braille], 10)
+    expect queue() == ["braille 1-20 by 06"]
+
+    changed = asked.body.replace("braille", "text")
+    for _ in 0..2 {
+      reply = change_formats(ann, asked.int_at("id"), [:text])
+      expect reply.status() == 200 and reply.body == changed and reply.text_at("status") == "open"
+      expect queue() == ["text 1-20 by 06", "braille 1-10 by 10"]
+
+      kill()
+      start([])
+      expect ann.get("/requests").json_at("items") == "[{changed}]"
+      expect queue() == ["text 1-20 by 06", "braille 1-10 by 10"]
+    }
+  })
+}
+
+test "a request whose pages have passed in a new format is filled at once" {
+  with_server(() => {
+    (ann, zed, edition) = (join("ann", :student), join("zed", :student), new_long_edition())
+    zeds = ask(zed, edition, (1, 20), [:text], 2).int_at("id")
+    portion = hire_team().finish_next()
+    _ = office.cancel(zed, zeds)
+    id = ask(ann, edition, (1, 20), [:braille], 6).int_at("id")
+    expect statuses(ann) == ["open"]
+
+    reply = change_formats(ann, id, [:braille, :text])
+    expect reply.json_at("formats") == `["text","braille"]` and reply.text_at("status") == "filled"
+    expect can_download(ann, id, portion) and queue().is_empty()
+  })
+}
+
+test "begun work that I no longer accept stays with its converter, and loses my class" {
+  with_server(() => {
+    (ann, team, edition) = (join("ann", :student), hire_team(), new_long_edition())
+    team.set_pace(edition, (101, 200), :text)
+    team.set_pace(edition, (201, 202), :braille)
+    _ = ask(join("bo", :student), edition, (1, 40), [:braille], 61)
+    job = office.take_next(team.converter).int_at("id")
+    id = ask(ann, edition, (1, 40), [:text, :braille], 4).int_at("id")
+    expect office.verdict_on("ann") == "late in 20.0 days" and queue().is_empty()
+
+    _ = change_formats(ann, id, [:text])
+    expect queue() == ["text 1-40 by 04"]
+    expect office.verdict_on("ann") == "on time in 0.4 days"
+    held = team.converter.get("/jobs/{job}")
+    expect held.int_at("pages_left.size") == 40 and held.text_at("needed_by") == office.march(61)
+  })
+}
+
+test "a request can be changed after its class, and still follows its reading" {
+  with_server(() => {
+    (ann, class, edition) = (join("ann", :student), new_class(), new_long_edition())
+    reading = class.assign(edition, (1, 20), 2).int_at("id")
+    id = ask_for_reading(ann, reading, [:braille]).int_at("id")
+    move_clock(48h)
+    reply = change_formats(ann, id, [:audio])
+    expect reply.status() == 200 and reply.int_at("reading_id") == reading
+    expect queue() == ["audio 1-20 by 02"]
+
+    _ = class.lecturer.patch("/readings/{reading}", office.assignment(edition, (1, 30), 10))
+    expect pages_left(ann, id).size == 30 and queue() == ["audio 1-30 by 10"]
+  })
+}
+
+test "I lose the portions of a format that I give up, but keep my complaints" {
+  with_server(() => {
+    ann = join("ann", :student)
+    id = ask(ann, new_long_edition(), (1, 120), [:text], 6).int_at("id")
+    portion = hire_team().finish_next()
+    complaint = office.complain(ann, id, portion)
+
+    _ = change_formats(ann, id, [:braille])
+    expect statuses(ann) == ["open"] and pages_left(ann, id).size == 120
+    expect ann.get("/requests/{id}").json_at("portions") == "[]"
+    expect not can_download(ann, id, portion)
+    expect complaint.text_at("status") == "open"
+    expect ann.get("/complaints").json_at("items") == "[{complaint.body}]"
+    expect queue() == ["braille 1-100 by 06", "braille 101-120 by 06"]
+  })
+}
+
+test "a filled request stays filled if its pages have passed in its new formats" {
+  with_server(() => {
+    (ann, team, edition) = (join("ann", :student), hire_team(), new_long_edition())
+    id = ask(ann, edition, (1, 20), [:text], 6).int_at("id")
+    _ = ask(join("bo", :student), edition, (1, 20), [:audio], 7)
+    (text, audio) = (team.finish_next(), team.finish_next())
+
+    expect change_formats(ann, id, [:text, :audio]).text_at("status") == "filled"
+    expect can_download(ann, id, text) and can_download(ann, id, audio) and queue().is_empty()
+    expect change_formats(ann, id, [:audio]).text_at("status") == "filled"
+    expect not can_download(ann, id, text) and can_download(ann, id, audio) and queue().is_empty()
+  })
+}
+
+// Rule 1 outranks the ticket's "keeps its status" (see NOTES.md).
+test "a filled request reopens if it lacks a page in its new formats" {
+  (is_over, is_dropped) = (each(false, true), each(false, true))
+  with_server(() => {
+    (ann, class, team) = (join("ann", :student), new_class(), hire_team())
+    edition = new_long_edition()
+    team.set_pace(edition, (1, 19), :braille)
+    reading = class.assign(edition, (1, 20), 2).int_at("id")
+    id = ask_for_reading(ann, reading, [:text]).int_at("id")
+    _ = team.finish_next()
+    if is_dropped { _ = class.lecturer.delete("/readings/{reading}") }
+    if is_over { move_clock(48h) }
+    expect statuses(ann) == ["filled"]
+
+    expect change_formats(ann, id, [:braille]).text_at("status") == "open"
+    expect pages_left(ann, id) == [20] and queue() == ["braille 20-20 by 02"]
+    expect admin().get("/reports/students").int_at("students.0.remaining_pages") == 1
+    expect change_formats(ann, id, [:text]).text_at("status") == "filled" and queue().is_empty()
+  })
+}
+
+test "only its student and the coordinators change a request, and only its formats" {
+  with_server(() => {
+    ann = join("ann", :student)
+    asked = ask(ann, new_long_edition(), (1, 20), [:braille], 6)
+    id = asked.int_at("id")
+    expect change_formats(join("bo", :student), id, [:text]).status() == 404
+    for role in [Role.lecturer, :converter, :proofreader] {
+      expect change_formats(join(role.name, role), id, [:text]).status() == 403
+    }
+
+    for wrong in [
+      `{"formats":[]}`,
+      `{"formats":["pdf"]}`,
+      `{"formats":["text","text","text","text"]}`,
+      `{"formats":null}`,
+      `{}`,
+      `{"formats":["text"],"class_at":"2027-03-09T12:00:00Z"}`,
+    ] {
+      expect ann.patch("/requests/{id}", wrong).status() == 400
+    }
+
+    expect ann.get("/requests").json_at("items") == "[{asked.body}]"
+    expect queue() == ["braille 1-20 by 06"]
+
+    reply = change_formats(admin(), id, [:text, :text])
+    expect reply.status() == 200 and reply.body == asked.body.replace("braille", "text")
+    for caller in [ann, admin()] { expect change_formats(caller, 99, [:text]).status() == 404 }
+  })
+}
+
+test "a canceled or withdrawn request can't be changed" {
+  with_server(() => {
+    (ann, bo, class) = (join("ann", :student), join("bo", :student), new_class())
+    reading = class.assign(new_long_edition(), (1, 20), 6).int_at("id")
+    canceled = ask_for_reading(ann, reading, [:braille]).int_at("id")
+    _ = office.cancel(ann, canceled)
+    withdrawn = ask_for_reading(ann, reading, [:braille]).int_at("id")
+    _ = class.lecturer.delete("/readings/{reading}")
+
+    before = ann.get("/requests").body
+    for id in [canceled, withdrawn] {
+      refusal = change_formats(ann, id, [:text])
+      expect refusal.status() == 409 and refusal.text_at("code") == "request_ended"
+      expect change_formats(bo, id, [:text]).status() == 404
+    }
+
+    expect ann.get("/requests").body == before and queue().is_empty()
+  })
+}
