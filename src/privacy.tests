@@ -6,8 +6,8 @@ import keys { KeyChecks }
 import server/scenarios { Reply, TestClient, anonymous }
 import server/two_worlds
 import ./office {
-  Team, ask, ask_for_reading, assignment, hire_team, join, new_class, new_edition, test_keys,
-  with_server,
+  Team, ask, ask_for_reading, assignment, change_formats, hire_team, join, new_class, new_edition,
+  test_keys, with_server,
 }
 
 with scenarios
@@ -63,6 +63,7 @@ test "a lecturer can't tell whether anyone has requested their reading" {
     expect class.assign(first, (1, 5), 9).status() == 201
     for id in [request.int_at("id"), 99] {
       expect class.lecturer.get("/requests/{id}").status() == 403
+      expect change_formats(class.lecturer, id, [:text]).status() == 403
     }
   })
 }
@@ -77,12 +78,16 @@ test "converters and proofreaders can't tell which student asked" {
     // Bo has asked in both worlds. So the staff also can't tell one student from two.
     _ = ask(bo, first, (9, 12), [:audio, :braille], 5)
     _ = ask(bo, second, (1, 3), [:text], 5)
-    _ = worlds.secretly_either(
+    request = worlds.secretly_either(
       owner: ann,
       outsiders: [team.converter, team.proofreader],
       () => order_for_a_term(ann, reading, first),
       () => order_for_a_term(bo, reading, first),
     )
+
+    for worker in [team.converter, team.proofreader] {
+      expect change_formats(worker, request.int_at("id"), [:text]).status() == 403
+    }
 
     // This leaves work at every stage for the other routes to show.
     _ = team.finish_next()
@@ -117,6 +122,8 @@ test "a student can't tell what a classmate has requested" {
     own = ask_for_reading(bo, reading, [:text, :braille])
     expect bo.get("/requests/{own.int_at("id")}").status() == 200
     expect bo.get("/requests/{request.int_at("id")}").status() == 404
+    expect change_formats(bo, own.int_at("id"), [:audio, :braille]).status() == 200
+    expect change_formats(bo, request.int_at("id"), [:text]).status() == 404
     expect office.cancel(bo, request.int_at("id")).status() == 404
     worlds.also_get(["/requests?student_id={request.int_at("student_id")}"])
   })
@@ -138,6 +145,10 @@ test "a classmate and the staff can't tell that I've complained" {
     )
 
     expect office.complain(bo, requests[0], portion).status() == 404
+    expect change_formats(bo, requests[0], [:text]).status() == 404
+    for worker in [class.lecturer, team.converter, team.proofreader] {
+      expect change_formats(worker, requests[0], [:text]).status() == 403
+    }
 
     // This leaves work in the staff's hands, for their routes to act on.
     for page in 6..=8 { _ = ask(bo, 1, (page, page), [:braille], page) }
