@@ -334,5 +334,15 @@ pub Migrations is db.Schema {
           where portion.id = complaint.portion_id and portion.status = 'passed')
         """,
     ),
+    db_rules.on_update(
+      "new_formats_keep_pages_and_class",
+      "request",
+      """
+        new.formats = old.formats
+          or (new.reading_id, new.edition_id, new.first_page, new.last_page, new.class_at)
+          is not distinct from
+            (old.reading_id, old.edition_id, old.first_page, old.last_page, old.class_at)
+        """,
+    ),
   ]
 }

@@ -118,3 +118,20 @@ test "the database keeps a complaint in step with its portion" {
     expect refuses("answer_is_final", "update complaint set status = 'dismissed'")
   })
 }
+
+test "the database refuses a change of formats that also moves its request" {
+  with_server(() => {
+    (ann, edition) = (join("ann", :student), new_edition())
+    _ = ask_for_reading(ann, new_class().assign(edition, (1, 5), 4).int_at("id"), [:braille])
+    _ = new_edition("2nd")
+
+    // No other rule looks at a canceled request's pages or class.
+    _ = office.cancel(ann, 1)
+    kept = "new_formats_keep_pages_and_class"
+    expect refuses(kept, "update request set formats = array['text'], reading_id = null")
+    expect refuses(kept, "update request set formats = array['text'], edition_id = 2")
+    expect refuses(kept, "update request set formats = array['text'], first_page = 2")
+    expect refuses(kept, "update request set formats = array['text'], last_page = 4")
+    expect refuses(kept, "update request set formats = array['text'], class_at = now()")
+  })
+}
