@@ -29,6 +29,7 @@ table Pause | length: Duration {
 type Action =
   | ask(Pair, Wish, Choice)
   | ask_for_reading(Pair, Pair, Choice)
+  | change_formats(u8, Choice)
   | cancel(u8)
   | change_reading(Pair, Wish)
   | replace_reading(Pair, Wish)
@@ -233,6 +234,9 @@ fn Model.act(edit self, action: Action) {
 
       @orders.push(Order { id: reply.int_at("id"), student, lesson, formats, follows: which })
     }
+    :change_formats(pick, choice) => if not @orders.is_empty() {
+      @change_formats(Int(pick) % @orders.size, formats_in(choice))
+    }
     :cancel(pick) => if not @orders.is_empty() {
       edit order = @orders[Int(pick) % @orders.size]
       expect office.cancel(@students[order.student], order.id).status() == 200
@@ -286,6 +290,19 @@ fn Model.act(edit self, action: Action) {
     }
     :pause(pause) => scenarios.move_clock(pause.length)
   }
+}
+
+fn Model.change_formats(edit self, at: Int, formats: [Format]) {
+  reply = office.change_formats(@students[@orders[at].student], @orders[at].id, formats)
+  if @orders[at].ended_as is not none {
+    expect reply.status() == 409 and reply.text_at("code") == "request_ended"
+    return
+  }
+
+  @orders[at].formats = formats
+  expect reply.status() == 200 and reply.text_at("status") == @status(@orders[at])
+  @check_complaints()
+  @check_files()
 }
 
 fn Model.change_reading(edit self, which: Int, lesson: Lesson) {
@@ -703,6 +720,30 @@ test "the server agrees with the model through recalls" {
     }
 
     model.check_files()
+  })
+}
+
+// Ann's braille, which Bo shares, has come some of the way when she changes to each set of formats.
+// Her first page has passed in text. Later she changes back.
+test "the server agrees with the model through changes of a request's formats" {
+  set_time_limit(120s)
+  wish = Wish { edition: 0, from: 9, to: 10, days_away: 2 }
+  stages: List<Action> = [:take_job(0, 4), :deliver(0, true), :pass(0), :pause(:days), :recall(1)]
+  (reached, choice) = (each(0..=5), each(1..=7))
+  with_server(() => {
+    var model = new_model()
+    before: List<Action> = [
+      :ask(1, Wish { ..wish, to: 9 }, 1),
+      :finish_job(0),
+      :ask(0, wish, 4),
+      :ask(1, Wish { ..wish, from: 10, days_away: 3 }, 4),
+    ]
+
+    after: List<Action> = [:change_formats(1, choice), :finish_job(1), :change_formats(1, 4)]
+    for action in before + stages[..reached] + after {
+      model.act(action)
+      model.check()
+    }
   })
 }
 
