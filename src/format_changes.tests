@@ -1,5 +1,6 @@
 // A student changes the formats of a request that they already have.
 import keys { KeyChecks }
+import tasks
 import server/scenarios { TestClient, kill, move_clock, start }
 import ./access { Role }
 import ./office {
@@ -184,5 +185,43 @@ test "a canceled or withdrawn request can't be changed" {
     }
 
     expect ann.get("/requests").body == before and queue().is_empty()
+  })
+}
+
+test "a change never brings back a request that's being canceled, or costs a classmate a page" {
+  with_server(() => {
+    (ann, bo, edition) = (join("ann", :student), join("bo", :student), new_long_edition())
+    id = ask(ann, edition, (1, 20), [:braille], 6).int_at("id")
+    replies = simulate(only: [], () => tasks.map_index(3, i => match i {
+      0 => change_formats(ann, id, [:text]).status()
+      1 => office.cancel(admin(), id).status()
+      else => ask(bo, edition, (1, 10), [:braille], 10).status()
+    }))
+
+    expect replies is [200 | 409, 200, 201]
+    expect ann.get("/requests/{id}").text_at("formats.0")
+      == if replies[0] == 200 { "text" } else { "braille" }
+    expect statuses(ann) == ["canceled"] and queue() == ["braille 1-10 by 10"]
+  })
+}
+
+test "a change meets a verdict on my old format, and a change to my reading" {
+  with_server(() => {
+    (ann, class, team) = (join("ann", :student), new_class(), hire_team())
+    edition = new_long_edition()
+    reading = class.assign(edition, (1, 20), 6).int_at("id")
+    id = ask_for_reading(ann, reading, [:braille]).int_at("id")
+    portion = team.convert_next()
+    _ = team.take_portion()
+
+    moved = office.assignment(edition, (1, 10), 4)
+    replies = simulate(only: [], () => tasks.map_index(3, i => match i {
+      0 => change_formats(ann, id, [:text]).status()
+      1 => team.proofreader.post("/portions/{portion}/pass", "").status()
+      else => class.lecturer.patch("/readings/{reading}", moved).status()
+    }))
+
+    expect replies == [200, 200, 200]
+    expect statuses(ann) == ["open"] and queue() == ["text 1-10 by 04"]
   })
 }
