@@ -3,7 +3,7 @@
 import os
 import random
 
-from service import ADMIN, add_edition, ask, call, in_days, join, send, servers, timed
+from service import ADMIN, add_edition, ask, call, every_item, in_days, join, send, servers, timed
 
 FORMATS = ["text", "audio", "braille"]
 MAX_PAGES = 10_000
@@ -59,6 +59,30 @@ def all_at_once():
         call(ADMIN, "PUT", "/formats", {"formats": ["braille"]})
 
 
+def change(student, request, formats):
+    return call(student, "PATCH", f"/requests/{request['id']}", {"formats": formats})["status"]
+
+
+def largest_change(student, request):
+    # The portion filled four requests, which made room for four more.
+    for _ in range(4):
+        ask(student, request["edition_id"], 1, MAX_PAGES, ["audio"], 70)
+    refuses_more(student, request["edition_id"])
+
+    others = call(student, "GET", "/requests?status=open")["items"]
+    for each in others:
+        assert change(student, each, ["audio"]) == "open"
+    with timed("a change that queues 10,000 pages, and takes their student past the limit"):
+        assert change(student, request, ["braille"]) == "open"
+    queue = every_item(ADMIN, "/queue?format=braille")
+    [job] = [each for each in queue if each["edition_id"] == request["edition_id"]]
+    assert (job["first_page"], job["last_page"]) == (1, MAX_PAGES)
+    with timed("a change that fills that request again"):
+        assert change(student, request, ["text"]) == "filled"
+    for each in others:
+        assert change(student, each, each["formats"]) == "open"
+
+
 def largest_recall(student, request, portion):
     path, note = f"/requests/{request['id']}", {"note": LONGEST_NOTE}
     complaints = f"{path}/portions/{portion['id']}/complaints"
@@ -69,10 +93,6 @@ def largest_recall(student, request, portion):
         listed = call(student, "GET", "/complaints")["items"]
         assert [(each["note"], each["answer"]) for each in listed] == [(LONGEST_NOTE,) * 2] * 100
 
-    # The portion filled four requests, which made room for four more.
-    for _ in range(4):
-        ask(student, request["edition_id"], 1, MAX_PAGES, ["audio"], 70)
-    refuses_more(student, request["edition_id"])
     call(student, "POST", complaints, note)
     with timed("a recall of 10,000 pages, which takes their student past the limit"):
         call(ADMIN, "POST", f"/portions/{portion['id']}/recall", note)
@@ -87,4 +107,5 @@ with servers(1):
     student, request, portion = largest_edition_and_file()
     most_requests()
     all_at_once()
+    largest_change(student, request)
     largest_recall(student, request, portion)
