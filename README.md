@@ -1,6 +1,6 @@
 # Accessible Readings on Time
 
-An HTTP service on Postgres that fills blind students' reading orders chapter by chapter. Students ask for pages in the formats that they accept, converters deliver them, and proofreaders pass them. Overlapping requests share work, the earliest class goes first, and coordinators see what will be late. A student can complain of a bad file, and a coordinator can recall it. SPEC.md has the brief, and NOTES.md the decisions that it left open.
+An HTTP service on Postgres that fills blind students' reading orders chapter by chapter. Students ask for pages in the formats that they accept, converters deliver them, and proofreaders pass them. Overlapping requests share work, the earliest class goes first, and coordinators see what will be late. A student can change a request's formats. They can also complain of a bad file, and a coordinator can recall it. SPEC.md has the brief, and NOTES.md the decisions that it left open.
 
 ## Running it
 Postgres 14 or later has to be installed.
@@ -49,6 +49,7 @@ Every call but `GET /healthz` needs a bearer token. The formats are `text`, `aud
 | `POST /requests` | student | Requests other pages: `edition_id`, `first_page`, `last_page`, `formats` and `class_at` |
 | `GET /requests?student_id=&status=` | its student, coordinator | Lists requests, which are `open`, `filled`, `canceled` or `withdrawn` |
 | `GET /requests/:id` | its student, coordinator | The pages left in each chapter, the `portions` that are ready, and the `recalled_portions` with their notes |
+| `PATCH /requests/:id` | its student, coordinator | Replaces an open or filled request's `formats`, or gets 409 `request_ended`. It's then filled if its pages have passed in those, and open if not |
 | `GET /requests/:id/portions/:portion_id/file` | its student, coordinator | Downloads a portion that has passed |
 | `POST /requests/:id/portions/:portion_id/complaints` | its student | Complains of such a portion with a `note`, or gets 409 `already_reported` |
 | `GET /complaints?status=` | its student, coordinator | Lists complaints, oldest first. They're `open`, `dismissed` or `upheld` |
@@ -92,15 +93,18 @@ The claims on lateness assume that a page has one row in a format, which the dat
 - A student has at most one open complaint about a portion, and an answered one never changes.
 - Each page of an open request has passed, or is queued or under way for a class no later than its own.
 - A request for a reading has that reading's edition, pages and class, unless it's canceled.
+- Rule 12. A write that changes a request's formats leaves its edition, pages, class and reading as they were.
 
 **Only tested:**
-- Rule 4: merging pages into jobs, handing out jobs and portions in order, and the class that work under way shows. A plain model (src/main.tests) checks those and both reports after each generated action, with two students, two syllabuses, two converters, two proofreaders, changes of formats, complaints, recalls and weeks passing.
+- Rule 4: merging pages into jobs, handing out jobs and portions in order, and the class that work under way shows. A plain model (src/main.tests) checks those and both reports after each generated action, with two students, two syllabuses, two converters, two proofreaders, changes of the office's and of requests' formats, complaints, recalls and weeks passing.
 - Rule 5 in practice. Staff work off generated requests as the server hands them out, and have to finish each by its `expected_at`, whether converters or proofreaders set the pace (src/reports.tests).
 - Rule 9. The model checks, across each take and delivery, that no other format's work gets a later class. It's also run through the ways that taking a job can move its chapter's other pages.
 - Which work is stalled. The model keeps its own clock for each job and portion, and src/stalls.tests tries each side of the 72 hours.
 - Rule 6. Every route is tried by another student, and the request routes by each other role (src/access.tests). Scenes are also played twice and compared byte for byte (src/privacy.tests): for a lecturer, with and without requests for their readings; for converters and proofreaders, with different students asking; and for a student, with a classmate asking for different pages. How long a reply takes isn't compared.
 - Rule 10, that no student can download a recalled portion. The model checks each request's portions, recalled portions and downloads after each recall. A download that had begun is still finished.
 - Rule 11. The routes for complaints are tried as for rule 6, and a scene is played with and without a student's complaint, for a classmate and the staff.
+- Rule 13. A change of formats is tried by another student and by each other role (src/format_changes.tests), and every route as for rule 6.
+- That a request is planned again when its formats change, which is what fills it or leaves it open.
 - No write is saved after its caller's token has been replaced. Each route that writes is tried while that happens (src/accounts.tests).
 - Choosing the fewest formats, and the counts of remaining pages.
 
@@ -110,7 +114,9 @@ All changes take turns on one lock. With a term's work (2,000 requests of 60 pag
 
 `PUT /formats` plans every edition in one transaction. That took 3 to 5 s with a term's work, and about 6 s for each 100,000 pages that move. Moving 500,000 needed more than the 256 MB of temporary files that the tests' Postgres allows (`temp_file_limit`), so it got 503 and changed nothing.
 
-A recall costs about as much as taking a job for the requests that it reopens: under 1 s for a portion of 10,000 pages and a few requests, and 13 to 20 s if 2,000 to 5,000 requests want all of it. One that runs past a request's 30 s changes nothing.
+A recall costs about as much as taking a job for the requests that it reopens: under 1 s for a portion of 10,000 pages and a few requests, and 13 to 20 s if 2,000 to 5,000 requests want all of it. One that runs past a request's 30 s changes nothing. Filled requests count toward no limit, so one student can ask for a finished book thousands of times. Its recall then slows every change to that edition, or runs out of time, until a coordinator cancels those requests.
+
+Changing a request's formats takes about 0.4 s if it moves 10,000 pages. A filled request that it reopens can take its student past their limits, so they can do that harm with no recall. With 1,000 reopened requests for all of a 10,000-page book, a change or a take that moved its pages took 6 to 10 s.
 
 A build from before recalls can't read a recalled portion, so stop every such copy before the first recall.
 
