@@ -71,20 +71,29 @@ Every call but `GET /healthz` needs a bearer token. The formats are `text`, `aud
 ## What's proved, checked and tested
 The rules' numbers are those in NOTES.md.
 
-**Proved,** of the functions that make the decisions (src/pages.stet, src/plan.stet, src/schedule.stet, src/forecast.stet and src/reports.stet). The proofs stop at SQL and at the routes: loading these functions' inputs, saving their answers, and filtering and writing the replies are only tested.
-- Rule 1. A request counts as filled exactly when each of its pages has passed in a format that it accepts.
-- After a recall, a filled request stays filled exactly when each of its pages has still passed in a format that it accepts. Otherwise it reopens if its class is still to come and its reading wasn't dropped, and is withdrawn if not. Recording the drop is only tested.
-- Rules 3 and 4. Each page of an open request has either passed, or is wanted no later than its class, in a format that its student accepts. That holds whichever other requests have gone, though the format may change.
-- Rule 7. A page that hasn't been begun in a format that its student accepts is wanted in one of their usable formats, by their class. That every edition is planned again when the formats change is only tested.
-- If a page that a student lacks has been begun in a format that they accept, all such work is wanted by their class, and so is the first of their usable formats that's queued or begun.
-- A plan only wants a page for the class of someone who still lacks it, and only queues it in a usable format of someone who can't use work that's already begun.
-- Rule 5. From the rows that it has loaded, the report shows a reading as late exactly when one of its pages would miss the class in every accepted format. That is, it's stalled there, or it's queued there and the office doesn't make that format, or at the pace the staff wouldn't get through that page and those ahead of it in time. The pages ahead are just those that NOTES.md describes, and include all of its format's work for earlier classes unless a proofreader already has the page.
-- A reading's `expected_at` is the first second by which that's done for all of its pages, and is missing only if that's never, or after the year 9999. The reports leave out no open request and no student who has one, and each student's `late_requests` counts their late readings.
-- Rule 8. If all the work that could supply one of a reading's pages is stalled, the reading is late. Finding which jobs and portions are stalled is only tested.
-- If one of a reading's pages is only queued in formats that the office doesn't make, the reading is late. Finding which pages are queued is only tested.
-- The pace's period runs from a format's first job, is from 1 to 14 days, and is rounded up to a second. Finding that job and counting the pages that passed are only tested.
+**Proved,** of the functions that make the decisions (src/pages.stet, src/plan.stet, src/schedule.stet, src/forecast.stet and src/reports.stet). The proofs stop at SQL and at the routes. So it's only tested that these functions are called after each change and given the right rows, that their answers are saved, and that the replies are filtered and written correctly. That includes finding which work is queued or stalled, a format's first job and its passed pages, and recording that a reading was dropped.
 
-The claims on lateness assume that a page has one row in a format, which the database checks, and that no class is after the year 9999, which the routes do. They're about the queue as it stands, with one pace for each format, for all of its staff together. So a reading can be shown as on time and turn out late if one converter makes two formats, or if one of several holds its whole job and delivers slowly. That the staff are really handed work in the forecast's order is only tested, with one team and one format.
+Filling a request:
+- Rule 1. An open request becomes filled exactly when each of its pages has passed in a format that its student accepts. That those pages were proofread, and in the right edition, is checked by the database.
+- After a recall, a filled request stays filled exactly when that's still so. Otherwise it reopens if its class is still to come and its reading wasn't dropped, and is withdrawn if not.
+
+Planning the work. A page is *wanted by* a class if it's queued or under way for that class or an earlier one. That gives it a place in line, and doesn't mean that it will be ready in time. A student's *usable* formats are those that they accept and the office makes, or all that they accept if it makes none of them.
+- Rule 3. Each page of an open request has passed, or is wanted by its class, in a format that its student accepts. That holds whichever other requests come or go. But they can move the page to another of those formats, and a slower one can make the reading late.
+- Rule 4 is proved only that far: each page has its class. Handing out the earliest class first is only tested.
+- Rule 7. If nobody has begun a page in a format that its student accepts, it's wanted by their class in a usable format.
+- If a page that they lack has been begun in such a format, all of that work is wanted by their class, even if the office no longer makes the format. So is the first of their usable formats (text, audio, braille) in which the page is queued or begun.
+- The plan gives a page only the class of someone who still lacks it. It queues a page in a format only if that's usable for a student who needs the page and can't use any work that's begun on it.
+
+The reports:
+- Rule 5. A reading is shown as late exactly when one of its pages would miss the class in every format that its student accepts. A page misses it in a format unless it has passed, or the staff would get through it and the pages ahead of it in time, at their pace. Stalled pages are never expected, and nor are those queued in a format that the office doesn't make.
+- The pages ahead are those that NOTES.md describes. Unless a proofreader already has the page, they include all of its format's work for earlier classes.
+- Rule 8. A reading is late if all the work that could supply one of its pages is stalled. A delivered portion that no proofreader has taken never counts as stalled.
+- A reading is late if one of its pages waits only in the queues of formats that the office doesn't make.
+- A reading's `expected_at` is the first second by which all of its pages would be ready. It's missing only if that's never, or after the year 9999.
+- The reports leave out no open request, and no student who has one. A student's `late_requests` counts their late readings.
+- A format's pace is measured over the time since its first job, but over at least 1 day and at most 14.
+
+The proofs about lateness assume that a page has one row in a format, which the database checks, and that no class is after the year 9999, which the routes do. They're about the queue as it stands, with one pace for each format, for all of its staff together. So a reading can be shown as on time and turn out late if one converter makes two formats, or if one of several holds its whole job and delivers slowly. That the staff are really handed work in the forecast's order is only tested, with one team and one format.
 
 **Checked by the database at every commit** (src/database.stet), whichever route or copy of the server writes:
 - A page has at most one row in a format, so it can't be queued twice.
