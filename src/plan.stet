@@ -45,6 +45,10 @@ spec fn is_begun_for(need: Need, progress: Progress) -> Bool {
   any format in need.formats { is_started(progress, format) }
 }
 
+spec fn is_untouched(progress: Progress) -> Bool {
+  every format: Format { not is_started(progress, format) }
+}
+
 spec fn is_queued_or_begun(deadlines: Deadlines, progress: Progress, format: Format) -> Bool {
   is_started(progress, format) or deadlines.get(format) is not none
 }
@@ -91,6 +95,18 @@ spec fn is_reason(
     and lacks(need, progress)
     and (may_wait_for(need, made, progress, format)
       or is_first_usable(deadlines, made, progress, need, format))
+}
+
+// Whether this student's class went to `format`, as the first of their usable formats that's
+// queued, and none of their others is wanted by then anyway.
+spec fn depends_on(deadlines: Deadlines, made: [Format], need: Need, format: Format) -> Bool {
+  is_usable(need, made, format)
+    and deadlines.get(format) == some(need.class_at)
+    and every other: Format {
+      if other != format and is_usable(need, made, other) and deadlines.get(other) is some(due) {
+        Int(format) < Int(other) and need.class_at < due
+      }
+    }
 }
 
 // Returns the deadlines of each page. `needs` should have the earliest class first, so that a later
@@ -151,6 +167,18 @@ pub fn plan(needs: [Need], made: [Format], pages: [Progress], chapters: [Int]) -
     }
   }
 
+  // Until a page is begun, it only has a class in a format if someone would miss that class
+  // otherwise.
+  claim every at in 0..pages.size {
+    every format: Format {
+      if is_untouched(pages[at]) and result[at].get(format) is not none {
+        any need in needs {
+          need.first_page <= at + 1 <= need.last_page and depends_on(result[at], made, need, format)
+        }
+      }
+    }
+  }
+
   require chapters.size == pages.size
 
   habits = habits_of(needs, made, pages, chapters)
@@ -188,6 +216,12 @@ fn plan_page(
     }
   }
 
+  claim every format: Format {
+    if is_untouched(progress) and result.get(format) is not none {
+      any need in needs { need.covers(page) and depends_on(result, made, need, format) }
+    }
+  }
+
   // The queue is settled first. Otherwise a format that's hurried here would seem to serve some
   // other student, and cost them their place in the one that they were waiting for.
   queued = queue_page(needs, made, page, progress, habit)
@@ -200,6 +234,8 @@ fn plan_page(
           deadlines.get(format) is some(now_due) and now_due <= due
         }
     }
+
+    invariant if is_untouched(progress) { deadlines == queued }
 
     invariant every done in needs[..at] {
       if done.covers(page) { hurries(deadlines, made, progress, done) }
@@ -265,12 +301,11 @@ fn queue_page(
   }
 
   claim every format: Format {
-    if result.get(format) is some(due) {
+    if result.get(format) is not none {
       any need in needs {
         need.covers(page)
           and not is_begun_for(need, progress)
-          and is_usable(need, made, format)
-          and need.class_at == due
+          and depends_on(result, made, need, format)
       }
     }
   }

@@ -1,3 +1,4 @@
+import sim
 import ./pages { Formats, PageNumber }
 
 fn day(number: Int) -> Moment { Moment.epoch() + 24h * number }
@@ -109,6 +110,55 @@ test "no smaller set of formats would do, for any mix of students" {
       if wishes.all(formats => formats.any(format => other.has(format))) {
         expect count <= other.size
       }
+    }
+  }
+}
+
+// A small world, so that requests often overlap and share a class. It has a chapter of three pages
+// and one of a single page.
+type SmallPage = Int where 1 <= it <= 4
+type ClassDay = Int where 1 <= it <= 2
+type Choice = Int where 1 <= it <= 7  // a bit for each format
+data Wish { from: SmallPage, to: SmallPage, choice: Choice, on_day: ClassDay }
+data World { wishes: List<Wish>, made: Choice?, work: List<(SmallPage, Format, pages.Stage)> }
+
+const small_chapters = [1, 1, 1, 2]
+
+fn World.needs(self) -> List<Need> {
+  @wishes.map(wish => {
+    need_of(min(wish.from, wish.to), max(wish.from, wish.to), formats_in(wish.choice), wish.on_day)
+  })
+}
+
+fn World.formats_made(self) -> List<Format> { formats_in(@made else 7) }
+
+fn World.progress(self) -> List<Progress> {
+  var progress = List.filled(4, Progress {})
+  for (page, format, stage) in @work { progress[page - 1].set(format, stage) }
+  progress
+}
+
+fn World.plan_for(self, needs: [Need]) -> List<Deadlines> {
+  plan(needs.sorted_by(need => need.class_at), @formats_made(), @progress(), small_chapters)
+}
+
+test "the order in which students asked never changes the plan" (world: World) {
+  var waiting = world.needs(), shuffled = List<Need>()
+  while not waiting.is_empty() { shuffled.push(waiting.remove(Sim.below(waiting.size))) }
+  expect world.plan_for(shuffled) == world.plan_for(world.needs())
+}
+
+test "nor does it for any three students who want one page, beside any others" {
+  for others in 0..8 {
+    later = formats_in(others).map(format => need_of(1, 1, [format], 9))
+    for mix in 0..7 * 7 * 7 {
+      [a, b, c] = [mix % 7, mix / 7 % 7, mix / 49].map(at => need_of(1, 1, formats_in(at + 1), 1))
+        else panic("there are three")
+
+      // These two moves lead to every order.
+      planned = plan_one_page([a, b, c] + later)
+      expect plan_one_page([b, a, c] + later) == planned
+      expect plan_one_page([b, c, a] + later) == planned
     }
   }
 }
