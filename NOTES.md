@@ -18,6 +18,7 @@
 11. Only I and the coordinators can see my complaints.
 12. Changing my formats never changes my request's pages or class, or takes it off its reading.
 13. Only I and the coordinators can change my request. It still follows its reading when the lecturer changes that.
+14. The order in which students asked never changes the queue.
 
 ## Other rules that a user would notice
 - An account has one role, so nobody proofreads their own work. Replacing its token is how a coordinator ends someone's access. No write with the old token is saved after that, even one that had begun. A read that had begun is still answered, and work that they hold stays with them until a coordinator releases it.
@@ -29,7 +30,7 @@
 - A request's usable formats are those that it accepts and the office makes, or all that it accepts if none of them is made. A student is a reason to queue or hurry queued pages only in their usable formats. Begun or passed pages count whatever their format, and the office's list refuses no request or job.
 - A page is queued in the fewest formats that give everyone who needs it a usable one. Where there's a choice, it takes the format that its chapter has most of, and then text before audio before braille. So a queued page's format can change when requests or the office's formats do, or when work on its chapter begins.
 - Once a page that a student lacks is begun in a format that they accept, their class goes to all such work. It also goes to the first of their usable formats (text, audio, braille) in which the page is queued or begun. They're no reason to queue another format.
-- Any other student's class goes to the first of their usable formats that's queued, unless one of those is wanted by then anyway, for someone else who has nothing begun.
+- Any other student's class goes to the first of their usable formats that's queued, unless one of those is wanted by then anyway, for someone else who has nothing begun. That's so even if the two have the same class time.
 - Taking a job can tip its chapter toward that format, so that the queue would move my class off another format. Under rule 9 both have it, until the edition's next change to requests or pages that isn't a take or a delivery.
 - Converters and proofreaders choose their formats, but not their work. Jobs and portions for the same class time go in order of edition and page.
 - Work that has been started stays with its converter when nobody needs it any more, and is kept for later requests. It's proofread last.

@@ -51,9 +51,9 @@ test "a class goes to my first format unless a classmate wants another of mine b
     if has_ed { classmates.push(("ed", [:braille])) }
     ask_in_each_order(a, classmates)
     if has_ed {
-      expect queue() == ["text 1-100 by 04", "braille 1-100 by 04", "audio 1-100 by 30"]
+      expect queue() == ["braille 1-100 by 04", "text 1-100 by 04", "audio 1-100 by 30"]
     } else {
-      expect queue() == ["audio 1-100 by 04", "text 1-100 by 30", "braille 1-100 by 30"]
+      expect queue() == ["audio 1-100 by 04", "braille 1-100 by 30", "text 1-100 by 30"]
     }
   })
 }

@@ -109,9 +109,8 @@ spec fn depends_on(deadlines: Deadlines, made: [Format], need: Need, format: For
     }
 }
 
-// Returns the deadlines of each page. `needs` should have the earliest class first, so that a later
-// one can share work that's wanted sooner anyway. `made` has the formats that the office makes, and
-// `chapters` the chapter of each page.
+// Returns the deadlines of each page, whatever the order of `needs`. `made` has the formats that
+// the office makes, and `chapters` the chapter of each page.
 pub fn plan(needs: [Need], made: [Format], pages: [Progress], chapters: [Int]) -> List<Deadlines> {
   claim result.size == pages.size
 
@@ -312,6 +311,106 @@ fn queue_page(
 
   to_queue = fewest_formats(needs, made, page, progress, habit)
   var deadlines = Deadlines {}
+  loop {
+    invariant every format: Format {
+      if deadlines.get(format) is not none {
+        to_queue.has(format) and any need in needs {
+          need.covers(page)
+            and not is_begun_for(need, progress)
+            and is_first_of(to_queue, made, need, format)
+            and depends_on(deadlines, made, need, format)
+        }
+      }
+    }
+
+    invariant every format: Format {
+      if deadlines.get(format) is some(due) {
+        settled = Place { class_at: due, format }
+        comes_first(settled, needs, made, page, progress, to_queue, deadlines)
+      }
+    }
+
+    decreases Format.all.count(format => deadlines.get(format) is none)
+
+    next = next_place(needs, made, page, progress, to_queue, deadlines) else return deadlines
+    deadlines.set(next.format, next.class_at)
+  }
+}
+
+// A class, and the format that it goes to.
+data Place { class_at: Moment, format: Format }
+
+// The earlier class is settled first. Within one class it's braille, then audio, then text: a
+// student's class only goes to their first format if none of their later ones has it already.
+fn Place.is_before(self, other: Place) -> Bool {
+  @class_at < other.class_at or (@class_at == other.class_at and Int(@format) > Int(other.format))
+}
+
+// Whether `format` is the first of this student's usable ones that's in `to_queue`.
+spec fn is_first_of(to_queue: [Format], made: [Format], need: Need, format: Format) -> Bool {
+  every other: Format {
+    if Int(other) <= Int(format) {
+      (other == format) == (is_usable(need, made, other) and to_queue.has(other))
+    }
+  }
+}
+
+spec fn is_waiting(
+  need: Need,
+  made: [Format],
+  page: Int,
+  progress: Progress,
+  deadlines: Deadlines,
+) -> Bool {
+  need.covers(page) and not is_begun_for(need, progress) and every format: Format {
+    not (is_usable(need, made, format)
+      and deadlines.get(format) is some(due)
+      and due <= need.class_at)
+  }
+}
+
+// Whether nobody who is still waiting has a place before this one.
+spec fn comes_first(
+  place: Place,
+  needs: [Need],
+  made: [Format],
+  page: Int,
+  progress: Progress,
+  to_queue: [Format],
+  deadlines: Deadlines,
+) -> Bool {
+  every need in needs {
+    every format: Format {
+      if is_waiting(need, made, page, progress, deadlines)
+          and is_first_of(to_queue, made, need, format) {
+        not Place { class_at: need.class_at, format }.is_before(place)
+      }
+    }
+  }
+}
+
+// Returns the first place to settle for the students whom `deadlines` doesn't serve yet.
+fn next_place(
+  needs: [Need],
+  made: [Format],
+  page: Int,
+  progress: Progress,
+  to_queue: [Format],
+  deadlines: Deadlines,
+) -> Place? {
+  claim if result is some(place) {
+    comes_first(place, needs, made, page, progress, to_queue, deadlines) and any need in needs {
+      is_waiting(need, made, page, progress, deadlines)
+        and need.class_at == place.class_at
+        and is_first_of(to_queue, made, need, place.format)
+    }
+  } else {
+    every need in needs { not is_waiting(need, made, page, progress, deadlines) }
+  }
+
+  proved require suits_everyone(to_queue, needs, made, page, progress)
+
+  var next: Place? = none
   for need in needs {
     if not need.covers(page) or is_begun(progress, need.formats) { continue }
     is_served = need.formats.any(format => {
@@ -319,13 +418,15 @@ fn queue_page(
     })
 
     if is_served { continue }
-    format = need.formats.first_where(
-      format => to_queue.has(format) and can_use(need, made, format)
-    ) else never
-    deadlines.set(format, need.class_at)
+    format = Format.all.first_where(format => {
+      need.formats.has(format) and to_queue.has(format) and can_use(need, made, format)
+    }) else never
+
+    place = Place { class_at: need.class_at, format }
+    if not (next is some(earlier) and earlier.is_before(place)) { next = place }
   }
 
-  deadlines
+  next
 }
 
 fn is_begun(progress: Progress, formats: [Format]) -> Bool {

@@ -139,7 +139,7 @@ fn World.progress(self) -> List<Progress> {
 }
 
 fn World.plan_for(self, needs: [Need]) -> List<Deadlines> {
-  plan(needs.sorted_by(need => need.class_at), @formats_made(), @progress(), small_chapters)
+  plan(needs, @formats_made(), @progress(), small_chapters)
 }
 
 test "the order in which students asked never changes the plan" (world: World) {

@@ -38,7 +38,7 @@ pub fn replan(edit tx: Tx, turn: Turn, edition_id: Int, keeps_places: Bool = fal
   stored = page_rows(edit tx, edition)
   open = tx.all<OpenRequest>("""
     select * from {access.requests_to_plan(turn)}
-    where edition_id = {edition_id} and status = 'open' order by class_at, id
+    where edition_id = {edition_id} and status = 'open'
     """)
 
   made = row.required(tx.one<List<Format>>("select formats from {access.office()}"))
