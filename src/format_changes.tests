@@ -117,9 +117,7 @@ test "a filled request stays filled if its pages have passed in its new formats"
   })
 }
 
-// Rule 1 outranks the ticket's "keeps its status" (see NOTES.md).
 test "a filled request reopens if it lacks a page in its new formats" {
-  (is_over, is_dropped) = (each(false, true), each(false, true))
   with_server(() => {
     (ann, class, team) = (join("ann", :student), new_class(), hire_team())
     edition = new_long_edition()
@@ -127,14 +125,71 @@ test "a filled request reopens if it lacks a page in its new formats" {
     reading = class.assign(edition, (1, 20), 2).int_at("id")
     id = ask_for_reading(ann, reading, [:text]).int_at("id")
     _ = team.finish_next()
-    if is_dropped { _ = class.lecturer.delete("/readings/{reading}") }
-    if is_over { move_clock(48h) }
     expect statuses(ann) == ["filled"]
 
     expect change_formats(ann, id, [:braille]).text_at("status") == "open"
     expect pages_left(ann, id) == [20] and queue() == ["braille 20-20 by 02"]
     expect admin().get("/reports/students").int_at("students.0.remaining_pages") == 1
     expect change_formats(ann, id, [:text]).text_at("status") == "filled" and queue().is_empty()
+  })
+}
+
+test "a filled request doesn't reopen after its class, or for a dropped reading" {
+  (is_over, is_dropped, code) =
+    each((true, false, "class_over"), (false, true, "reading_dropped"), (true, true, "class_over"))
+  with_server(() => {
+    (ann, class) = (join("ann", :student), new_class())
+    reading = class.assign(new_long_edition(), (1, 100), 2).int_at("id")
+    id = ask_for_reading(ann, reading, [:text]).int_at("id")
+    portion = hire_team().finish_next()
+    if is_dropped { _ = class.lecturer.delete("/readings/{reading}") }
+    if is_over { move_clock(24h * 60) }
+
+    before = ann.get("/requests/{id}").body
+    for caller in [ann, admin()] {
+      refusal = change_formats(caller, id, [:braille])
+      expect refusal.status() == 409 and refusal.text_at("code") == code
+      expect refusal.contains("POST /requests, with the date when you need the pages")
+    }
+
+    expect ann.get("/requests/{id}").body == before and statuses(ann) == ["filled"]
+    expect can_download(ann, id, portion) and queue().is_empty()
+
+    reply = change_formats(ann, id, [:text, :braille])
+    expect reply.status() == 200 and reply.text_at("status") == "filled"
+    expect reply.json_at("formats") == `["text","braille"]` and queue().is_empty()
+  })
+}
+
+// Returns the ids of Ann's 11 requests for all of a book of 10,000 pages, each filled in text.
+fn fill_eleven_books(ann: TestClient) -> List<Int> {
+  edition = office.add_edition("1st", 10_000, [1])
+  hire_team().set_pace(edition, (1, 10_000), :text)
+  List.filled_by(11, _ => ask(ann, edition, (1, 10_000), [:text], 6).int_at("id"))
+}
+
+test "a filled request doesn't reopen past its student's limits" {
+  set_time_limit(120s)
+  with_server(() => {
+    ann = join("ann", :student)
+    ids = fill_eleven_books(ann)
+    for id in ids[..10] {
+      expect change_formats(ann, id, [:braille]).text_at("status") == "open"
+    }
+
+    for caller in [ann, admin()] {
+      refusal = change_formats(caller, ids[10], [:braille])
+      expect refusal.status() == 409 and refusal.text_at("code") == "over_quota"
+    }
+
+    expect statuses(ann) == List<Text>.filled(10, "open") + ["filled"]
+    expect change_formats(ann, ids[10], [:text, :braille]).text_at("status") == "filled"
+    expect change_formats(ann, ids[0], [:audio]).text_at("status") == "open"
+    _ = office.cancel(ann, ids[0])
+
+    // A classmate's pages aren't hers, even when it's a coordinator who makes the change.
+    _ = ask(join("bo", :student), new_long_edition("2nd"), (1, 1), [:text], 6)
+    expect change_formats(admin(), ids[10], [:braille]).text_at("status") == "open"
   })
 }
 

@@ -39,7 +39,7 @@ pub fn with_new_token(name: Str, account_id: Int) -> TestClient {
 
 pub fn join(name: Str, role: Role) -> TestClient { add_account(name, role).1 }
 
-fn add_edition(label: Str, page_count: Int, chapter_starts: [Int]) -> Int {
+pub fn add_edition(label: Str, page_count: Int, chapter_starts: [Int]) -> Int {
   body = json.object()
     .put("title", "Optics")
     .put("author", "Newton")
