@@ -344,5 +344,27 @@ pub Migrations is db.Schema {
             (old.reading_id, old.edition_id, old.first_page, old.last_page, old.class_at)
         """,
     ),
+    // A change may open a request and fill it again, so these two go by its status at the commit.
+    db_rules.on_update(
+      "past_request_never_reopens",
+      "request",
+      """
+        old.status = 'open' or not exists (
+          select 1 from request
+          where request.id = new.id and request.status = 'open'
+            and (request.is_dropped or request.class_at <= now()))
+        """,
+    ),
+    db_rules.on_update(
+      "new_formats_reopen_within_limits",
+      "request",
+      """
+        old.status = 'open' or new.formats = old.formats or not exists (
+          select 1 from request
+          where request.student_id = new.student_id and request.status = 'open'
+          having bool_or(request.id = new.id)
+            and (count(*) > 1000 or sum(request.last_page - request.first_page + 1) > 100000))
+        """,
+    ),
   ]
 }

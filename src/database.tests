@@ -135,3 +135,32 @@ test "the database refuses a change of formats that also moves its request" {
     expect refuses(kept, "update request set formats = array['text'], class_at = now()")
   })
 }
+
+test "the database refuses to reopen a request after its class, or for a dropped reading" {
+  with_server(() => {
+    (ann, edition) = (join("ann", :student), new_edition())
+    _ = ask(ann, edition, (1, 2), [:braille], 2)
+    _ = hire_team().finish_next()
+    stays = "past_request_never_reopens"
+    expect refuses(stays, "update request set status = 'open', is_dropped = true")
+    scenarios.move_clock(48h)
+    expect refuses(stays, "update request set status = 'open'")
+  })
+}
+
+test "the database refuses a change of formats that opens a student's 1,001st request" {
+  with_server(() => {
+    _ = ask(join("ann", :student), new_edition(), (1, 1), [:braille], 2)
+    _ = hire_team().finish_next()
+    expect refuses(
+      "new_formats_reopen_within_limits",
+      """
+        with others as (
+          insert into request (student_id, edition_id, first_page, last_page, formats, class_at, status)
+          select student_id, edition_id, first_page, last_page, formats, class_at, 'open'
+          from request, generate_series(1, 1000))
+        update request set status = 'open', formats = array['text', 'braille']
+        """,
+    )
+  })
+}

@@ -299,8 +299,17 @@ fn Model.change_formats(edit self, at: Int, formats: [Format]) {
     return
   }
 
-  @orders[at].formats = formats
-  expect reply.status() == 200 and reply.text_at("status") == @status(@orders[at])
+  changed = Order { ..copy @orders[at], formats }
+  would_reopen = @status(@orders[at]) == "filled" and @status(changed) == "open"
+  if would_reopen and (changed.lesson.is_over() or changed.is_dropped) {
+    expect reply.status() == 409
+    expect reply.text_at("code")
+      == if changed.lesson.is_over() { "class_over" } else { "reading_dropped" }
+  } else {
+    expect reply.status() == 200 and reply.text_at("status") == @status(changed)
+    @orders[at] = changed
+  }
+
   @check_complaints()
   @check_files()
 }
@@ -741,6 +750,40 @@ test "the server agrees with the model through changes of a request's formats" {
 
     after: List<Action> = [:change_formats(1, choice), :finish_job(1), :change_formats(1, 4)]
     for action in before + stages[..reached] + after {
+      model.act(action)
+      model.check()
+    }
+  })
+}
+
+// Ann's request for a reading is filled in text, and two things befall it before she changes to
+// each kind of formats: ones that keep it filled, and ones that lack a page or all of them.
+test "the server agrees with the model on which filled requests reopen" {
+  set_time_limit(120s)
+  wish = Wish { edition: 0, from: 9, to: 10, days_away: 2 }
+  befalls: List<Action> = [
+    :pause(:day),
+    :pause(:days),
+    :replace_reading(0, wish),
+    :change_reading(0, wish),
+  ]
+
+  (first, second, choice) = (befalls[each(0..4)], befalls[each(0..4)], each(5, 2, 4))
+  with_server(() => {
+    var model = new_model()
+    actions: List<Action> = [
+      :ask_for_reading(0, 0, 1),
+      :ask(1, Wish { ..wish, to: 9 }, 2),
+      :convert_everything(0),
+      :pass(0),
+      :pass(0),
+      :pass(0),
+      first,
+      second,
+      :change_formats(0, choice),
+    ]
+
+    for action in actions {
       model.act(action)
       model.check()
     }
