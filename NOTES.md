@@ -1,8 +1,7 @@
 # Notes
 
 ## Open questions about the spec
-- **What should happen to a filled request that lacks a page in its new formats?** The ticket says that it can be changed and keeps its status, but rule 1 says that it can't stay filled. So it reopens, and its pages are queued for its own class. That's so even if its reading was dropped, or if its class is over, which puts it ahead of every class that's still to come. The alternatives are to refuse such a change, or to withdraw the request as a recall does.
-- **Should a student's limits apply when their change reopens a request?** They don't, since the ticket lets any filled request be changed. So one student can ask for a finished book thousands of times, change each request to a format that it lacks, and slow every change to that edition until a coordinator cancels them. The alternative is 409 `over_quota` for just those changes.
+None.
 
 ## Rules that must always hold
 1. My request is filled only when every page has passed proofreading, in my edition and in a format that I accept.
@@ -19,6 +18,7 @@
 12. Changing my formats never changes my request's pages or class, or takes it off its reading.
 13. Only I and the coordinators can change my request. It still follows its reading when the lecturer changes that.
 14. The order in which students asked never changes the queue.
+15. Changing my formats never reopens my request after its class, for a dropped reading, or past my limits.
 
 ## Other rules that a user would notice
 - An account has one role, so nobody proofreads their own work. Replacing its token is how a coordinator ends someone's access. No write with the old token is saved after that, even one that had begun. A read that had begun is still answered, and work that they hold stays with them until a coordinator releases it.
@@ -44,9 +44,10 @@
 - A new or changed reading, and a request that isn't on a syllabus, needs a class time in the future. A reading whose class is over can't be requested, so a student who is catching up asks for its pages with the date when they need them. A request that was made before its class keeps its place afterward, until it's filled or canceled.
 - A student has one request for a reading.
 - An open or filled request's formats can be replaced, even after its class, and even by the same ones. It's then filled if all of its pages have passed in the new formats, and open if not. The queue, the reports and its pages left, portions and downloads go by the new formats. Begun work stays with whoever holds it, and its student's complaints stay as they are. A canceled or withdrawn request can't be changed.
+- A change of formats that would reopen a filled request gets 409 and changes nothing, even from a coordinator, with the first of these that applies: `class_over`, `reading_dropped`, or `over_quota` if it would take its student past the limits. The first two tell them to ask for the pages with the date when they need them. A reading that was dropped before the service had recalls goes unnoticed here too.
 - A change to a reading moves every request for it that isn't canceled, and reopens a filled or withdrawn one that now lacks pages. Dropping a reading withdraws its open requests, and leaves the filled ones.
 - Any request can be canceled. Its student can still download the passed portions that match it. A portion is downloaded whole, even if the request covers only part of it.
 - A student's remaining pages are those that haven't passed. A page that two of their requests lack counts once.
 - A format's pace is the pages of it that passed proofreading in the last 14 days and haven't been recalled. Nobody enters hours or holidays. It's measured from the format's first job if that's more recent, but over at least one day. If no page of a format has passed in that time, a reading that depends on it is late, and has no expected time.
 - The forecast treats each format as its own line. Work in someone's hands holds up all of the rest, with no credit for the time already spent on it, and the rest follows in the order that it's handed out. A page that's being converted is still expected after those for earlier classes, since they're proofread first. A chapter's pages for one class are expected together.
-- An edition has at most 10,000 pages, and a file at most 32 MiB. A student can't add a request that would take them past 1,000 open requests or 100,000 open pages. Filled requests count toward no limit.
+- An edition has at most 10,000 pages, and a file at most 32 MiB. A student can't add a request that would take them past 1,000 open requests or 100,000 open pages. Filled requests count toward no limit, but a student at the limits can add no request, even for finished pages.

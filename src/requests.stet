@@ -9,7 +9,7 @@ import server/row
 import server/verbs { Verbs }
 import ./access { Bearer, Reader, Student, Turn }
 import ./editions
-import ./pages { Format, Formats, Need, PageNumber }
+import ./pages { Format, Formats, Need, PageNumber, is_filled }
 import ./schedule
 import ./syllabus { Reading }
 
@@ -22,6 +22,7 @@ pub fn add_routes(edit router: http.Router<Bearer>) {
 }
 
 // For each student. Planning an edition takes time for each open request and each of its pages.
+// The database's rule new_formats_reopen_within_limits has these numbers too.
 const max_open_requests = 1_000
 const max_open_pages = 100_000
 
@@ -71,16 +72,19 @@ fn request_reading(student: Student, edit tx: Tx, id: Int, choice: Choice) -> Cr
   Reading { edition_id, first_page, last_page, class_at, .. } =
     error.found(tx.find<Reading>(access.readings(), id))
 
-  // Its pages would go ahead of those for every class that's still to come.
-  if class_at <= Clock.now() {
-    fail error.conflict(
-      "That class is over. Use POST /requests, with the date when you need the pages as class_at.",
-      code: "class_over",
-    )
-  }
-
+  check_class_is_to_come(class_at)
   need = Need { first_page, last_page, formats: choice.formats, class_at }
   Created(place(edit tx, turn, student, edition_id, need, reading_id: id))
+}
+
+const how_to_catch_up: Literal =
+  "Use POST /requests, with the date when you need the pages as class_at."
+
+// Pages for a class that's over would go ahead of those for every class that's still to come.
+fn check_class_is_to_come(class_at: Moment) {
+  if class_at <= Clock.now() {
+    fail error.conflict("That class is over. {how_to_catch_up}", code: "class_over")
+  }
 }
 
 fn place(
@@ -92,7 +96,7 @@ fn place(
   reading_id: Int?,
 ) -> Request {
   own = access.editable_requests(turn, student.widen())
-  check_quota(edit tx, student, need)
+  check_quota(edit tx, student.widen(), student.id, need)
   formats = Format.all.filter(format => need.formats.has(format))
   id = tx.execute_one<Int>("""
     insert into {own}
@@ -107,8 +111,10 @@ fn place(
   row.required(tx.find<Request>(own, id))
 }
 
-fn check_quota(edit tx: Tx, student: Student, new: Need) {
-  open = tx.all<Need>("select * from {access.requests(student.widen())} where status = 'open'")
+fn check_quota(edit tx: Tx, reader: Reader, student_id: Int, new: Need) {
+  open = tx.all<Need>(
+    "select * from {access.requests(reader)} where student_id = {student_id} and status = 'open'"
+  )
   page_count = open.sum(need => need.page_count()) + new.page_count()
   if open.size >= max_open_requests or page_count > max_open_pages {
     fail error.conflict("You have too many requests or pages open.", code: "over_quota")
@@ -125,12 +131,31 @@ fn change_formats(reader: Reader, edit tx: Tx, id: Int, choice: Choice) -> Reque
     fail error.conflict("That request was canceled or withdrawn.", code: "request_ended")
   }
 
+  if request.status == :filled {
+    progress = schedule.progress_of(edit tx, editions.get(edit tx, request.edition_id))
+    if not is_filled(Need { ..request.need(), formats: choice.formats }, progress) {
+      check_may_reopen(edit tx, reader, request)
+    }
+  }
+
   formats = Format.all.filter(format => choice.formats.has(format))
   tx.must_change(
     "update {requests} set formats = {formats}::text[], status = 'open' where id = {id}"
   )
   schedule.replan(edit tx, turn, request.edition_id)
   row.required(tx.find<Request>(requests, id))
+}
+
+// A request only reopens if its student could make it today.
+fn check_may_reopen(edit tx: Tx, reader: Reader, request: Request) {
+  check_class_is_to_come(request.class_at)
+  is_dropped =
+    tx.one<Bool>("select is_dropped from {access.requests(reader)} where id = {request.id}")
+  if row.required(is_dropped) {
+    fail error.conflict("That reading was dropped. {how_to_catch_up}", code: "reading_dropped")
+  }
+
+  check_quota(edit tx, reader, request.student_id, request.need())
 }
 
 // The student's other requests, and everyone else's, keep the pages that they need.

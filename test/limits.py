@@ -60,25 +60,32 @@ def all_at_once():
 
 
 def change(student, request, formats):
-    return call(student, "PATCH", f"/requests/{request['id']}", {"formats": formats})["status"]
+    """Returns the request's status, or the code of the refusal."""
+    status, reply = send(student, "PATCH", f"/requests/{request['id']}", {"formats": formats})
+    assert status in (200, 409), (status, reply)
+    return reply["status"] if status == 200 else reply["code"]
 
 
 def largest_change(student, request):
     # The portion filled four requests, which made room for four more.
-    for _ in range(4):
+    for _ in range(3):
         ask(student, request["edition_id"], 1, MAX_PAGES, ["audio"], 70)
-    refuses_more(student, request["edition_id"])
 
     others = call(student, "GET", "/requests?status=open")["items"]
     for each in others:
         assert change(student, each, ["audio"]) == "open"
-    with timed("a change that queues 10,000 pages, and takes their student past the limit"):
+    with timed("a change that queues 10,000 pages, and takes their student to the limit"):
         assert change(student, request, ["braille"]) == "open"
     queue = every_item(ADMIN, "/queue?format=braille")
     [job] = [each for each in queue if each["edition_id"] == request["edition_id"]]
     assert (job["first_page"], job["last_page"]) == (1, MAX_PAGES)
     with timed("a change that fills that request again"):
         assert change(student, request, ["text"]) == "filled"
+
+    ask(student, request["edition_id"], 1, MAX_PAGES, ["audio"], 70)
+    refuses_more(student, request["edition_id"])
+    with timed("the same change, once it would take them past the limit"):
+        assert change(student, request, ["braille"]) == "over_quota"
     for each in others:
         assert change(student, each, each["formats"]) == "open"
 
@@ -103,9 +110,27 @@ def largest_recall(student, request, portion):
     refuses_more(student, request["edition_id"])
 
 
+def most_reopened():
+    edition, student = add_edition("Leaflet", 1, [1]), join("cy", "student")
+    converter, proofreader = join("con", "converter"), join("pat", "proofreader")
+    first, last = [ask(student, edition, 1, 1, ["text"], 0.5) for _ in range(2)]
+    job = call(converter, "POST", "/jobs", {"formats": ["text"]})
+    path = f"/jobs/{job['id']}/portions?first_page=1&last_page=1&file_name=leaflet.txt"
+    portion = call(converter, "POST", path, b"a page")
+    call(proofreader, "POST", "/portions/take", {"formats": ["text"]})
+    call(proofreader, "POST", f"/portions/{portion['id']}/pass")
+
+    for _ in range(999):
+        ask(student, edition, 1, 1, ["audio"], 9)
+    with timed("changes that would open a student's 1,000th request, and their 1,001st"):
+        assert change(student, first, ["braille"]) == "open"
+        assert change(student, last, ["braille"]) == "over_quota"
+
+
 with servers(1):
     student, request, portion = largest_edition_and_file()
     most_requests()
     all_at_once()
     largest_change(student, request)
     largest_recall(student, request, portion)
+    most_reopened()
