@@ -106,6 +106,54 @@ test "more pages or another edition reopen a filled request, but not a canceled 
   })
 }
 
+// Moves the clock to this long after noon on the 2nd.
+fn after_class(time: Duration) { scenarios.move_clock(office.noon(2) + time - office.now()) }
+
+test "from 14 days after its class, a reading can be dropped but not changed" {
+  with_server(() => {
+    (class, ann) = (new_class(), join("ann", :student))
+    (a, b) = (office.new_long_edition("A"), office.new_long_edition("B"))
+    (requested, unwanted) = (class.assign(a, (1, 100), 2), class.assign(a, (1, 100), 2))
+    id = ask_for_reading(ann, requested.int_at("id"), [:braille]).int_at("id")
+    file = "/requests/{id}/portions/{office.hire_team().finish_next()}/file"
+    after_class(24h * 14 + 1h)
+
+    later = json.object().put("class_at", office.march(216)).finish()
+    paths = [requested, unwanted].map(reading => "/readings/{reading.int_at("id")}")
+    for change in [office.assignment(b, (1, 100), 216), later, `{"last_page":99}`] {
+      for caller in [class.lecturer, admin()] {
+        refusal = caller.patch(paths[0], change)
+        expect refusal.status() == 409 and refusal.text_at("code") == "class_over"
+        expect refusal.contains("Add a new reading")
+        expect caller.patch(paths[1], change).body == refusal.body
+      }
+    }
+
+    expect join("max", :lecturer).patch(paths[0], `{}`).status() == 404
+    expect ann.get("/courses/{class.course_id}/readings").json_at("items")
+      == "[{requested.body},{unwanted.body}]"
+    expect office.statuses(ann) == ["filled"] and queue().is_empty()
+    expect ann.get(file).body == "pages 1-100"
+
+    for path in paths { expect class.lecturer.delete(path).status() == 204 }
+    expect ann.get(file).body == "pages 1-100"
+  })
+}
+
+test "until then, its class can be put off" {
+  with_server(() => {
+    (class, ann, a) = (new_class(), join("ann", :student), office.new_long_edition())
+    reading = class.assign(a, (1, 100), 2).int_at("id")
+    _ = ask_for_reading(ann, reading, [:braille])
+    _ = office.hire_team().finish_next()
+    after_class(24h * 13 + 23h)
+
+    reply = class.lecturer.patch("/readings/{reading}", office.assignment(a, (1, 120), 23))
+    expect reply.status() == 200
+    expect office.statuses(ann) == ["open"] and queue() == ["braille 101-120 by 23"]
+  })
+}
+
 test "dropping a reading withdraws its requests, and leaves others' pages queued" {
   with_server(() => {
     (class, edition) = (new_class(), new_edition())
