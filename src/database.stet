@@ -366,5 +366,11 @@ pub Migrations is db.Schema {
             and (count(*) > 1000 or sum(request.last_page - request.first_page + 1) > 100000))
         """,
     ),
+    // That's 14 days, whatever the session's time zone does to its clocks.
+    db_rules.on_update(
+      "old_reading_never_changes",
+      "reading",
+      "now() < old.class_at + interval '336 hours'",
+    ),
   ]
 }

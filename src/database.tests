@@ -164,3 +164,11 @@ test "the database refuses a change of formats that opens a student's 1,001st re
     )
   })
 }
+
+test "the database refuses to change a reading from 14 days after its class" {
+  with_server(() => {
+    _ = new_class().assign(new_edition(), (1, 5), 2)
+    scenarios.move_clock(office.noon(16) - office.now())
+    expect refuses("old_reading_never_changes", "update reading set class_at = now()")
+  })
+}

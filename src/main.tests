@@ -318,6 +318,11 @@ fn Model.change_reading(edit self, which: Int, lesson: Lesson) {
   edit reading = @readings[which]
   body = office.assignment(lesson.edition, lesson.range, lesson.day)
   reply = reading.class.lecturer.patch("/readings/{reading.id}", body)
+  if reading.lesson.class_at() + 24h * 14 <= now() {
+    expect reply.status() == 409 and reply.text_at("code") == "class_over"
+    return
+  }
+
   expect reply.status() == if lesson.is_over() { 400 } else { 200 }
   if lesson.is_over() { return }
 
@@ -787,6 +792,28 @@ test "the server agrees with the model on which filled requests reopen" {
       model.act(action)
       model.check()
     }
+  })
+}
+
+// Ann's request for a reading is open, filled or withdrawn, and its class was 11 to 24 days ago
+// when the lecturer changes it to the other edition.
+test "the server agrees with the model on which readings can be changed" {
+  set_time_limit(120s)
+  stages: List<Action> = [:finish_job(0), :finish_job(0), :recall(0)]
+  (reached, pause) = (each(1..=3), each(Pause.all))
+  with_server(() => {
+    var model = new_model()
+    before: List<Action> = [:ask_for_reading(0, 0, 4), :pause(:weeks)]
+    after: List<Action> = [
+      :pause(pause),
+      :change_reading(0, Wish { edition: 1, from: 9, to: 10, days_away: 2 }),
+    ]
+    for action in before + stages[..reached] + after {
+      model.act(action)
+      model.check()
+    }
+
+    model.check_files()
   })
 }
 
