@@ -45,7 +45,8 @@ None.
 - A student has one request for a reading.
 - An open or filled request's formats can be replaced, even after its class, and even by the same ones. It's then filled if all of its pages have passed in the new formats, and open if not. The queue, the reports and its pages left, portions and downloads go by the new formats. Begun work stays with whoever holds it, and its student's complaints stay as they are. A canceled or withdrawn request can't be changed.
 - A change of formats that would reopen a filled request gets 409 and changes nothing, even from a coordinator, with the first of these that applies: `class_over`, `reading_dropped`, or `over_quota` if it would take its student past the limits. The first two tell them to ask for the pages with the date when they need them. A reading that was dropped before the service had recalls goes unnoticed here too.
-- A change to a reading moves every request for it that isn't canceled, and reopens a filled or withdrawn one that now lacks pages. Dropping a reading withdraws its open requests, and leaves the filled ones.
+- From 14 days after its class, a reading can be dropped but not changed, even by a coordinator. A change gets 409 `class_over`, with a message to add a new reading, whether or not anyone requested it.
+- Until then, a change to a reading moves every request for it that isn't canceled, and reopens a filled or withdrawn one that now lacks pages. Dropping a reading withdraws its open requests, and leaves the filled ones.
 - Any request can be canceled. Its student can still download the passed portions that match it. A portion is downloaded whole, even if the request covers only part of it.
 - A student's remaining pages are those that haven't passed. A page that two of their requests lack counts once.
 - A format's pace is the pages of it that passed proofreading in the last 14 days and haven't been recalled. Nobody enters hours or holidays. It's measured from the format's first job if that's more recent, but over at least one day. If no page of a format has passed in that time, a reading that depends on it is late, and has no expected time.

@@ -44,12 +44,12 @@ Every call but `GET /healthz` needs a bearer token. The formats are `text`, `aud
 | `POST /courses` | coordinator | Adds a `name` and its `lecturer_id` |
 | `GET /courses`, `/courses/:id/readings` | anyone | The syllabuses |
 | `POST /courses/:id/readings` | its lecturer, coordinator | Sets an `edition_id`, `first_page` and `last_page` for a `class_at` |
-| `PATCH`, `DELETE /readings/:id` | its lecturer, coordinator | Changes or drops a reading. Its requests and the queue follow |
+| `PATCH`, `DELETE /readings/:id` | its lecturer, coordinator | Changes or drops a reading. Its requests and the queue follow. From 14 days after its class, a change gets 409 `class_over` |
 | `POST /readings/:id/requests` | student | Requests a reading in any of some `formats`, or gets 409 `class_over` |
 | `POST /requests` | student | Requests other pages: `edition_id`, `first_page`, `last_page`, `formats` and `class_at` |
 | `GET /requests?student_id=&status=` | its student, coordinator | Lists requests, which are `open`, `filled`, `canceled` or `withdrawn` |
 | `GET /requests/:id` | its student, coordinator | The pages left in each chapter, the `portions` that are ready, and the `recalled_portions` with their notes |
-| `PATCH /requests/:id` | its student, coordinator | Replaces an open or filled request's `formats`, or gets 409 `request_ended`. It's then filled if its pages have passed in those, and open if not |
+| `PATCH /requests/:id` | its student, coordinator | Replaces an open or filled request's `formats`, or gets 409 `request_ended`. It's then filled if its pages have passed in those, and open if not. A change that would reopen it may get 409 `class_over`, `reading_dropped` or `over_quota` |
 | `GET /requests/:id/portions/:portion_id/file` | its student, coordinator | Downloads a portion that has passed |
 | `POST /requests/:id/portions/:portion_id/complaints` | its student | Complains of such a portion with a `note`, or gets 409 `already_reported` |
 | `GET /complaints?status=` | its student, coordinator | Lists complaints, oldest first. They're `open`, `dismissed` or `upheld` |
@@ -67,6 +67,8 @@ Every call but `GET /healthz` needs a bearer token. The formats are `text`, `aud
 | `POST /portions/:id/recall` | coordinator | Recalls a portion with a `note`, or gets 409 `not_passed`. Its pages count as never made, and its open complaints are upheld |
 | `GET /reports/students` | coordinator | The remaining pages and late requests of each student who has an open request |
 | `GET /reports/readings?is_late=&student_id=` | coordinator | The pace in each format, and when each open request is expected |
+
+The service can't tell a reading that's being reused from one whose class was put off, so it goes by those 14 days alone. A reading that's reused sooner still takes its requests with it, and their students lose the files that no longer match. A class that's put off later needs a new reading, which its students have to request again.
 
 ## What's proved, checked and tested
 The rules' numbers are those in NOTES.md.

@@ -92,6 +92,11 @@ fn list_readings(
   )
 }
 
+// How long after its class a reading can still be changed. Any later, and it's more likely being
+// reused than put off, which would move last term's requests. The database's rule
+// old_reading_never_changes has this number too.
+const time_to_change = 24h * 14
+
 // The reply doesn't say whether any request followed, since that would tell the lecturer about a
 // student's disability.
 fn change_reading(
@@ -103,6 +108,13 @@ fn change_reading(
   turn = access.wait_for_turn(edit tx, teacher)
   readings = access.editable_readings(turn, teacher)
   before = error.found(tx.one<Assignment>("select * from {readings} where id = {id}"))
+  if Clock.now() - before.class_at >= time_to_change {
+    fail error.conflict(
+      "That class was at least 14 days ago, so its reading can't be changed. Add a new reading.",
+      code: "class_over",
+    )
+  }
+
   after = patch.applied_to(before)
   check_assignment(edit tx, after)
 
