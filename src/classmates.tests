@@ -57,3 +57,19 @@ test "a class goes to my first format unless a classmate wants another of mine b
     }
   })
 }
+
+test "my chapter stays in the format that I share with a classmate for most of it" {
+  with_server(() => {
+    (bo, a) = (join("bo", :student), new_long_edition())
+    bos = ask(bo, a, (1, 90), [:audio, :braille], 6).int_at("id")
+    _ = ask(join("ann", :student), a, (1, 100), [:text, :audio], 6)
+    expect queue() == ["audio 1-100 by 06"]
+
+    _ = office.cancel(bo, bos)
+    expect queue() == ["text 1-100 by 06"]
+
+    _ = ask(join("cy", :student), a, (1, 30), [:text], 6)
+    _ = ask(bo, a, (31, 90), [:audio, :braille], 6)
+    expect queue() == ["text 1-30 by 06", "audio 31-100 by 06"]
+  })
+}
