@@ -162,3 +162,62 @@ test "nor does it for any three students who want one page, beside any others" {
     }
   }
 }
+
+// ## A plain model of which formats are queued, from the words of NOTES.md
+
+// Every way of queuing a page in the fewest formats, with text before audio before braille.
+fn plain_ways(needs: [Need], made: [Format], page: Int, progress: Progress) -> List<List<Format>> {
+  waiting = needs.filter(need => {
+    need.first_page <= page <= need.last_page
+      and not need.formats.any(each => has_work(progress, each))
+  })
+
+  usable = waiting.map(need => {
+    both = need.formats.filter(format => made.has(format))
+    if both.is_empty() { copy need.formats[..] } else { both }
+  })
+
+  ways = List.filled_by(8, formats_in)
+    .filter(way => usable.all(formats => formats.any(format => way.has(format))))
+  ways.filter(way => ways.all(other => way.size <= other.size))
+}
+
+fn has_work(progress: Progress, format: Format) -> Bool {
+  progress.get(format) is not (none | some(:queued))
+}
+
+fn check_formats(needs: [Need], made: [Format], progress: [Progress], chapters: [Int]) {
+  ways = List.filled_by(progress.size, at => plain_ways(needs, made, at + 1, progress[at]))
+  for at, deadlines in plan(needs, made, progress, chapters) {
+    var counts = [0; 3]
+    for other, chapter in chapters {
+      for format in Format.all {
+        is_counted = has_work(progress[other], format) or ways[other].all(way => way.has(format))
+        if chapter == chapters[at] and is_counted { counts[Int(format)] += 1 }
+      }
+    }
+
+    best =
+      ways[at].min_by(way => -way.sum(format => counts[Int(format)])) else panic("all three do")
+    queued = Format.all.filter(
+      format => deadlines.get(format) is not none and not has_work(progress[at], format)
+    )
+    expect queued == best
+  }
+}
+
+test "each page takes the formats that its chapter has most of" (world: World) {
+  check_formats(world.needs(), world.formats_made(), world.progress(), small_chapters)
+}
+
+test "so does each of two pages, for any mix of students on one and any two on the other" {
+  for mix in 0..128 {
+    first = [1, 2, 3, 4, 5, 6, 7]
+      .filter(bits => ((mix >> (bits - 1)) & 1) == 1)
+      .map(bits => need_of(1, 1, formats_in(bits), 1))
+    for pair in 0..7 * 7 {
+      second = [pair % 7, pair / 7].map(at => need_of(2, 2, formats_in(at + 1), 1))
+      check_formats(first + second, Format.all, [Progress {}, Progress {}], [1, 1])
+    }
+  }
+}
