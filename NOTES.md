@@ -28,7 +28,7 @@ None.
 - One request may be filled in several formats. A student who wants just one format lists just one.
 - Overlapping requests' shared pages are made once, but a job ends where the class time changes.
 - A request's usable formats are those that it accepts and the office makes, or all that it accepts if none of them is made. A student is a reason to queue or hurry queued pages only in their usable formats. Begun or passed pages count whatever their format, and the office's list refuses no request or job.
-- A page is queued in the fewest formats that give everyone who needs it a usable one. Where there's a choice, it takes the format that its chapter has most of, and then text before audio before braille. So a queued page's format can change when requests or the office's formats do, or when work on its chapter begins.
+- A page is queued in the fewest formats that give everyone who needs it a usable one. Where there's a choice, it takes the format that its chapter has most of, and then text before audio before braille. A page counts for a format if it's begun or passed in it, or if every way of queuing that page in the fewest formats includes it. So a queued page's format can change when requests or the office's formats do, or when work on its chapter begins.
 - Once a page that a student lacks is begun in a format that they accept, their class goes to all such work. It also goes to the first of their usable formats (text, audio, braille) in which the page is queued or begun. They're no reason to queue another format.
 - Any other student's class goes to the first of their usable formats that's queued, unless one of those is wanted by then anyway, for someone else who has nothing begun. That's so even if the two have the same class time.
 - Taking a job can tip its chapter toward that format, so that the queue would move my class off another format. Under rule 9 both have it, until the edition's next change to requests or pages that isn't a take or a delivery.

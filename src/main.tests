@@ -140,9 +140,9 @@ fn Model.can_use(self, sheet: Sheet, order: Order, page: Int) -> Bool {
 
 fn Model.pages_lacking(self, order: Order) -> List<Int> {
   (first, last) = order.lesson.range
-  [9, 10, 11, 12].filter(page => {
-    first <= page <= last and not @passed.any((sheet, _) => @suits(sheet, order, page))
-  })
+  List
+    .filled_by(last - first + 1, at => first + at)
+    .filter(page => not @passed.any((sheet, _) => @suits(sheet, order, page)))
 }
 
 fn Model.status(self, order: Order) -> Text {
@@ -214,13 +214,7 @@ fn Model.portions_in_hand(self) -> List<Int> {
 
 fn Model.act(edit self, action: Action) {
   match action {
-    :ask(student, wish, choice) => {
-      (lesson, formats) = (@lesson(wish), formats_in(choice))
-      reply = office.ask(@students[student], lesson.edition, lesson.range, formats, lesson.day)
-      expect reply.status() == if lesson.is_over() { 400 } else { 201 }
-      if lesson.is_over() { return }
-      @orders.push(Order { id: reply.int_at("id"), student, lesson, formats })
-    }
+    :ask(student, wish, choice) => @ask(student, @lesson(wish), formats_in(choice))
     :ask_for_reading(student, which, choice) => {
       (lesson, formats) = (@readings[which].lesson, formats_in(choice))
       reply = office.ask_for_reading(@students[student], @readings[which].id, formats)
@@ -290,6 +284,13 @@ fn Model.act(edit self, action: Action) {
     }
     :pause(pause) => scenarios.move_clock(pause.length)
   }
+}
+
+fn Model.ask(edit self, student: Int, lesson: Lesson, formats: [Format]) {
+  reply = office.ask(@students[student], lesson.edition, lesson.range, formats, lesson.day)
+  expect reply.status() == if lesson.is_over() { 400 } else { 201 }
+  if lesson.is_over() { return }
+  @orders.push(Order { id: reply.int_at("id"), student, lesson, formats })
 }
 
 fn Model.change_formats(edit self, at: Int, formats: [Format]) {
@@ -817,20 +818,26 @@ test "the server agrees with the model on which readings can be changed" {
   })
 }
 
-// Two students accept two formats each, and one page is also wanted in just one. So the chapter's
-// pages have a choice of formats, which taking the other page can tip.
+// Two students accept two formats each. The first page that they share is also wanted in just one,
+// and so is a page that neither wants. So the chapter's pages have a choice of formats, which
+// taking the others can tip.
 test "the server agrees with the model while a chapter's formats shift" {
+  set_time_limit(120s)
   (sooner, later, only) = (each(3, 5, 6), each(3, 5, 6), each(1, 2, 4))
   with_server(() => {
     var model = new_model()
-    actions: List<Action> = [
-      :ask(0, Wish { edition: 0, from: 9, to: 10, days_away: 1 }, sooner),
-      :ask(1, Wish { edition: 0, from: 9, to: 10, days_away: 2 }, later),
-      :ask(1, Wish { edition: 0, from: 9, to: 9, days_away: 3 }, only),
-      :take_job(0, sooner & later),
-      :convert_everything(0),
-    ]
+    edition = model.editions[0]
+    for (student, range, day, choice) in [
+      (0, (7, 9), 2, sooner),
+      (1, (7, 8), 3, later),
+      (1, (7, 7), 4, only),
+      (1, (10, 10), 4, 7 - sooner),
+    ] {
+      model.ask(student, Lesson { edition, range, day }, formats_in(choice))
+      model.check()
+    }
 
+    actions: List<Action> = [:take_job(0, sooner & later), :convert_everything(0)]
     for action in actions {
       model.act(action)
       model.check()

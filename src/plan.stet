@@ -180,8 +180,13 @@ pub fn plan(needs: [Need], made: [Format], pages: [Progress], chapters: [Int]) -
 
   require chapters.size == pages.size
 
-  habits = habits_of(needs, made, pages, chapters)
-  List.filled_by(pages.size, at => plan_page(needs, made, at + 1, pages[at], habits[chapters[at]]))
+  ways = List.filled_by(pages.size, at => ways_to_queue(needs, made, at + 1, pages[at]))
+  habits = habits_of(pages, ways, chapters)
+  List.filled_by(pages.size, at => {
+    // The first of those that the chapter has most of, so that it stays in one job and one format.
+    to_queue = ways[at].max_by(formats => weight(formats, habits[chapters[at]])) else never
+    plan_page(needs, made, at + 1, pages[at], to_queue)
+  })
 }
 
 fn plan_page(
@@ -189,7 +194,7 @@ fn plan_page(
   made: [Format],
   page: Int,
   progress: Progress,
-  habit: Habit,
+  to_queue: [Format],
 ) -> Deadlines {
   claim every need in needs {
     if need.covers(page) { serves(result, made, progress, need) }
@@ -221,9 +226,11 @@ fn plan_page(
     }
   }
 
+  proved require suits_everyone(to_queue, needs, made, page, progress)
+
   // The queue is settled first. Otherwise a format that's hurried here would seem to serve some
   // other student, and cost them their place in the one that they were waiting for.
-  queued = queue_page(needs, made, page, progress, habit)
+  queued = queue_page(needs, made, page, progress, to_queue)
   var deadlines = queued
   for at, need in needs {
     invariant every format: Format {
@@ -291,7 +298,7 @@ fn queue_page(
   made: [Format],
   page: Int,
   progress: Progress,
-  habit: Habit,
+  to_queue: [Format],
 ) -> Deadlines {
   claim every need in needs {
     if need.covers(page) and not is_begun_for(need, progress) {
@@ -309,7 +316,8 @@ fn queue_page(
     }
   }
 
-  to_queue = fewest_formats(needs, made, page, progress, habit)
+  proved require suits_everyone(to_queue, needs, made, page, progress)
+
   var deadlines = Deadlines {}
   loop {
     invariant every format: Format {
@@ -450,25 +458,23 @@ const format_sets: List<List<Format>> = [
   [:text, :audio, :braille],
 ]
 
-// Returns the fewest formats to queue so that every student gets the page. Of several such sets it
-// takes the one that the chapter has most of, so that the chapter stays in one job and one format.
-fn fewest_formats(
+// Returns each way of queuing the page in the fewest formats that give it to every student.
+fn ways_to_queue(
   needs: [Need],
   made: [Format],
   page: Int,
   progress: Progress,
-  habit: Habit,
-) -> read List<Format> {
-  claim suits_everyone(result, needs, made, page, progress)
+) -> List<List<Format>> {
+  claim not result.is_empty()
+  claim every formats in result { suits_everyone(formats, needs, made, page, progress) }
 
-  var best = format_sets.size - 1
-  for at, formats in reverse format_sets {
-    is_better = formats.size < format_sets[best].size
-      or weight(formats, habit) >= weight(format_sets[best], habit)
-    if is_better and suits_everyone(formats, needs, made, page, progress) { best = at }
+  var ways = List<List<Format>>()
+  for formats in format_sets {
+    if ways.first() is some(fewest) and fewest.size < formats.size { break }
+    if suits_everyone(formats, needs, made, page, progress) { ways.push(formats) }
   }
 
-  format_sets[best]
+  ways
 }
 
 fn weight(formats: [Format], habit: Habit) -> Int { formats.sum(format => habit[Int(format)]) }
@@ -487,20 +493,15 @@ fn suits_everyone(
   })
 }
 
-// A page counts for a format if it's been started in it, or if a student has no other way to get
-// it.
-fn habits_of(needs: [Need], made: [Format], pages: [Progress], chapters: [Int]) -> Map<Int, Habit> {
+// A page counts for a format if it's been started in it, or if each of its `ways` includes it.
+fn habits_of(pages: [Progress], ways: [List<List<Format>>], chapters: [Int]) -> Map<Int, Habit> {
   var habits = Map<Int, Habit>()
   for at, progress in pages {
     edit habit = habits.get_or_insert(chapters[at], [0; 3])
     for format in Format.all {
-      is_certain = is_started(progress, format) or needs.any(need => {
-        need.covers(at + 1) and need.formats.all(other => {
-          other == format or not (is_started(progress, other) or can_use(need, made, other))
-        })
-      })
-
-      if is_certain { habit[Int(format)] += 1 }
+      if is_started(progress, format) or ways[at].all(formats => formats.has(format)) {
+        habit[Int(format)] += 1
+      }
     }
   }
 
