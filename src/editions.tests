@@ -49,3 +49,39 @@ test "chapters have to rise, and lie within the edition" {
     expect admin().post("/editions", edition_with("1st", [7, 30])).status() == 201
   })
 }
+
+fn add_title(title: Str) -> scenarios.Reply {
+  body = json.object().put("title", title).put("author", "Anon").put("label", "1st")
+  admin().post("/editions", body.put("page_count", 30).finish())
+}
+
+fn titles_found(part: Str) -> List<Text> {
+  found = json.parse(admin().get("/editions?title={part.percent_encode()}").body)
+  found.at("items").items().map(item => item.at("title").text())
+}
+
+test "the search finds a title however it was pasted, and shows it as it was entered" {
+  with_server(() => {
+    titles: List<Text> = [
+      "Les Mise\u{301}rables",
+      "Moby\u{a0}Dick",
+      "Bleak  House",
+      "100% Caf\u{e9}",
+    ]
+    _ = new_edition()
+    for title in titles { expect add_title(title).status() == 201 }
+
+    for (part, at) in [
+      ("Les Mis\u{e9}rables", 0),
+      ("MIS\u{c9}R", 0),
+      ("moby dick", 1),
+      ("Bleak House", 2),
+      ("cafe\u{301}", 3),
+      ("%", 3),
+    ] {
+      expect titles_found(part) == [titles[at]]
+    }
+
+    for part in ["Miserables", "MobyDick", "_"] { expect titles_found(part).is_empty() }
+  })
+}
