@@ -1,5 +1,10 @@
 import keys { KeyChecks }
+import sim
+import server/db { Schema }
 import server/scenarios
+import server/test_db
+import ./database
+import ./main
 import ./office { admin, join, new_edition, test_keys, with_server }
 
 with scenarios
@@ -50,8 +55,8 @@ test "chapters have to rise, and lie within the edition" {
   })
 }
 
-fn add_title(title: Str) -> scenarios.Reply {
-  body = json.object().put("title", title).put("author", "Anon").put("label", "1st")
+fn add_title(title: Str, label: Str = "1st") -> scenarios.Reply {
+  body = json.object().put("title", title).put("author", "Anon").put("label", label)
   admin().post("/editions", body.put("page_count", 30).finish())
 }
 
@@ -83,5 +88,71 @@ test "the search finds a title however it was pasted, and shows it as it was ent
     }
 
     for part in ["Miserables", "MobyDick", "_"] { expect titles_found(part).is_empty() }
+  })
+}
+
+// A character, a stand-in for it in ASCII, and the ways that it can be typed.
+table Symbol | plain: Str | spellings: List<Text> {
+  e          | "e"        | ["e", "E"]
+  acute_e    | "1"        | ["\u{e9}", "\u{c9}", "e\u{301}", "E\u{301}"]
+  i          | "i"        | ["i", "I", "\u{130}"]
+  sigma      | "2"        | ["\u{3c3}", "\u{3c2}", "\u{3a3}"]
+  space      | " "        | [" ", "  ", "\u{a0}", "\t", " \u{2003}"]
+  percent    | "%"        | ["%"]
+}
+
+type Symbols = List<Symbol> where 1 <= it.size <= 6
+type Titles = List<Symbols> where 1 <= it.size <= 3
+
+fn typed(symbols: [Symbol]) -> Text {
+  symbols.map(symbol => copy symbol.spellings[Sim.below(symbol.spellings.size)]).join("")
+}
+
+fn plain(symbols: [Symbol]) -> Text {
+  symbols.map(symbol => symbol.plain).join("").words().list().join(" ")
+}
+
+test "any part of a title, typed in any way, finds just the titles that have it" (drawn: Titles) {
+  set_time_limit(120s)
+  titles = drawn.filter(symbols => not plain(symbols).is_empty())
+  with_server(() => {
+    listed =
+      List.filled_by(titles.size, at => add_title(typed(titles[at]), "{at}").text_at("title"))
+    for symbols in titles {
+      for from in 0..symbols.size {
+        for to in from + 1..=symbols.size {
+          part = symbols[from..to]
+          var expected = List<Text>()
+          for at, title in titles {
+            if plain(title).contains(plain(part)) { expected.push(listed[at]) }
+          }
+
+          expect titles_found(typed(part)) == expected
+        }
+      }
+    }
+  })
+}
+
+test "a search pages through a long catalog that was listed earlier" {
+  // Every seventh of the first 1,400 matches, and then only the last.
+  catalog: Sql = """
+    insert into edition (title, author, label, page_count, chapter_starts)
+    select case when n % 7 = 0 and (n <= 1400 or n = 3500) then 'Bleak  House' else 'Emma' end,
+      'Anon', n::text, 30, array[1]
+    from generate_series(1, 3500) n order by n
+    """
+  test_db.run(main.main, database.Migrations.steps, inserts: [catalog], () => {
+    var path: Text = "/editions?title=bleak%20house", pages = List<List<Int>>()
+    loop {
+      page = json.parse(admin().get(path).body)
+      pages.push(page.at("items").items().map(item => item.at("id").int()))
+      path = "/editions?title=bleak%20house&after={page.at("next").opt_text() else break}"
+    }
+
+    expect pages.map(ids => ids.size) == [100, 100, 1]
+    expect pages.flat_map(ids => copy ids) == List.filled_by(200, at => 7 * (at + 1)) + [3500]
+    expect admin().get("/editions?title=emma&limit=2").int_at("items.size") == 2
+    expect admin().get("/editions?title=emma&after=x").status() == 400
   })
 }
