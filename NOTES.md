@@ -19,12 +19,14 @@ None.
 13. Only I and the coordinators can change my request. It still follows its reading when the lecturer changes that.
 14. The order in which students asked never changes the queue.
 15. Changing my formats never reopens my request after its class, for a dropped reading, or past my limits.
+16. Typing a listed book's title finds it.
 
 ## Other rules that a user would notice
 - An account has one role, so nobody proofreads their own work. Replacing its token is how a coordinator ends someone's access. No write with the old token is saved after that, even one that had begun. A read that had begun is still answered, and work that they hold stays with them until a coordinator releases it.
 - There's no enrollment, so any student may order from any syllabus or edition. The class time of an order that isn't on a syllabus is taken on trust.
 - Who asked for what is private, but not that somebody did. The ids of requests and complaints count everyone's, a page that's ready at once was made for someone else, and converters and proofreaders see pages and class times.
-- An edition's pages are numbered from 1, and any before its first chapter are chapter 0. An edition can't be edited, and one with the same title, author and label is refused. Case, spacing and how an accent was typed make no difference, but an accent does.
+- An edition's pages are numbered from 1, and any before its first chapter are chapter 0. An edition can't be edited, and one with the same title, author and label is refused. Case, spacing and how an accent was typed make no difference, but an accent does. "Spacing" means the kind and number of spaces, so "J.R.R." and "J. R. R." differ.
+- The catalog's search finds any part of a title, and ignores what the check for a second listing ignores. Titles are shown as they were entered.
 - One request may be filled in several formats. A student who wants just one format lists just one.
 - Overlapping requests' shared pages are made once, but a job ends where the class time changes.
 - A request's usable formats are those that it accepts and the office makes, or all that it accepts if none of them is made. A student is a reason to queue or hurry queued pages only in their usable formats. Begun or passed pages count whatever their format, and the office's list refuses no request or job.

@@ -3,7 +3,7 @@ import error
 import json { Json }
 import sql { Row }
 import unicode
-import server/db { Page, Tx }
+import server/db { Page, PageRequest, Tx }
 import server/http { Created, SignedIn }
 import server/owned
 import server/row_ids { Id }
@@ -14,7 +14,7 @@ import ./pages { PageNumber }
 
 pub fn add_routes(edit router: http.Router<Bearer>) {
   router.change("POST /editions", add_edition)
-  router.read("GET /editions", list_editions)
+  router.query("GET /editions", list_editions)
   router.query("GET /editions/:id", show_edition)
 }
 
@@ -96,13 +96,42 @@ fn add_edition(teacher: Teacher, edit tx: Tx, new: NewEdition) -> Created<Editio
 
 data Search is http.Query { title: Text? = none }
 
-fn list_editions(_: SignedIn<Bearer>, search: Search, paging: owned.Wanted<100>) -> Page<Edition> {
+fn list_editions(
+  _: SignedIn<Bearer>,
+  edit tx: Tx,
+  search: Search,
+  paging: owned.Wanted<100>,
+) -> Page<Edition> {
   var rows = access.editions()
   if search.title is some(part) {
-    rows = rows.where("title ilike '%' || {db.escape_like(part)} || '%'")
+    rows = rows.where("id = any({find_titles(edit tx, part, paging.page())})")
   }
 
-  db.page<Edition>(rows, "id", paging.page())
+  tx.page<Edition>(rows, "id", paging.page())
+}
+
+// Ignores all that stops a second listing. That includes the dot of a Turkish İ, which `key_of`
+// keeps but the table's index drops.
+fn search_key(title: Str) -> Text { key_of(title).replace("i\u{307}", "i") }
+
+data Titled is Row { id: Int, title: Text }
+
+// Returns the ids of enough matches to fill the page, and to tell whether there's another. SQL
+// can't work out a title's key, so this reads the catalog in batches.
+fn find_titles(edit tx: Tx, part: Str, wanted: PageRequest) -> List<Int> {
+  key = search_key(part)
+  var ids = List<Int>(), after = copy wanted.after
+  while ids.size <= wanted.limit {
+    batch = tx.page<Titled>(access.editions(), "id", PageRequest { after, limit: 1_000 })
+    for listed in batch.items {
+      if search_key(listed.title).contains(key) { ids.push(listed.id) }
+    }
+
+    if batch.next is none { break }
+    after = batch.next
+  }
+
+  ids
 }
 
 fn show_edition(_: SignedIn<Bearer>, edit tx: Tx, id: Int) -> Edition { get(edit tx, id) }

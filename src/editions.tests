@@ -139,7 +139,7 @@ test "a search pages through a long catalog that was listed earlier" {
   catalog: Sql = """
     insert into edition (title, author, label, page_count, chapter_starts)
     select case when n % 7 = 0 and (n <= 1400 or n = 3500) then 'Bleak  House' else 'Emma' end,
-      'Anon', n::text, 30, array[1]
+      'Anon', n::text as label, 30, array[1]
     from generate_series(1, 3500) n order by n
     """
   test_db.run(main.main, database.Migrations.steps, inserts: [catalog], () => {

@@ -2,6 +2,7 @@
 """Sends the largest inputs that the limits allow."""
 import os
 import random
+import urllib.parse
 
 from service import ADMIN, add_edition, ask, call, every_item, in_days, join, send, servers, timed
 
@@ -127,6 +128,15 @@ def most_reopened():
         assert change(student, last, ["braille"]) == "over_quota"
 
 
+def longest_titles():
+    title = "E\N{COMBINING ACUTE ACCENT}" * 148
+    ids = [add_edition(f"{title}{number:04}", 1, [1]) for number in range(200)]
+    typed = urllib.parse.quote("\N{LATIN SMALL LETTER E WITH ACUTE}" * 148)
+    with timed("searches of the longest titles"):
+        assert [each["id"] for each in every_item(ADMIN, f"/editions?title={typed}")] == ids
+        assert [each["id"] for each in every_item(ADMIN, f"/editions?title={typed}0199")] == ids[-1:]
+
+
 with servers(1):
     student, request, portion = largest_edition_and_file()
     most_requests()
@@ -134,3 +144,4 @@ with servers(1):
     largest_change(student, request)
     largest_recall(student, request, portion)
     most_reopened()
+    longest_titles()
