@@ -180,13 +180,39 @@ pub fn plan(needs: [Need], made: [Format], pages: [Progress], chapters: [Int]) -
 
   require chapters.size == pages.size
 
-  ways = List.filled_by(pages.size, at => ways_to_queue(needs, made, at + 1, pages[at]))
+  soonest = List.filled_by(pages.size, at => soonest_needs(needs, at + 1))
+  ways = List.filled_by(pages.size, at => ways_to_queue(soonest[at], made, at + 1, pages[at]))
   habits = habits_of(pages, ways, chapters)
   List.filled_by(pages.size, at => {
     // The first of those that the chapter has most of, so that it stays in one job and one format.
     to_queue = ways[at].max_by(formats => weight(formats, habits[chapters[at]])) else never
-    plan_page(needs, made, at + 1, pages[at], to_queue)
+    plan_page(soonest[at], made, at + 1, pages[at], to_queue)
   })
+}
+
+// Of the students who want the page and accept the same formats, the one with the earliest class
+// can stand for them all. That leaves at most seven, however popular the page is.
+fn soonest_needs(needs: [Need], page: Int) -> List<Need> {
+  claim every kept in result { needs.has(kept) }
+  claim every need in needs {
+    if need.covers(page) {
+      any kept in result {
+        kept.covers(page) and kept.formats == need.formats and kept.class_at <= need.class_at
+      }
+    }
+  }
+
+  var soonest = List<Need>()
+  for need in needs {
+    if not need.covers(page) { continue }
+    if soonest.find_where(kept => kept.formats == need.formats) is some(at) {
+      if need.class_at < soonest[at].class_at { soonest[at] = need }
+    } else {
+      soonest.push(need)
+    }
+  }
+
+  soonest
 }
 
 fn plan_page(
