@@ -280,3 +280,19 @@ test "a change meets a verdict on my old format, and a change to my reading" {
     expect statuses(ann) == ["open"] and queue() == ["text 1-10 by 04"]
   })
 }
+
+test "a change that meets the drop of my reading never leaves its pages queued" {
+  with_server(() => {
+    (ann, class) = (join("ann", :student), new_class())
+    reading = class.assign(new_long_edition(), (1, 20), 6).int_at("id")
+    id = ask_for_reading(ann, reading, [:text]).int_at("id")
+    _ = hire_team().finish_next()
+    replies = simulate(only: [], () => tasks.map_index(2, i => {
+      if i == 0 { return change_formats(ann, id, [:braille]).status() }
+      class.lecturer.delete("/readings/{reading}").status()
+    }))
+
+    expect replies is [200 | 409, 204] and queue().is_empty()
+    expect statuses(ann) == [if replies[0] == 200 { "withdrawn" } else { "filled" }]
+  })
+}

@@ -3,6 +3,7 @@
 import os
 import random
 import urllib.parse
+from concurrent.futures import ThreadPoolExecutor
 
 from service import ADMIN, add_edition, ask, call, every_item, in_days, join, send, servers, timed
 
@@ -114,7 +115,7 @@ def largest_recall(student, request, portion):
 def most_reopened():
     edition, student = add_edition("Leaflet", 1, [1]), join("cy", "student")
     converter, proofreader = join("con", "converter"), join("pat", "proofreader")
-    first, last = [ask(student, edition, 1, 1, ["text"], 0.5) for _ in range(2)]
+    filled = [ask(student, edition, 1, 1, ["text"], 0.5) for _ in range(8)]
     job = call(converter, "POST", "/jobs", {"formats": ["text"]})
     path = f"/jobs/{job['id']}/portions?first_page=1&last_page=1&file_name=leaflet.txt"
     portion = call(converter, "POST", path, b"a page")
@@ -123,9 +124,9 @@ def most_reopened():
 
     for _ in range(999):
         ask(student, edition, 1, 1, ["audio"], 9)
-    with timed("changes that would open a student's 1,000th request, and their 1,001st"):
-        assert change(student, first, ["braille"]) == "open"
-        assert change(student, last, ["braille"]) == "over_quota"
+    with timed("eight changes at once, with room to reopen one"), ThreadPoolExecutor(8) as pool:
+        outcomes = sorted(pool.map(lambda request: change(student, request, ["braille"]), filled))
+    assert outcomes == ["open"] + ["over_quota"] * 7
 
 
 def longest_titles():
@@ -133,8 +134,8 @@ def longest_titles():
     ids = [add_edition(f"{title}{number:04}", 1, [1]) for number in range(200)]
     typed = urllib.parse.quote("\N{LATIN SMALL LETTER E WITH ACUTE}" * 148)
     with timed("searches of the longest titles"):
-        assert [each["id"] for each in every_item(ADMIN, f"/editions?title={typed}")] == ids
-        assert [each["id"] for each in every_item(ADMIN, f"/editions?title={typed}0199")] == ids[-1:]
+        for part, found in [(typed, ids), (f"{typed}0199", ids[-1:])]:
+            assert [each["id"] for each in every_item(ADMIN, f"/editions?title={part}")] == found
 
 
 with servers(1):
