@@ -40,7 +40,7 @@ Every call but `GET /healthz` needs a bearer token. The formats are `text`, `aud
 | `PUT /formats` | coordinator | Sets the one to three `formats` that the office makes, and rearranges the queue. At first it makes all three |
 | `GET /formats` | anyone | Shows them |
 | `POST /editions` | lecturer, coordinator | Adds a `title`, `author`, `label`, `page_count` and `chapter_starts` |
-| `GET /editions?title=`, `/editions/:id` | anyone | The catalog |
+| `GET /editions?title=`, `/editions/:id` | anyone | The catalog, or the editions with that as part of their title, however its case, spaces and accents were typed |
 | `POST /courses` | coordinator | Adds a `name` and its `lecturer_id` |
 | `GET /courses`, `/courses/:id/readings` | anyone | The syllabuses |
 | `POST /courses/:id/readings` | its lecturer, coordinator | Sets an `edition_id`, `first_page` and `last_page` for a `class_at` |
@@ -85,6 +85,7 @@ Planning the work. A page is *wanted by* a class if it's queued or under way for
 - Rule 7. If nobody has begun a page in a format that its student accepts, it's wanted by their class in a usable format.
 - If a page that they lack has been begun in such a format, all of that work is wanted by their class, even if the office no longer makes the format. So is the first of their usable formats (text, audio, braille) in which the page is queued or begun.
 - The plan gives a page only the class of someone who still lacks it. It queues a page in a format only if that's usable for a student who needs the page and can't use any work that's begun on it.
+- Until a page is begun in some format, the plan hurries none of its formats for nothing. Each has the class of a student whose first queued usable format it is, and who has no other that's wanted by then. After a take or a delivery, rule 9 can keep an earlier class than the plan's.
 
 The reports:
 - Rule 5. A reading is shown as late exactly when one of its pages would miss the class in every format that its student accepts. A page misses it in a format unless it has passed, or the staff would get through it and the pages ahead of it in time, at their pace. Stalled pages are never expected, and nor are those queued in a format that the office doesn't make.
@@ -105,6 +106,8 @@ The proofs about lateness assume that a page has one row in a format, which the 
 - Each page of an open request has passed, or is queued or under way for a class no later than its own.
 - A request for a reading has that reading's edition, pages and class, unless it's canceled.
 - Rule 12. A write that changes a request's formats leaves its edition, pages, class and reading as they were.
+- Rule 15. No write reopens a request whose class is over or whose reading is recorded as dropped, and no change of formats reopens one past its student's limits.
+- A reading never changes from 14 days after its class.
 
 **Only tested:**
 - Rule 4: merging pages into jobs, handing out jobs and portions in order, and the class that work under way shows. A plain model (src/main.tests) checks those and both reports after each generated action, with two students, two syllabuses, two converters, two proofreaders, changes of the office's and of requests' formats, complaints, recalls and weeks passing.
@@ -117,18 +120,24 @@ The proofs about lateness assume that a page has one row in a format, which the 
 - Rule 13. A change of formats is tried by another student and by each other role (src/format_changes.tests), and every route as for rule 6.
 - That a request is planned again when its formats change, which is what fills it or leaves it open.
 - No write is saved after its caller's token has been replaced. Each route that writes is tried while that happens (src/accounts.tests).
-- Choosing the fewest formats, and the counts of remaining pages.
+- Rule 14. Generated requests are planned in shuffled orders, and every mix of three classmates in all of theirs (src/plan.tests).
+- Choosing the fewest formats, and those that the chapter has most of, which are compared with a plain model (src/plan.tests).
+- Which 409 a refused change of formats or of a reading gets, and that no other is refused. The model checks all but `over_quota`, which is tried on each side of both limits.
+- Rule 16. Generated titles are searched for each of their parts, typed in different ways (src/editions.tests).
+- The counts of remaining pages.
 
 Other tests race the server's callers, crash it during a verdict and a recall, search for requests that break a rule or get a 500, and run the largest inputs through the built program.
 
-All changes take turns on one lock. With a term's work (2,000 requests of 60 pages) a request took about 3 ms, and a report about 0.1 s. A change takes longer the more of its edition is requested: about 50 ms with 1,000 open requests for a book of 1,200 pages, and 0.4 s with 2,000 for one of 10,000. Everyone else's changes wait for it, and nothing limits how often a caller writes.
+All changes take turns on one lock. With a term's work (2,000 requests of 60 pages) a request took about 3 ms, and a report about 0.1 s. A change takes longer the more of its edition is requested: about 10 ms with 1,000 open requests for a book of 1,200 pages, and 0.1 s with 1,000 for all of one of 10,000. Everyone else's changes wait for it, and nothing limits how often a caller writes.
 
 `PUT /formats` plans every edition in one transaction. That took 3 to 5 s with a term's work, and about 6 s for each 100,000 pages that move. Moving 500,000 needed more than the 256 MB of temporary files that the tests' Postgres allows (`temp_file_limit`), so it got 503 and changed nothing.
 
 A recall costs about as much as taking a job for the requests that it reopens: under 1 s for a portion of 10,000 pages and a few requests, and 13 to 20 s if 2,000 to 5,000 requests want all of it. One that runs past a request's 30 s changes nothing. Filled requests count toward no limit, so one student can ask for a finished book thousands of times. Its recall then slows every change to that edition, or runs out of time, until a coordinator cancels those requests.
 
-Changing a request's formats takes about 0.4 s if it moves 10,000 pages. A filled request that it reopens can take its student past their limits, so they can do that harm with no recall. With 1,000 reopened requests for all of a 10,000-page book, a change or a take that moved its pages took 6 to 10 s.
+Changing a request's formats takes about 0.4 s if it moves 10,000 pages.
 
-A build from before recalls can't read a recalled portion, so stop every such copy before the first recall.
+A search reads the catalog's titles until it has a page of matches. One that finds nothing takes about 10 ms for 5,000 editions, and 0.2 s for 200,000.
+
+A build from before recalls can't read a recalled portion, so stop every such copy before the first recall. One from before rule 15 gets 500 for the changes that the database now refuses. Requests that it had already reopened stay open until they're filled or canceled.
 
 A queue that an older build planned follows today's rules from its edition's next change. `PUT /formats` brings all of them up to date, even with the same list.
