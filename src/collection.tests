@@ -44,3 +44,19 @@ test "a request gives access only to its own pages, edition and formats" {
     expect bo.get("/requests/{overlapping}/portions/{portion}/file").body == "pages 1-5"
   })
 }
+
+test "the pages before the first chapter are chapter 0, and have a job of their own" {
+  with_server(() => {
+    ann = join("ann", :student)
+    id = ask(ann, office.add_edition("1st", 30, [5, 11]), (3, 12), [:text], 6).int_at("id")
+    chapters = json.parse(ann.get("/requests/{id}").body).at("chapters").items().map(part => {
+      (part.at("chapter").int(), part.at("first_page").int(), part.at("last_page").int())
+    })
+
+    expect chapters == [(0, 3, 4), (1, 5, 10), (2, 11, 12)]
+    expect office.queue() == ["text 3-4 by 06", "text 5-10 by 06", "text 11-12 by 06"]
+    for chapter in 0..3 {
+      expect admin().get("/queue").int_at("items.{chapter}.chapter") == chapter
+    }
+  })
+}

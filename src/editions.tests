@@ -91,6 +91,24 @@ test "the search finds a title however it was pasted, and shows it as it was ent
   })
 }
 
+test "a missing space makes another edition, but the dot of a Turkish capital I doesn't" {
+  with_server(() => {
+    for author in ["J. R. R. Tolkien", "J.R.R. Tolkien"] {
+      body = json.object().put("title", "The Hobbit").put("author", author).put("label", "1st")
+      expect admin().post("/editions", body.put("page_count", 30).finish()).status() == 201
+    }
+
+    emma = add_title("  Emma ")
+    expect emma.text_at("title") == "Emma" and emma.json_at("chapter_starts") == "[1]"
+
+    expect add_title("\u{130}stanbul").status() == 201
+    refusal = add_title("istanbul")
+    expect refusal.status() == 409 and refusal.text_at("code") == "already_listed"
+    expect titles_found("istanbul") == ["\u{130}stanbul"]
+    for blank in ["", " "] { expect titles_found(blank).size == 4 }
+  })
+}
+
 // A character, a stand-in for it in ASCII, and the ways that it can be typed.
 table Symbol | plain: Str | spellings: List<Text> {
   e          | "e"        | ["e", "E"]

@@ -25,6 +25,20 @@ test "a converter gets the earliest job in a format that they can make" {
   })
 }
 
+test "jobs for the same pages and class go in the order audio, braille, text" {
+  with_server(() => {
+    reading = office.new_class().assign(office.add_edition("1st", 30, [1]), (1, 5), 6).int_at("id")
+    for format in [pages.Format.text, :audio, :braille] {
+      _ = office.ask_for_reading(join(format.name, :student), reading, [format])
+    }
+
+    jobs: List<Text> = ["audio 1-5 by 06", "braille 1-5 by 06", "text 1-5 by 06"]
+    expect queue() == jobs
+    con = join("con", :converter)
+    for job in jobs { expect described(take_next(con)) == job }
+  })
+}
+
 test "a request shares a job that's under way, and hurries it" {
   with_server(() => {
     (ann, bo, con) = (join("ann", :student), join("bo", :student), join("con", :converter))
@@ -76,6 +90,21 @@ test "a cancellation leaves a job with its converter, and a release queues what'
     expect admin().post("/jobs/{id}/release", "").status() == 204
     expect queue() == ["braille 2-3 by 04"]
     expect con.get("/jobs").int_at("items.size") == 0
+  })
+}
+
+test "releasing a job that has all been delivered changes nothing" {
+  with_server(() => {
+    con = join("con", :converter)
+    _ = ask(join("ann", :student), office.add_edition("1st", 30, [1]), (1, 5), [:text], 6)
+    id = take_next(con).int_at("id")
+    portion = office.deliver(con, id, (1, 5)).int_at("id")
+    for _ in 0..2 { expect con.post("/jobs/{id}/release", "").status() == 204 }
+
+    job = con.get("/jobs/{id}")
+    expect job.json_at("pages_left") == "[]" and not job.contains("needed_by")
+    expect job.json_at("is_stalled") == "false" and con.get("/jobs").json_at("items") == "[]"
+    expect con.get("/portions/{portion}").text_at("status") == "delivered" and queue().is_empty()
   })
 }
 

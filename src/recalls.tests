@@ -231,6 +231,31 @@ test "a withdrawn request stays so through another recall, and its student can a
   })
 }
 
+test "a withdrawn request that's canceled leaves its reading, which can be requested again" {
+  with_server(() => {
+    (ann, class) = (join("ann", :student), office.new_class())
+    edition = office.add_edition("1st", 30, [1])
+    reading = class.assign(edition, (1, 5), 6).int_at("id")
+    id = ask_for_reading(ann, reading, [:text]).int_at("id")
+    portion = hire_team().finish_next()
+    expect statuses(ann) == ["filled"]
+    move_clock(office.noon(7) - office.now())
+    _ = recall(portion)
+    expect statuses(ann) == ["withdrawn"]
+
+    canceled = office.cancel(ann, id)
+    expect canceled.status() == 200 and canceled.text_at("status") == "canceled"
+    moved = class.lecturer.patch("/readings/{reading}", office.assignment(edition, (1, 5), 14))
+    expect moved.status() == 200 and queue().is_empty()
+    expect statuses(ann) == ["canceled"]
+    expect ann.get("/requests/{id}").text_at("class_at") == office.march(6)
+
+    again = ask_for_reading(ann, reading, [:text])
+    expect again.status() == 201 and again.text_at("status") == "open"
+    expect queue() == ["text 1-5 by 14"]
+  })
+}
+
 // One portion fills two requests. The first one's class is over.
 const passed_before_the_upgrade: Sql = """
   insert into account (name, role)

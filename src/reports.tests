@@ -67,6 +67,22 @@ test "readings are late or on time by the pace, and by the work ahead of them" {
   })
 }
 
+test "the report's filters combine, and change no verdict" {
+  with_server(() => {
+    (team, edition) = (hire_team(), office.add_edition("1st", 400, [1, 101, 201, 301]))
+    team.set_pace(edition, (301, 400), :braille)
+    _ = ask(join("ann", :student), edition, (1, 20), [:braille], 10)
+    _ = office.take_next(team.converter)
+    bo = ask(join("bo", :student), edition, (101, 130), [:braille], 4).int_at("student_id")
+    _ = office.make_only([:text])
+
+    expect outlook("?is_late=false") == ["ann 20 on time 03-01"]
+    expect office.verdict_on("ann") == "on time in 0.5 days"
+    expect outlook("?is_late=true") == ["bo 30 late never"]
+    expect outlook("?is_late=false&student_id={bo}").is_empty()
+  })
+}
+
 test "rejected pages and those of over two weeks ago don't count toward the pace" {
   with_server(() => {
     (ann, team) = (join("ann", :student), hire_team())

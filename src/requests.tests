@@ -60,6 +60,22 @@ test "a request needs real pages, a format and a class that's still to come" {
   })
 }
 
+test "a request's formats are put in order, without repeats" {
+  with_server(() => {
+    (edition, formats) =
+      (office.add_edition("1st", 30, [1]), [pages.Format.braille, :text, :braille])
+    reading = office.new_class().assign(edition, (1, 5), 6).int_at("id")
+    for reply in [
+      ask(join("ann", :student), edition, (1, 5), formats, 6),
+      office.ask_for_reading(join("bo", :student), reading, formats),
+    ] {
+      expect reply.json_at("formats") == `["text","braille"]`
+    }
+
+    expect queue() == ["text 1-5 by 06"]
+  })
+}
+
 test "only its student and the coordinators see a request" {
   with_server(() => {
     (ann, bo) = (join("ann", :student), join("bo", :student))

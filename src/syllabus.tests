@@ -106,6 +106,29 @@ test "more pages or another edition reopen a filled request, but not a canceled 
   })
 }
 
+test "a longer reading takes a student past the limits, where they can't ask for more" {
+  set_time_limit(120s)
+  with_server(() => {
+    (class, ann) = (new_class(), join("ann", :student))
+    edition = office.add_edition("1st", 10_000, [1])
+    for last_page in List.filled(9, 10_000) + [9_990] {
+      expect office.ask(ann, edition, (1, last_page), [:text], 6).status() == 201
+    }
+
+    reading = class.assign(edition, (1, 10), 6).int_at("id")
+    request = ask_for_reading(ann, reading, [:text])
+    expect request.status() == 201
+    refusal = ask_for_reading(ann, reading, [:text])
+    expect refusal.status() == 409 and refusal.text_at("code") == "over_quota"
+
+    change = office.assignment(edition, (1, 20), 6)
+    expect class.lecturer.patch("/readings/{reading}", change).status() == 200
+    shown = ann.get("/requests/{request.int_at("id")}")
+    expect shown.text_at("status") == "open"
+    expect shown.int_at("first_page") == 1 and shown.int_at("last_page") == 20
+  })
+}
+
 // Moves the clock to this long after noon on the 2nd.
 fn after_class(time: Duration) { scenarios.move_clock(office.noon(2) + time - office.now()) }
 
