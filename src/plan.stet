@@ -13,6 +13,19 @@ import ./pages { ByFormat, Format, Need, Progress, is_ready, is_started }
 // started the page in such a format, it belongs in the queue.
 pub type Deadlines = ByFormat<Moment>
 
+// What's asked of one page, and what there is to meet it with. Each of `needs` covers the page.
+data Demand { needs: List<Need>, made: [Format], progress: Progress }
+
+// Whether `format` is usable, for a student who accepts it.
+fn Demand.can_use(self, need: Need, format: Format) -> Bool {
+  @made.has(format) or not need.formats.any(other => @made.has(other))
+}
+
+// Whether staff have begun the page in a format that this student accepts.
+fn Demand.has_work_for(self, need: Need) -> Bool {
+  need.formats.any(format => is_started(@progress, format))
+}
+
 // Returns the deadlines of each page, whatever the order of `needs`. `made` has the formats that
 // the office makes, and `chapters` the chapter of each page.
 pub fn plan(needs: [Need], made: [Format], pages: [Progress], chapters: [Int]) -> List<Deadlines> {
@@ -84,24 +97,27 @@ pub fn plan(needs: [Need], made: [Format], pages: [Progress], chapters: [Int]) -
 
   require chapters.size == pages.size
 
-  soonest = List.filled_by(pages.size, at => soonest_needs(needs, at + 1))
-  ways = List.filled_by(pages.size, at => ways_to_queue(soonest[at], made, at + 1, pages[at]))
-  habits = habits_of(pages, ways, chapters)
+  demands = List.filled_by(pages.size, at => Demand {
+    needs: soonest_needs(needs, at + 1),
+    made,
+    progress: pages[at],
+  })
+
+  ways = demands.map(demand => ways_to_queue(demand))
+  counts = count_by_chapter(pages, ways, chapters)
   List.filled_by(pages.size, at => {
-    // The first of those that the chapter has most of, so that it stays in one job and one format.
-    to_queue = ways[at].max_by(formats => weight(formats, habits[chapters[at]])) else never
-    plan_page(soonest[at], made, at + 1, pages[at], to_queue)
+    plan_page(demands[at], commonest_way(ways[at], counts[chapters[at]]))
   })
 }
 
 // Of the students who want the page and accept the same formats, the one with the earliest class
 // can stand for them all. That leaves at most seven, however popular the page is.
 fn soonest_needs(needs: [Need], page: Int) -> List<Need> {
-  claim every kept in result { needs.has(kept) }
+  claim every kept in result { needs.has(kept) and kept.covers(page) }
   claim every need in needs {
     if need.covers(page) {
       any kept in result {
-        kept.covers(page) and kept.formats == need.formats and kept.class_at <= need.class_at
+        kept.formats == need.formats and kept.class_at <= need.class_at
       }
     }
   }
@@ -117,13 +133,4 @@ fn soonest_needs(needs: [Need], page: Int) -> List<Need> {
   }
 
   soonest
-}
-
-fn is_begun(progress: Progress, formats: [Format]) -> Bool {
-  formats.any(format => is_started(progress, format))
-}
-
-// Whether `format` is usable, for a student who accepts it.
-fn can_use(need: Need, made: [Format], format: Format) -> Bool {
-  made.has(format) or not need.formats.any(other => made.has(other))
 }

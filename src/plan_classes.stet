@@ -1,76 +1,60 @@
 // Gives out the students' classes among a page's formats, once those have been chosen.
 part of plan
 
-fn plan_page(
-  needs: [Need],
-  made: [Format],
-  page: Int,
-  progress: Progress,
-  to_queue: [Format],
-) -> Deadlines {
-  claim every need in needs {
-    if need.covers(page) { serves(result, made, progress, need) }
-  }
-
-  claim every need in needs {
-    if need.covers(page) { hurries(result, made, progress, need) }
-  }
-
+fn plan_page(demand: Demand, to_queue: [Format]) -> Deadlines {
+  claim every need in demand.needs { serves(result, demand.made, demand.progress, need) }
+  claim every need in demand.needs { hurries(result, demand.made, demand.progress, need) }
   claim every format: Format {
     if result.get(format) is not none {
-      any need in needs {
-        need.covers(page) and is_reason(result, made, progress, need, format)
+      any need in demand.needs {
+        is_reason(result, demand.made, demand.progress, need, format)
       }
     }
   }
 
   claim every format: Format {
-    if result.get(format) is not none and not is_started(progress, format) {
-      any need in needs {
-        need.covers(page) and may_wait_for(need, made, progress, format)
-      }
+    if result.get(format) is not none and not is_started(demand.progress, format) {
+      any need in demand.needs { may_wait_for(need, demand.made, demand.progress, format) }
     }
   }
 
   claim every format: Format {
-    if is_untouched(progress) and result.get(format) is not none {
-      any need in needs { need.covers(page) and depends_on(result, made, need, format) }
+    if is_untouched(demand.progress) and result.get(format) is not none {
+      any need in demand.needs { depends_on(result, demand.made, need, format) }
     }
   }
 
-  proved require suits_everyone(to_queue, needs, made, page, progress)
+  proved require suits_everyone(to_queue, demand)
 
   // The queue is settled first. Otherwise a format that's hurried here would seem to serve some
   // other student, and cost them their place in the one that they were waiting for.
-  queued = queue_page(needs, made, page, progress, to_queue)
+  queued = queue_page(demand, to_queue)
   var deadlines = queued
-  for at, need in needs {
+  for at, need in demand.needs {
     invariant every format: Format {
-      is_queued_or_begun(deadlines, progress, format)
-          == is_queued_or_begun(queued, progress, format)
+      is_queued_or_begun(deadlines, demand.progress, format)
+          == is_queued_or_begun(queued, demand.progress, format)
         and if queued.get(format) is some(due) {
           deadlines.get(format) is some(now_due) and now_due <= due
         }
     }
 
-    invariant if is_untouched(progress) { deadlines == queued }
+    invariant if is_untouched(demand.progress) { deadlines == queued }
 
-    invariant every done in needs[..at] {
-      if done.covers(page) { hurries(deadlines, made, progress, done) }
+    invariant every done in demand.needs[..at] {
+      hurries(deadlines, demand.made, demand.progress, done)
     }
 
     invariant every format: Format {
       if deadlines.get(format) is not none {
-        any other in needs {
-          other.covers(page) and is_reason(deadlines, made, progress, other, format)
+        any other in demand.needs {
+          is_reason(deadlines, demand.made, demand.progress, other, format)
         }
       }
     }
 
-    if need.covers(page)
-        and is_begun(progress, need.formats)
-        and not is_ready(progress, need.formats) {
-      hurry(edit deadlines, made, progress, need)
+    if demand.has_work_for(need) and not is_ready(demand.progress, need.formats) {
+      hurry(edit deadlines, demand, need)
     }
   }
 
@@ -79,12 +63,12 @@ fn plan_page(
 
 // Gives a student's class to all the begun work that they accept, and to the first of their usable
 // formats that's begun or queued.
-fn hurry(edit deadlines: Deadlines, made: [Format], progress: Progress, need: Need) {
+fn hurry(edit deadlines: Deadlines, demand: Demand, need: Need) {
   claim every format: Format {
     deadlines.get(format)
       == if need.formats.has(format)
-          and (is_started(progress, format)
-            or is_first_usable(old deadlines, made, progress, need, format)) {
+          and (is_started(demand.progress, format)
+            or is_first_usable(old deadlines, demand.made, demand.progress, need, format)) {
               some(min((old deadlines).get(format) else need.class_at, need.class_at))
             } else {
               (old deadlines).get(format)
@@ -93,114 +77,97 @@ fn hurry(edit deadlines: Deadlines, made: [Format], progress: Progress, need: Ne
 
   first = Format.all.first_where(format => {
     need.formats.has(format)
-      and can_use(need, made, format)
-      and (is_started(progress, format) or deadlines.get(format) is not none)
+      and demand.can_use(need, format)
+      and (is_started(demand.progress, format) or deadlines.get(format) is not none)
   })
 
   for format in Format.all {
-    if first == format or (need.formats.has(format) and is_started(progress, format)) {
+    if first == format or (need.formats.has(format) and is_started(demand.progress, format)) {
       deadlines.set(format, min(deadlines.get(format) else need.class_at, need.class_at))
     }
   }
 }
 
 // Plans the page for the students who accept no format that it's been begun in.
-fn queue_page(
-  needs: [Need],
-  made: [Format],
-  page: Int,
-  progress: Progress,
-  to_queue: [Format],
-) -> Deadlines {
-  claim every need in needs {
-    if need.covers(page) and not is_begun_for(need, progress) {
-      serves(result, made, progress, need)
+fn queue_page(demand: Demand, to_queue: [Format]) -> Deadlines {
+  claim every need in demand.needs {
+    if not is_begun_for(need, demand.progress) {
+      serves(result, demand.made, demand.progress, need)
     }
   }
 
   claim every format: Format {
     if result.get(format) is not none {
-      any need in needs {
-        need.covers(page)
-          and not is_begun_for(need, progress)
-          and depends_on(result, made, need, format)
+      any need in demand.needs {
+        not is_begun_for(need, demand.progress) and depends_on(result, demand.made, need, format)
       }
     }
   }
 
-  proved require suits_everyone(to_queue, needs, made, page, progress)
+  proved require suits_everyone(to_queue, demand)
 
   var deadlines = Deadlines {}
   loop {
     invariant every format: Format {
       if deadlines.get(format) is not none {
-        to_queue.has(format) and any need in needs {
-          need.covers(page)
-            and not is_begun_for(need, progress)
-            and is_first_of(to_queue, made, need, format)
-            and depends_on(deadlines, made, need, format)
+        to_queue.has(format) and any need in demand.needs {
+          not is_begun_for(need, demand.progress)
+            and is_first_of(to_queue, demand.made, need, format)
+            and depends_on(deadlines, demand.made, need, format)
         }
       }
     }
 
     invariant every format: Format {
       if deadlines.get(format) is some(due) {
-        settled = Place { class_at: due, format }
-        comes_first(settled, needs, made, page, progress, to_queue, deadlines)
+        comes_first(Deadline { format, class_at: due }, demand, to_queue, deadlines)
       }
     }
 
     decreases Format.all.count(format => deadlines.get(format) is none)
 
-    next = next_place(needs, made, page, progress, to_queue, deadlines) else return deadlines
+    next = next_deadline(demand, to_queue, deadlines) else return deadlines
     deadlines.set(next.format, next.class_at)
   }
 }
 
-// A class, and the format that it goes to.
-data Place { class_at: Moment, format: Format }
+// One entry of a page's Deadlines.
+data Deadline { format: Format, class_at: Moment }
 
 // The earlier class is settled first. Within one class it's braille, then audio, then text: a
 // student's class only goes to their first format if none of their later ones has it already.
-fn Place.is_before(self, other: Place) -> Bool {
+fn Deadline.is_settled_before(self, other: Deadline) -> Bool {
   @class_at < other.class_at or (@class_at == other.class_at and Int(@format) > Int(other.format))
 }
 
-// Returns the first place to settle for the students whom `deadlines` doesn't serve yet.
-fn next_place(
-  needs: [Need],
-  made: [Format],
-  page: Int,
-  progress: Progress,
-  to_queue: [Format],
-  deadlines: Deadlines,
-) -> Place? {
-  claim if result is some(place) {
-    comes_first(place, needs, made, page, progress, to_queue, deadlines) and any need in needs {
-      is_waiting(need, made, page, progress, deadlines)
-        and need.class_at == place.class_at
-        and is_first_of(to_queue, made, need, place.format)
+// Returns the first deadline to settle for the students whom `deadlines` doesn't serve yet.
+fn next_deadline(demand: Demand, to_queue: [Format], deadlines: Deadlines) -> Deadline? {
+  claim if result is some(deadline) {
+    comes_first(deadline, demand, to_queue, deadlines) and any need in demand.needs {
+      is_waiting(need, demand, deadlines)
+        and need.class_at == deadline.class_at
+        and is_first_of(to_queue, demand.made, need, deadline.format)
     }
   } else {
-    every need in needs { not is_waiting(need, made, page, progress, deadlines) }
+    every need in demand.needs { not is_waiting(need, demand, deadlines) }
   }
 
-  proved require suits_everyone(to_queue, needs, made, page, progress)
+  proved require suits_everyone(to_queue, demand)
 
-  var next: Place? = none
-  for need in needs {
-    if not need.covers(page) or is_begun(progress, need.formats) { continue }
+  var next: Deadline? = none
+  for need in demand.needs {
+    if demand.has_work_for(need) { continue }
     is_served = need.formats.any(format => {
-      can_use(need, made, format) and deadlines.get(format) is some(due) and due <= need.class_at
+      demand.can_use(need, format) and deadlines.get(format) is some(due) and due <= need.class_at
     })
 
     if is_served { continue }
     format = Format.all.first_where(format => {
-      need.formats.has(format) and to_queue.has(format) and can_use(need, made, format)
+      need.formats.has(format) and to_queue.has(format) and demand.can_use(need, format)
     }) else never
 
-    place = Place { class_at: need.class_at, format }
-    if not (next is some(earlier) and earlier.is_before(place)) { next = place }
+    own = Deadline { format, class_at: need.class_at }
+    if not (next is some(earlier) and earlier.is_settled_before(own)) { next = own }
   }
 
   next

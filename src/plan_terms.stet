@@ -112,35 +112,26 @@ spec fn is_first_of(to_queue: [Format], made: [Format], need: Need, format: Form
   }
 }
 
-spec fn is_waiting(
-  need: Need,
-  made: [Format],
-  page: Int,
-  progress: Progress,
-  deadlines: Deadlines,
-) -> Bool {
-  need.covers(page) and not is_begun_for(need, progress) and every format: Format {
-    not (is_usable(need, made, format)
+// Whether this student has no begun work, and no usable format that's wanted by their class yet.
+spec fn is_waiting(need: Need, demand: Demand, deadlines: Deadlines) -> Bool {
+  not is_begun_for(need, demand.progress) and every format: Format {
+    not (is_usable(need, demand.made, format)
       and deadlines.get(format) is some(due)
       and due <= need.class_at)
   }
 }
 
-// Whether nobody who is still waiting has a place before this one.
+// Whether nobody who is still waiting has a deadline that's settled before this one.
 spec fn comes_first(
-  place: Place,
-  needs: [Need],
-  made: [Format],
-  page: Int,
-  progress: Progress,
+  deadline: Deadline,
+  demand: Demand,
   to_queue: [Format],
   deadlines: Deadlines,
 ) -> Bool {
-  every need in needs {
+  every need in demand.needs {
     every format: Format {
-      if is_waiting(need, made, page, progress, deadlines)
-          and is_first_of(to_queue, made, need, format) {
-        not Place { class_at: need.class_at, format }.is_before(place)
+      if is_waiting(need, demand, deadlines) and is_first_of(to_queue, demand.made, need, format) {
+        not Deadline { format, class_at: need.class_at }.is_settled_before(deadline)
       }
     }
   }
