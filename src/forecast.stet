@@ -97,7 +97,7 @@ fn line_of(work: [Unfinished], format: Format) -> Line {
 }
 
 // A page that a converter holds has yet to be proofread, and that goes by class too.
-fn Line.place_of(self, page: Unfinished) -> Int {
+fn Line.pages_to_pass(self, page: Unfinished) -> Int {
   claim if page.holder == :proofreader {
     result == @in_hand
   } else {
@@ -125,15 +125,15 @@ spec fn holds_up(other: Unfinished, page: Unfinished) -> Bool {
     and (other.holder != :nobody or (page.holder != :proofreader and is_handed_out_by(other, page)))
 }
 
-pub spec fn place_in(work: [Unfinished], page: Unfinished) -> Int {
+pub spec fn pages_holding_up(work: [Unfinished], page: Unfinished) -> Int {
   work.count(other => holds_up(other, page))
 }
 
 // Returns, for each page, how many of its format have to pass before it can be counted on. That
 // includes itself.
-pub fn places(work: [Unfinished]) -> List<Int> {
+pub fn pages_to_pass(work: [Unfinished]) -> List<Int> {
   claim result.size == work.size
-  claim every at, page in work { result[at] == place_in(work, page) }
+  claim every at, page in work { result[at] == pages_holding_up(work, page) }
 
   // Unless a proofreader has it already, a page comes after all the work for earlier classes.
   claim every at, page in work {
@@ -150,21 +150,21 @@ pub fn places(work: [Unfinished]) -> List<Int> {
   }
 
   prove every page in work {
-    lines[Int(page.format)].place_of(page) == place_in(work, page)
+    lines[Int(page.format)].pages_to_pass(page) == pages_holding_up(work, page)
   } by {
-    place_has_two_parts(work, page)
+    hold_up_has_two_parts(work, page)
   }
 
-  work.map(page => lines[Int(page.format)].place_of(page))
+  work.map(page => lines[Int(page.format)].pages_to_pass(page))
 }
 
-proof fn place_has_two_parts(work: [Unfinished], page: Unfinished) {
+proof fn hold_up_has_two_parts(work: [Unfinished], page: Unfinished) {
   spec in_hand = work.count(other => other.format == page.format and other.holder != :nobody)
   spec waiting = work.count(other => {
     other.format == page.format and other.holder == :nobody and other.batch() <= page.batch()
   })
 
-  claim place_in(work, page)
+  claim pages_holding_up(work, page)
     == if page.holder == :proofreader { in_hand } else { in_hand + waiting }
 }
 

@@ -30,7 +30,7 @@ fn waiting(format: Format, chapter: Int, needed_by: Moment?) -> Unfinished {
 }
 
 test "work in hand comes first, then the earliest class, in a line for each format" {
-  expect places([
+  expect pages_to_pass([
     waiting(:braille, 1, none),
     waiting(:braille, 1, day(9)),
     waiting(:braille, 3, day(2)),
@@ -39,11 +39,11 @@ test "work in hand comes first, then the earliest class, in a line for each form
     Unfinished { ..waiting(:braille, 4, day(20)), holder: :proofreader },
     waiting(:audio, 1, day(30)),
   ]) == [6, 5, 4, 3, 3, 1, 1]
-  expect places([]).is_empty()
+  expect pages_to_pass([]).is_empty()
 }
 
 test "a page that's being converted holds up the rest, but still waits for earlier classes" {
-  expect places([
+  expect pages_to_pass([
     Unfinished { ..waiting(:braille, 1, day(5)), holder: :converter },
     waiting(:braille, 2, day(2)),
     waiting(:braille, 3, day(9)),

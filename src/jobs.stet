@@ -124,7 +124,7 @@ fn take_job(converter: Converter, edit tx: Tx, skills: Skills) -> Created<Job> {
     where edition_id = {next.edition_id} and format = {next.format}
       and number between {next.first_page} and {next.last_page}
     """)
-  schedule.replan(edit tx, turn, next.edition_id, keeps_places: true)
+  schedule.replan(edit tx, turn, next.edition_id, keeps_deadlines: true)
   Created(get(edit tx, converter.widen(), id))
 }
 

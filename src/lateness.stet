@@ -35,11 +35,11 @@ spec fn is_done_by(
 ) -> Bool {
   (workload.now <= limit and any page in passed { page.sheet() == sheet })
     or any page in unfinished {
-      place = forecast.place_in(workload.unfinished, page)
+      to_pass = forecast.pages_holding_up(workload.unfinished, page)
       sheet_of(page) == sheet
         and not page.is_stalled
         and (workload.made.has(page.format) or not page.is_queued)
-        and workload.paces[Int(page.format)].gets_through(place, workload.now, limit)
+        and workload.paces[Int(page.format)].gets_through(to_pass, workload.now, limit)
     }
 }
 

@@ -106,7 +106,7 @@ fn deliver(
     set stage = 'proofreading', job_id = null, portion_id = {portion_id}
     where job_id = {job.id} and number between {first_page} and {last_page}
     """)
-  schedule.replan(edit tx, turn, job.edition_id, keeps_places: true)
+  schedule.replan(edit tx, turn, job.edition_id, keeps_deadlines: true)
   Created(get(edit tx, converter.widen(), portion_id))
 }
 

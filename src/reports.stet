@@ -143,14 +143,14 @@ fn books_of(workload: Workload) -> Map<Int, Book> {
 
   // A page that's stalled, that's queued in a format that isn't made, or that nobody needs any more
   // still takes its place in the line, but has no time in a Book.
-  places = forecast.places(workload.unfinished)
+  to_pass = forecast.pages_to_pass(workload.unfinished)
   for at, page in workload.unfinished {
     invariant matches_rows(books, workload, workload.passed, workload.unfinished[..at])
 
     edit book = books.get(page.edition_id) else continue
     if page.is_stalled or page.number > book.outlook.size { continue }
     if page.is_queued and not workload.made.has(page.format) { continue }
-    if workload.paces[Int(page.format)].finish_time(places[at], workload.now) is some(ready_at) {
+    if workload.paces[Int(page.format)].finish_time(to_pass[at], workload.now) is some(ready_at) {
       book.outlook[page.number - 1].set(page.format, ready_at)
     }
   }

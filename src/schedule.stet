@@ -31,9 +31,9 @@ pub fn check_class_time(class_at: Moment) {
   if class_at.ms() > time.max_millis { fail error.bad_request("class_at is after the year 9999.") }
 }
 
-// Pass `keeps_places` when work has been taken or delivered. That can tip a chapter toward another
-// format, but everyone still needs what they did, so no page that stays is given a later class.
-pub fn replan(edit tx: Tx, turn: Turn, edition_id: Int, keeps_places: Bool = false) {
+// Pass `keeps_deadlines` when work has been taken or delivered. That can tip a chapter toward
+// another format, but everyone still needs what they did, so no page that stays gets a later class.
+pub fn replan(edit tx: Tx, turn: Turn, edition_id: Int, keeps_deadlines: Bool = false) {
   edition = editions.get(edit tx, edition_id)
   stored = page_rows(edit tx, edition)
   open = tx.all<OpenRequest>("""
@@ -45,7 +45,7 @@ pub fn replan(edit tx: Tx, turn: Turn, edition_id: Int, keeps_places: Bool = fal
   progress = progress_in(edition, stored)
   chapters = List.filled_by(progress.size, at => edition.chapter_of(at + 1))
   deadlines = plan.plan(open.map(request => request.need), made, progress, chapters)
-  update_pages(edit tx, turn, edition_id, stored, deadlines, keeps_places)
+  update_pages(edit tx, turn, edition_id, stored, deadlines, keeps_deadlines)
   queue_pages(edit tx, turn, edition, progress, deadlines)
 
   filled = open.filter(request => is_filled(request.need, progress)).map(request => request.id)
@@ -142,12 +142,12 @@ fn update_pages(
   edition_id: Int,
   stored: [PageRow],
   deadlines: [Deadlines],
-  keeps_places: Bool,
+  keeps_deadlines: Bool,
 ) {
   var changed = Map<(Format, Moment?), List<Int>>()
   for row in stored {
     needed_by = deadlines[row.number - 1].get(row.format)
-    if keeps_places
+    if keeps_deadlines
         and needed_by is some(planned)
         and row.needed_by is some(due)
         and due < planned {
