@@ -6,7 +6,7 @@ import server/http { SignedIn }
 import server/row
 import server/verbs { Verbs }
 import ./access { Bearer, Coordinator }
-import ./pages { Format, Formats }
+import ./pages { Formats, in_order }
 import ./schedule
 
 pub fn add_routes(edit router: http.Router<Bearer>) {
@@ -18,13 +18,15 @@ pub fn add_routes(edit router: http.Router<Bearer>) {
 
 data Made is Json, Row { formats: Formats }
 
-fn show_formats(_: SignedIn<Bearer>) -> Made {
-  row.required(db.one<Made>("select formats from {access.office()}"))
-}
+fn select_made() -> sql.Statement<Made> { "select formats from {access.office()}" }
+
+pub fn made(edit tx: Tx) -> Formats { row.required(tx.one<Made>(select_made())).formats }
+
+fn show_formats(_: SignedIn<Bearer>) -> Made { row.required(db.one<Made>(select_made())) }
 
 fn set_formats(coordinator: Coordinator, edit tx: Tx, new: Made) -> Made {
   turn = access.wait_for_turn(edit tx, coordinator)
-  formats = Format.all.filter(format => new.formats.has(format))
+  formats = in_order(new.formats)
   tx.must_change(
     "update {access.editable_office(turn, coordinator)} set formats = {formats}::text[]"
   )

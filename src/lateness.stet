@@ -14,7 +14,7 @@ spec fn sheet_of(page: Unfinished) -> Sheet {
 }
 
 // No sheet has two rows, which the page table's key sees to. No class is after the year 9999, which
-// `schedule.check_class_time` does.
+// `syllabus.validate_class_at` does.
 spec fn is_well_formed(workload: Workload) -> Bool {
   (every each in workload.open { each.request.class_at.ms() <= time.max_millis })
     and every at, page in workload.unfinished {

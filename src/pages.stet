@@ -16,6 +16,11 @@ pub const max_pages = 10_000
 pub type PageNumber = Int where 1 <= it <= max_pages
 pub type Formats = List<Format> where 1 <= it.size <= 3
 
+// Returns the same formats in the order of Format.all, without repeats. They're stored that way.
+pub fn in_order(formats: [Format]) -> List<Format> {
+  Format.all.filter(format => formats.has(format))
+}
+
 // What one request asks for.
 pub data Need { first_page: PageNumber, last_page: PageNumber, formats: Formats, class_at: Moment }
 pub Need is Row

@@ -12,6 +12,7 @@ import server/row
 import server/verbs { Verbs }
 import ./access { Bearer, Coordinator }
 import ./forecast { Outlook, Pace, Unfinished }
+import ./formats
 import ./jobs
 import ./pages { Format, Need, PageNumber, Progress, is_ready }
 import ./portions
@@ -79,8 +80,7 @@ fn load(edit tx: Tx, coordinator: Coordinator) -> Workload {
     measure_pace(edit tx, coordinator, :braille, now),
   ]
 
-  made = row.required(tx.one<List<Format>>("select formats from {access.office()}"))
-  Workload { now, paces, made, open, unfinished, passed }
+  Workload { now, paces, made: formats.made(edit tx), open, unfinished, passed }
 }
 
 // Only pages that passed count, so this is the pace of converters and proofreaders together.

@@ -9,7 +9,7 @@ import server/row
 import server/verbs { Verbs }
 import ./access { Bearer, Reader, Student, Turn }
 import ./editions
-import ./pages { Format, Formats, Need, PageNumber, is_filled }
+import ./pages { Formats, Need, PageNumber, in_order, is_filled }
 import ./schedule
 import ./syllabus { Reading }
 
@@ -58,7 +58,7 @@ data NewRequest is Json {
 fn request_pages(student: Student, edit tx: Tx, new: NewRequest) -> Created<Request> {
   NewRequest { edition_id, first_page, last_page, formats, class_at } = new
   editions.get(edit tx, edition_id).check_pages(first_page, last_page)
-  schedule.check_class_time(class_at)
+  syllabus.validate_class_at(class_at)
 
   need = Need { first_page, last_page, formats, class_at }
   turn = access.wait_for_turn(edit tx, student)
@@ -97,7 +97,7 @@ fn place(
 ) -> Request {
   own = access.editable_requests(turn, student.widen())
   check_quota(edit tx, student.widen(), student.id, need)
-  formats = Format.all.filter(format => need.formats.has(format))
+  formats = in_order(need.formats)
   id = tx.execute_one<Int>("""
     insert into {own}
       (student_id, reading_id, edition_id, first_page, last_page, formats, class_at, status)
@@ -138,7 +138,7 @@ fn change_formats(reader: Reader, edit tx: Tx, id: Int, choice: Choice) -> Reque
     }
   }
 
-  formats = Format.all.filter(format => choice.formats.has(format))
+  formats = in_order(choice.formats)
   tx.must_change(
     "update {requests} set formats = {formats}::text[], status = 'open' where id = {id}"
   )

@@ -1,12 +1,10 @@
 // Keeps the queue in step with the requests. Every change to an edition's requests or pages, or to
 // the office's formats, ends with `replan`, in the same transaction.
-import error
 import sql { Row }
-import time
 import server/db { Tx }
-import server/row
 import ./access { Turn }
 import ./editions { Edition }
+import ./formats
 import ./pages { Format, Need, PageNumber, Progress, Stage, is_filled }
 import ./plan { Deadlines }
 import ./requests { Status }
@@ -23,14 +21,6 @@ data PageRow is Row {
 data OpenRequest is Row { id: Int, need: Need }
 data FilledRequest is Row { id: Int, need: Need, is_dropped: Bool }
 
-// A time in the past would put its pages ahead of everyone else's.
-pub fn check_class_time(class_at: Moment) {
-  if class_at <= Clock.now() { fail error.bad_request("class_at has to be in the future.") }
-
-  // An offset can carry a time past the last year that replies can write in RFC 3339.
-  if class_at.ms() > time.max_millis { fail error.bad_request("class_at is after the year 9999.") }
-}
-
 // Pass `keeps_deadlines` when work has been taken or delivered. That can tip a chapter toward
 // another format, but everyone still needs what they did, so no page that stays gets a later class.
 pub fn replan(edit tx: Tx, turn: Turn, edition_id: Int, keeps_deadlines: Bool = false) {
@@ -41,7 +31,7 @@ pub fn replan(edit tx: Tx, turn: Turn, edition_id: Int, keeps_deadlines: Bool = 
     where edition_id = {edition_id} and status = 'open'
     """)
 
-  made = row.required(tx.one<List<Format>>("select formats from {access.office()}"))
+  made = formats.made(edit tx)
   progress = progress_in(edition, stored)
   chapters = List.filled_by(progress.size, at => edition.chapter_of(at + 1))
   deadlines = plan.plan(open.map(request => request.need), made, progress, chapters)

@@ -2,6 +2,7 @@
 import error
 import json { Json }
 import sql { Row }
+import time
 import server/db { Page, Tx }
 import server/http { Created, SignedIn }
 import server/owned
@@ -63,7 +64,16 @@ data Assignment is Json, Row {
 fn check_assignment(edit tx: Tx, assignment: Assignment) {
   editions.get(edit tx, assignment.edition_id)
     .check_pages(assignment.first_page, assignment.last_page)
-  schedule.check_class_time(assignment.class_at)
+  validate_class_at(assignment.class_at)
+}
+
+// Checks a time that a caller has sent. One in the past would put its pages ahead of everyone
+// else's.
+pub fn validate_class_at(class_at: Moment) {
+  if class_at <= Clock.now() { fail error.bad_request("class_at has to be in the future.") }
+
+  // An offset can carry a time past the last year that replies can write in RFC 3339.
+  if class_at.ms() > time.max_millis { fail error.bad_request("class_at is after the year 9999.") }
 }
 
 fn add_reading(teacher: Teacher, edit tx: Tx, id: Int, new: Assignment) -> Created<Reading> {
