@@ -7,5 +7,6 @@ limits src/main.stet
 
   // One file says which rows a statement can reach. Plain SQL could reach any.
   only src/access may use server/tables
-  only src/schedule may use src/access.requests_to_plan
+  only src/lifecycle may use src/access.requests_to_plan
+  only src/schedule may use src/lifecycle.open_requests, src/lifecycle.editions_with_open_requests
   nobody may use db.unchecked

@@ -224,7 +224,7 @@ pub fn editable_requests(_: Turn, reader: Reader) -> sql.Writable<Requests, sql.
   requests_of(reader)
 }
 
-// Everyone's, whoever is calling. package.stet lets only schedule.stet call this.
+// Everyone's, whoever is calling. package.stet lets only lifecycle.stet call this.
 pub fn requests_to_plan(_: Turn) -> sql.Writable<Requests, sql.Everyone> { Requests.rows() }
 
 // These name no student.

@@ -9,8 +9,8 @@ import server/row
 import server/verbs { Verbs }
 import ./access { Bearer, Reader }
 import ./editions
+import ./lifecycle { Request }
 import ./pages { Format, PageNumber, is_ready }
-import ./requests { Request }
 import ./schedule
 
 pub fn add_routes(edit router: http.Router<Bearer>) {

@@ -7,6 +7,7 @@ import server/verbs { Verbs }
 import ./access { Bearer, Coordinator, PortionHolder, Proofreader, Turn }
 import ./complaints
 import ./jobs { Skills }
+import ./lifecycle
 import ./portions { Portion, Remark }
 import ./schedule
 
@@ -102,7 +103,7 @@ fn recall(coordinator: Coordinator, edit tx: Tx, id: Int, reason: Remark) -> Por
     """)
   tx.execute("delete from {access.editable_pages(turn)} where portion_id = {id}")
   complaints.uphold(edit tx, turn, coordinator, id, reason.note)
-  schedule.unfill_requests(edit tx, turn, portion.edition_id)
+  lifecycle.follow_recall(edit tx, turn, portion.edition_id)
   schedule.replan(edit tx, turn, portion.edition_id)
   portions.get(edit tx, coordinator.widen(), id)
 }

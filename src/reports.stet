@@ -14,9 +14,9 @@ import ./access { Bearer, Coordinator }
 import ./forecast { Outlook, Pace, Unfinished }
 import ./formats
 import ./jobs
+import ./lifecycle { Request }
 import ./pages { Format, Need, PageNumber, Progress, is_ready }
 import ./portions
-import ./requests { Request }
 
 pub fn add_routes(edit router: http.Router<Bearer>) {
   router.read("GET /reports/students", report_students)
@@ -25,14 +25,16 @@ pub fn add_routes(edit router: http.Router<Bearer>) {
 
 // ## The data that both reports read
 
-data OpenRequest is Row { request: Request, student_name: Text, title: Text }
+// A request, with the names that the reports show beside it.
+data NamedRequest is Row { request: Request, student_name: Text, title: Text }
+
 data PassedPage is Row { edition_id: Int, format: Format, number: PageNumber }
 
 data Workload {
   now: Moment,
-  paces: [Pace; 3],         // in the order of Format.all
-  made: List<Format>,       // by the office
-  open: List<OpenRequest>,  // earliest class first
+  paces: [Pace; 3],          // in the order of Format.all
+  made: List<Format>,        // by the office
+  open: List<NamedRequest>,  // earliest class first
   unfinished: List<Unfinished>,
   passed: List<PassedPage>,  // those that an open request asks for
 }
@@ -40,7 +42,7 @@ data Workload {
 fn load(edit tx: Tx, coordinator: Coordinator) -> Workload {
   now = Clock.now()
   all_requests = access.requests(coordinator.widen())
-  open = tx.all<OpenRequest>("""
+  open = tx.all<NamedRequest>("""
     select request.*, account.name as student_name, edition.title
     from {all_requests}
       join {access.accounts(coordinator)} on account.id = request.student_id

@@ -5,9 +5,9 @@ import server/db { Tx }
 import ./access { Turn }
 import ./editions { Edition }
 import ./formats
-import ./pages { Format, Need, PageNumber, Progress, Stage, is_filled }
+import ./lifecycle
+import ./pages { Format, PageNumber, Progress, Stage }
 import ./plan { Deadlines }
-import ./requests { Status }
 
 data PageRow is Row {
   edition_id: Int,
@@ -18,96 +18,26 @@ data PageRow is Row {
   needed_by: Moment?,
 }
 
-data OpenRequest is Row { id: Int, need: Need }
-data FilledRequest is Row { id: Int, need: Need, is_dropped: Bool }
-
 // Pass `keeps_deadlines` when work has been taken or delivered. That can tip a chapter toward
 // another format, but everyone still needs what they did, so no page that stays gets a later class.
 pub fn replan(edit tx: Tx, turn: Turn, edition_id: Int, keeps_deadlines: Bool = false) {
   edition = editions.get(edit tx, edition_id)
   stored = page_rows(edit tx, edition)
-  open = tx.all<OpenRequest>("""
-    select * from {access.requests_to_plan(turn)}
-    where edition_id = {edition_id} and status = 'open'
-    """)
-
+  open = lifecycle.open_requests(edit tx, turn, edition_id)
   made = formats.made(edit tx)
+
   progress = progress_in(edition, stored)
   chapters = List.filled_by(progress.size, at => edition.chapter_of(at + 1))
-  deadlines = plan.plan(open.map(request => request.need), made, progress, chapters)
+  deadlines = plan.plan(open.map(request => request.need()), made, progress, chapters)
   update_pages(edit tx, turn, edition_id, stored, deadlines, keeps_deadlines)
   queue_pages(edit tx, turn, edition, progress, deadlines)
-
-  filled = open.filter(request => is_filled(request.need, progress)).map(request => request.id)
-  tx.execute(
-    "update {access.requests_to_plan(turn)} set status = 'filled' where id = any({filled})"
-  )
+  lifecycle.fill_finished(edit tx, turn, open, progress)
 }
 
 // An edition with no open request has nothing queued.
 pub fn replan_every_edition(edit tx: Tx, turn: Turn) {
-  edition_ids = tx.all<Int>("""
-    select distinct edition_id from {access.requests_to_plan(turn)} where status = 'open'
-    order by edition_id
-    """)
+  edition_ids = lifecycle.editions_with_open_requests(edit tx, turn)
   for edition_id in edition_ids { replan(edit tx, turn, edition_id) }
-}
-
-// Gives a reading's requests its edition, pages and class. Those that were filled are opened too,
-// and `replan` fills them again unless they now lack a page.
-pub fn follow_reading(edit tx: Tx, turn: Turn, reading_id: Int) {
-  tx.execute("""
-    update {access.requests_to_plan(turn)}
-    set status = 'open', (edition_id, first_page, last_page, class_at) = (
-      select reading.edition_id, reading.first_page, reading.last_page, reading.class_at
-      from {access.readings()} where reading.id = {reading_id})
-    where reading_id = {reading_id} and status <> 'canceled'
-    """)
-}
-
-// Withdraws a dropped reading's open requests. The filled ones stay, but a recall won't reopen
-// them.
-pub fn withdraw_requests(edit tx: Tx, turn: Turn, reading_id: Int) {
-  tx.execute("""
-    update {access.requests_to_plan(turn)}
-    set reading_id = null, is_dropped = true,
-      status = case when status = 'open' then 'withdrawn' else status end
-    where reading_id = {reading_id}
-    """)
-}
-
-// Reopens or withdraws the filled requests that a recall has left without a page.
-pub fn unfill_requests(edit tx: Tx, turn: Turn, edition_id: Int) {
-  progress = progress_of(edit tx, editions.get(edit tx, edition_id))
-  rows = access.requests_to_plan(turn)
-  filled = tx.all<FilledRequest>(
-    "select * from {rows} where edition_id = {edition_id} and status = 'filled'"
-  )
-
-  now = Clock.now()
-  for status, group in filled.group_by(request => status_after_recall(request, progress, now)) {
-    if status == :filled { continue }
-    ids = group.map(request => request.id)
-    tx.execute("update {rows} set status = {status} where id = any({ids})")
-  }
-}
-
-fn status_after_recall(request: FilledRequest, progress: [Progress], now: Moment) -> Status {
-  claim (result == :filled) == every page in request.need.first_page..=request.need.last_page {
-    any format in request.need.formats { progress[page - 1].get(format) == some(:passed) }
-  }
-
-  // Last term's readers don't jump the queue.
-  claim if result == :open { now < request.need.class_at and not request.is_dropped }
-
-  // Nobody who still needs their pages loses their request.
-  claim if now < request.need.class_at and not request.is_dropped { result is :open | :filled }
-  claim result != :canceled
-
-  require request.need.last_page <= progress.size
-
-  if is_filled(request.need, progress) { return :filled }
-  if request.is_dropped or request.need.class_at <= now { :withdrawn } else { :open }
 }
 
 pub fn progress_of(edit tx: Tx, edition: Edition) -> List<Progress> {

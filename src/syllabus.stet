@@ -12,6 +12,7 @@ import server/verbs { Verbs }
 import ./access { Bearer, Coordinator, Courses, Teacher }
 import ./accounts { Name }
 import ./editions
+import ./lifecycle
 import ./pages { PageNumber }
 import ./schedule
 
@@ -133,7 +134,7 @@ fn change_reading(
       last_page = {after.last_page}, class_at = {after.class_at}
     where id = {id} returning *
     """))
-  schedule.follow_reading(edit tx, turn, id)
+  lifecycle.follow_changed_reading(edit tx, turn, id)
   schedule.replan(edit tx, turn, after.edition_id)
   if before.edition_id != after.edition_id { schedule.replan(edit tx, turn, before.edition_id) }
   reading
@@ -143,7 +144,7 @@ fn drop_reading(teacher: Teacher, edit tx: Tx, id: Int) {
   turn = access.wait_for_turn(edit tx, teacher)
   readings = access.editable_readings(turn, teacher)
   reading = error.found(tx.find<Reading>(readings, id))
-  schedule.withdraw_requests(edit tx, turn, id)
+  lifecycle.follow_dropped_reading(edit tx, turn, id)
   tx.must_change("delete from {readings} where id = {id}")
   schedule.replan(edit tx, turn, reading.edition_id)
 }
