@@ -15,11 +15,11 @@ const format_sets: List<List<Format>> = [
 ]
 
 // Returns each way of queuing the page in the fewest formats that give it to every student.
-fn ways_to_queue(demand: Demand) -> List<List<Format>> {
+fn ways_to_queue(demand: Demand) -> List<[Format]> {
   claim not result.is_empty()
   claim every formats in result { suits_everyone(formats, demand) }
 
-  var ways = List<List<Format>>()
+  var ways = List<[Format]>()
   for formats in format_sets {
     if ways.first() is some(fewest) and fewest.size < formats.size { break }
     if suits_everyone(formats, demand) { ways.push(formats) }
@@ -40,7 +40,7 @@ type PageCounts = [Int; 3]
 // A page counts for a format if it's been started in it, or if each of its `ways` includes it.
 fn count_by_chapter(
   pages: [Progress],
-  ways: [List<List<Format>>],
+  ways: [List<[Format]>],
   chapters: [Int],
 ) -> Map<Int, PageCounts> {
   var by_chapter = Map<Int, PageCounts>()
@@ -58,7 +58,7 @@ fn count_by_chapter(
 
 // Returns the first of the ways whose formats the chapter has most pages in, so that the chapter
 // stays in one job and one format.
-fn commonest_way(ways: [List<Format>], counts: PageCounts) -> [Format] {
+fn commonest_way(ways: [[Format]], counts: PageCounts) -> [Format] {
   require not ways.is_empty()
 
   ways.max_by(formats => formats.sum(format => counts[Int(format)])) else never
