@@ -19,7 +19,7 @@ fn set_up_student(name: Str) -> Customer {
   readings = Format.all.map(_ => class.assign(editions[0], (9, 10), 9).int_at("id"))
   for format in Format.all {
     request = office.ask_for_reading(student, readings[Int(format)], [format]).int_at("id")
-    _ = student.get("/requests/{request}/portions/{team.finish_next([format])}/file")
+    _ = office.download(student, request, team.finish_next([format]))
 
     for edition in editions[1..] { _ = ask(student, edition, (9, 10), [format], 20) }
     for _ in 0..2 { _ = team.convert_next([format]) }
@@ -30,7 +30,7 @@ fn set_up_student(name: Str) -> Customer {
   _ = student.get("/requests?after={student.get("/requests?limit=1").text_at("next")}")
   _ = team.take_portion()
   _ = office.take_next(team.converter)
-  _ = class.lecturer.patch("/readings/{readings[0]}", office.assignment(editions[0], (10, 10), 8))
+  _ = class.reassign(readings[0], editions[0], (10, 10), 8)
 
   _ = office.make_only(Format.all)
 
@@ -39,7 +39,7 @@ fn set_up_student(name: Str) -> Customer {
     ask(student, office.new_edition("{name.size}{name[..1]}u"), (9, 10), [:text], 2).int_at("id")
   portion = team.finish_next([:text])
   dismissed = office.complain(student, urgent, portion, "{name} found typos").int_at("id")
-  _ = admin().post("/complaints/{dismissed}/dismiss", `{"note":"The print has that too"}`)
+  _ = office.dismiss(dismissed)
 
   others = [class.lecturer, team.converter, team.proofreader]
   Customer {

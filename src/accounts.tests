@@ -2,7 +2,7 @@ import keys { KeyChecks }
 import tasks
 import server/scenarios { Reply, TestClient, anonymous }
 import ./access { Role }
-import ./office { admin, join, test_keys, with_server }
+import ./office { admin, conflict, join, test_keys, with_server }
 
 with scenarios
 with Keys, KeyChecks = test_keys()
@@ -24,7 +24,7 @@ test "nobody is told that the admin's token was replaced, since only its setting
   with_server(() => {
     reply = join("cora", :coordinator).post("/accounts/1/token", "")
     expect admin().get("/accounts").status() == 200
-    expect reply.status() == 409 and reply.text_at("code") == "token_is_a_setting"
+    expect conflict(reply) == "token_is_a_setting"
   })
 }
 

@@ -19,8 +19,8 @@ test "a student collects one chapter while the next is still being made" {
     expect shown.int_at("portions.size") == 1 and shown.int_at("portions.0.id") == passed
     expect admin().get("/requests/{id}").body == shown.body
 
-    expect ann.get("/requests/{id}/portions/{passed}/file").body == "pages 9-10"
-    expect ann.get("/requests/{id}/portions/{unread}/file").status() == 404
+    expect office.download(ann, id, passed).body == "pages 9-10"
+    expect office.download(ann, id, unread).status() == 404
   })
 }
 
@@ -37,11 +37,11 @@ test "a request gives access only to its own pages, edition and formats" {
       ask(bo, edition, (1, 5), [:audio], 9).int_at("id"),
       ask(bo, new_edition("2nd"), (1, 5), [:braille], 9).int_at("id"),
     ] {
-      expect bo.get("/requests/{id}/portions/{portion}/file").status() == 404
+      expect office.download(bo, id, portion).status() == 404
     }
 
     overlapping = ask(bo, edition, (5, 9), [:braille], 9).int_at("id")
-    expect bo.get("/requests/{overlapping}/portions/{portion}/file").body == "pages 1-5"
+    expect office.download(bo, overlapping, portion).body == "pages 1-5"
   })
 }
 

@@ -1,9 +1,11 @@
 import json
 import keys { KeyChecks }
 import tasks
-import server/scenarios { Reply, TestClient, kill, start }
+import server/scenarios { TestClient }
 import ./access { Role }
-import ./office { admin, ask, complain, hire_team, join, queue, statuses, test_keys, with_server }
+import ./office {
+  admin, ask, complain, conflict, hire_team, join, queue, statuses, test_keys, with_server,
+}
 
 with scenarios
 with Keys, KeyChecks = test_keys()
@@ -14,10 +16,6 @@ fn share_a_portion() -> (TestClient, TestClient) {
   for student in [ann, bo] { _ = ask(student, edition, (1, 20), [:braille], 6) }
   _ = hire_team().finish_next()
   (ann, bo)
-}
-
-fn send_dismissal(id: Int, note: Str = "The print has that too") -> Reply {
-  admin().post("/complaints/{id}/dismiss", json.object().put("note", note).finish())
 }
 
 // Describes each complaint as in "1 dismissed: The print has that too".
@@ -39,12 +37,11 @@ test "a student has one open complaint about a portion, and it changes nothing e
     expect ann.get("/complaints").json_at("items") == "[{reply.body}]"
 
     for request_id in [1, ask(ann, 1, (5, 6), [:braille], 9).int_at("id")] {
-      refusal = complain(ann, request_id, 1)
-      expect refusal.status() == 409 and refusal.text_at("code") == "already_reported"
+      expect conflict(complain(ann, request_id, 1)) == "already_reported"
     }
 
     expect statuses(ann) == ["filled", "filled"] and queue().is_empty()
-    expect ann.get("/requests/1/portions/1/file").body == "pages 1-20"
+    expect office.download(ann, 1, 1).body == "pages 1-20"
   })
 }
 
@@ -93,11 +90,6 @@ test "of two complaints that a student sends at once, one is saved" {
   })
 }
 
-fn expect_not_open(id: Int) {
-  refusal = send_dismissal(id, "Again")
-  expect refusal.status() == 409 and refusal.text_at("code") == "not_open"
-}
-
 test "a coordinator dismisses a complaint once, and its student can complain again" {
   with_server(() => {
     (ann, _) = share_a_portion()
@@ -107,12 +99,12 @@ test "a coordinator dismisses a complaint once, and its student can complain aga
       expect caller.post("/complaints/1/dismiss", `{"note":"It's fine"}`).status() == 403
     }
 
-    for wrong in [" ", "é".repeat(10_001)] { expect send_dismissal(1, wrong).status() == 400 }
-    expect send_dismissal(99).status() == 404
+    for wrong in [" ", "é".repeat(10_001)] { expect office.dismiss(1, wrong).status() == 400 }
+    expect office.dismiss(99).status() == 404
 
-    reply = send_dismissal(1)
+    reply = office.dismiss(1)
     expect reply.status() == 200 and ann.get("/complaints").json_at("items") == "[{reply.body}]"
-    expect_not_open(1)
+    expect conflict(office.dismiss(1, "Again")) == "not_open"
     expect complain(ann, 1, 1).status() == 201
     expect complaints_of(ann) == ["1 dismissed: The print has that too", "2 open"]
     expect complaints_of(ann, "?status=open") == ["2 open"]
@@ -125,13 +117,12 @@ test "a recall upholds its portion's open complaints, and no others" {
     (ann, bo) = share_a_portion()
     other = ask(ann, 1, (21, 30), [:braille], 9).int_at("id")
     _ = complain(ann, other, hire_team().finish_next())
-    _ = send_dismissal(complain(ann, 1, 1).int_at("id"))
+    _ = office.dismiss(complain(ann, 1, 1).int_at("id"))
     _ = complain(ann, 1, 1)
     _ = complain(bo, 2, 1)
 
     _ = office.recall(1)
-    kill()
-    start([])
+    office.restart()
     expect complaints_of(admin()) == [
       "1 open",
       "2 dismissed: The print has that too",
@@ -139,7 +130,7 @@ test "a recall upholds its portion's open complaints, and no others" {
       "4 upheld: Table 2 is missing",
     ]
 
-    expect_not_open(3)
+    expect conflict(office.dismiss(3, "Again")) == "not_open"
     expect complain(ann, 1, 1).status() == 404
   })
 }
@@ -150,7 +141,7 @@ test "a complaint that's sent during a recall is upheld or refused, and never le
     _ = complain(bo, 2, 1)
     replies = simulate(only: [], () => tasks.map_index(3, i => match i {
       0 => complain(ann, 1, 1).status()
-      1 => send_dismissal(1).status()
+      1 => office.dismiss(1).status()
       else => office.recall(1).status()
     }))
 

@@ -74,8 +74,7 @@ test "the database refuses a recall that's half done, and any way back from one"
     // Portion 1 fills a request, 2 has passed for a canceled one, 3 is recalled and 4 is rejected.
     for _ in 0..3 { _ = team.finish_next() }
     _ = team.convert_next()
-    _ = team.take_portion()
-    _ = team.proofreader.post("/portions/4/reject", `{"note":"Typos"}`)
+    _ = team.reject_next()
     _ = office.cancel(ann, requests[1].int_at("id"))
     _ = office.recall(3)
 

@@ -5,7 +5,7 @@ import server/scenarios
 import server/test_db
 import ./database
 import ./main
-import ./office { admin, join, new_edition, test_keys, with_server }
+import ./office { admin, conflict, join, new_edition, test_keys, with_server }
 
 with scenarios
 with Keys, KeyChecks = test_keys()
@@ -18,7 +18,7 @@ fn edition_with(label: Str, chapter_starts: [Int]) -> Text {
 test "an edition is listed once, and anyone can find it" {
   with_server(() => {
     (ann, lee, id) = (join("ann", :student), join("lee", :lecturer), new_edition("1st"))
-    expect lee.post("/editions", edition_with("1st", [1])).text_at("code") == "already_listed"
+    expect conflict(lee.post("/editions", edition_with("1st", [1]))) == "already_listed"
     expect ann.post("/editions", edition_with("2nd", [1])).status() == 403
     expect lee.post("/editions", edition_with("2nd", [1])).status() == 201
 
@@ -102,8 +102,7 @@ test "a missing space makes another edition, but the dot of a Turkish capital I 
     expect emma.text_at("title") == "Emma" and emma.json_at("chapter_starts") == "[1]"
 
     expect add_title("\u{130}stanbul").status() == 201
-    refusal = add_title("istanbul")
-    expect refusal.status() == 409 and refusal.text_at("code") == "already_listed"
+    expect conflict(add_title("istanbul")) == "already_listed"
     expect titles_found("istanbul") == ["\u{130}stanbul"]
     for blank in ["", " "] { expect titles_found(blank).size == 4 }
   })

@@ -1,18 +1,18 @@
 // A student changes the formats of a request that they already have.
 import keys { KeyChecks }
 import tasks
-import server/scenarios { TestClient, kill, move_clock, start }
+import server/scenarios { TestClient, move_clock }
 import ./access { Role }
 import ./office {
-  admin, ask, ask_for_reading, change_formats, hire_team, join, new_class, new_long_edition,
-  pages_left, queue, statuses, test_keys, with_server,
+  admin, ask, ask_for_reading, change_formats, conflict, hire_team, join, new_class,
+  new_long_edition, pages_left, queue, statuses, test_keys, with_server,
 }
 
 with scenarios
 with Keys, KeyChecks = test_keys()
 
 fn can_download(student: TestClient, request_id: Int, portion_id: Int) -> Bool {
-  status = student.get("/requests/{request_id}/portions/{portion_id}/file").status()
+  status = office.download(student, request_id, portion_id).status()
   expect status is 200 | 404
   status == 200
 }
@@ -30,8 +30,7 @@ test "my pages move to my new format, and a classmate keeps theirs" {
       expect reply.status() == 200 and reply.body == changed and reply.text_at("status") == "open"
       expect queue() == ["text 1-20 by 06", "braille 1-10 by 10"]
 
-      kill()
-      start([])
+      office.restart()
       expect ann.get("/requests").json_at("items") == "[{changed}]"
       expect queue() == ["text 1-20 by 06", "braille 1-10 by 10"]
     }
@@ -81,7 +80,7 @@ test "a request can be changed after its class, and still follows its reading" {
     expect reply.status() == 200 and reply.int_at("reading_id") == reading
     expect queue() == ["audio 1-20 by 02"]
 
-    _ = class.lecturer.patch("/readings/{reading}", office.assignment(edition, (1, 30), 10))
+    _ = class.reassign(reading, edition, (1, 30), 10)
     expect pages_left(ann, id).size == 30 and queue() == ["audio 1-30 by 10"]
   })
 }
@@ -142,13 +141,13 @@ test "a filled request doesn't reopen after its class, or for a dropped reading"
     reading = class.assign(new_long_edition(), (1, 100), 2).int_at("id")
     id = ask_for_reading(ann, reading, [:text]).int_at("id")
     portion = hire_team().finish_next()
-    if is_dropped { _ = class.lecturer.delete("/readings/{reading}") }
+    if is_dropped { _ = office.drop_reading(class.lecturer, reading) }
     if is_over { move_clock(24h * 60) }
 
     before = ann.get("/requests/{id}").body
     for caller in [ann, admin()] {
       refusal = change_formats(caller, id, [:braille])
-      expect refusal.status() == 409 and refusal.text_at("code") == code
+      expect conflict(refusal) == code
       expect refusal.contains("POST /requests, with the date when you need the pages")
     }
 
@@ -178,8 +177,7 @@ test "a filled request doesn't reopen past its student's limits" {
     }
 
     for caller in [ann, admin()] {
-      refusal = change_formats(caller, ids[10], [:braille])
-      expect refusal.status() == 409 and refusal.text_at("code") == "over_quota"
+      expect conflict(change_formats(caller, ids[10], [:braille])) == "over_quota"
     }
 
     expect statuses(ann) == List<Text>.filled(10, "open") + ["filled"]
@@ -230,12 +228,11 @@ test "a canceled or withdrawn request can't be changed" {
     canceled = ask_for_reading(ann, reading, [:braille]).int_at("id")
     _ = office.cancel(ann, canceled)
     withdrawn = ask_for_reading(ann, reading, [:braille]).int_at("id")
-    _ = class.lecturer.delete("/readings/{reading}")
+    _ = office.drop_reading(class.lecturer, reading)
 
     before = ann.get("/requests").body
     for id in [canceled, withdrawn] {
-      refusal = change_formats(ann, id, [:text])
-      expect refusal.status() == 409 and refusal.text_at("code") == "request_ended"
+      expect conflict(change_formats(ann, id, [:text])) == "request_ended"
       expect change_formats(bo, id, [:text]).status() == 404
     }
 
@@ -269,11 +266,10 @@ test "a change meets a verdict on my old format, and a change to my reading" {
     portion = team.convert_next()
     _ = team.take_portion()
 
-    moved = office.assignment(edition, (1, 10), 4)
     replies = simulate(only: [], () => tasks.map_index(3, i => match i {
       0 => change_formats(ann, id, [:text]).status()
-      1 => team.proofreader.post("/portions/{portion}/pass", "").status()
-      else => class.lecturer.patch("/readings/{reading}", moved).status()
+      1 => office.pass(team.proofreader, portion).status()
+      else => class.reassign(reading, edition, (1, 10), 4).status()
     }))
 
     expect replies == [200, 200, 200]
@@ -289,7 +285,7 @@ test "a change that meets the drop of my reading never leaves its pages queued" 
     _ = hire_team().finish_next()
     replies = simulate(only: [], () => tasks.map_index(2, i => {
       if i == 0 { return change_formats(ann, id, [:braille]).status() }
-      class.lecturer.delete("/readings/{reading}").status()
+      office.drop_reading(class.lecturer, reading).status()
     }))
 
     expect replies is [200 | 409, 204] and queue().is_empty()

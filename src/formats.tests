@@ -1,6 +1,6 @@
 import keys { KeyChecks }
 import tasks
-import server/scenarios { anonymous, kill, start }
+import server/scenarios { anonymous }
 import ./access { Role }
 import ./office { admin, ask, join, new_long_edition, queue, make_only, test_keys, with_server }
 
@@ -56,8 +56,7 @@ test "setting the formats rearranges the queue, and refuses no request or job" {
     reply = make_only([:braille, :audio])
     expect reply.status() == 200 and reply.body == `{"formats":["audio","braille"]}`
     expect queue() == ["braille 1-20 by 03", "text 1-10 by 06"]
-    kill()
-    start([])
+    office.restart()
     expect admin().get("/formats").body == reply.body
     expect queue() == ["braille 1-20 by 03", "text 1-10 by 06"]
 

@@ -1,7 +1,9 @@
 import keys { KeyChecks }
 import tasks
 import server/scenarios { Reply }
-import ./office { admin, ask, cancel, join, new_edition, queue, take_next, test_keys, with_server }
+import ./office {
+  admin, ask, cancel, conflict, join, new_edition, queue, take_next, test_keys, with_server,
+}
 
 with scenarios
 with Keys, KeyChecks = test_keys()
@@ -19,7 +21,7 @@ test "a converter gets the earliest job in a format that they can make" {
       expect described(take_next(con, [:braille, :text])) == expected
     }
 
-    expect take_next(con, [:braille, :text]).text_at("code") == "nothing_waiting"
+    expect conflict(take_next(con, [:braille, :text])) == "nothing_waiting"
     expect take_next(ann).status() == 403
     expect queue() == ["audio 1-2 by 02"]
   })
@@ -85,9 +87,9 @@ test "a cancellation leaves a job with its converter, and a release queues what'
     expect con.get("/jobs").int_at("items.0.pages_left.size") == 5
 
     _ = ask(bo, edition, (2, 3), [:braille], 4)
-    expect join("dee", :converter).post("/jobs/{id}/release", "").status() == 404
+    expect office.release_job(join("dee", :converter), id).status() == 404
     expect queue().is_empty()
-    expect admin().post("/jobs/{id}/release", "").status() == 204
+    expect office.release_job(admin(), id).status() == 204
     expect queue() == ["braille 2-3 by 04"]
     expect con.get("/jobs").int_at("items.size") == 0
   })
@@ -99,7 +101,7 @@ test "releasing a job that has all been delivered changes nothing" {
     _ = ask(join("ann", :student), office.add_edition("1st", 30, [1]), (1, 5), [:text], 6)
     id = take_next(con).int_at("id")
     portion = office.deliver(con, id, (1, 5)).int_at("id")
-    for _ in 0..2 { expect con.post("/jobs/{id}/release", "").status() == 204 }
+    for _ in 0..2 { expect office.release_job(con, id).status() == 204 }
 
     job = con.get("/jobs/{id}")
     expect job.json_at("pages_left") == "[]" and not job.contains("needed_by")

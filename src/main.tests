@@ -3,9 +3,9 @@
 import json
 import keys { KeyChecks }
 import time
-import server/scenarios { TestClient, kill, start }
+import server/scenarios { TestClient }
 import ./access { Role }
-import ./office { Class, Team, admin, now, test_keys, with_server }
+import ./office { Class, Team, admin, conflict, now, test_keys, with_server }
 import ./pages { Format }
 import ./portions
 
@@ -220,9 +220,7 @@ fn Model.act(edit self, action: Action) {
       reply = office.ask_for_reading(@students[student], @readings[which].id, formats)
       is_repeat = @orders.any(order => order.student == student and order.follows == which)
       if lesson.is_over() or is_repeat {
-        expect reply.status() == 409
-        expect reply.text_at("code")
-          == if lesson.is_over() { "class_over" } else { "already_requested" }
+        expect conflict(reply) == if lesson.is_over() { "class_over" } else { "already_requested" }
         return
       }
 
@@ -246,12 +244,12 @@ fn Model.act(edit self, action: Action) {
     :take_job(team, choice) => _ = @take_job(team, formats_in(choice))
     :deliver(pick, is_whole) => if one_of(@jobs.keys(), pick) is some(id) { @deliver(id, is_whole) }
     :release_job(pick) => if one_of(@jobs.keys(), pick) is some(id) {
-      expect @team_of(@jobs[id]).converter.post("/jobs/{id}/release", "").status() == 204
+      expect office.release_job(@team_of(@jobs[id]).converter, id).status() == 204
       _ = @jobs.swap_remove(id)
     }
     :take_portion(team, choice) => _ = @take_portion(team, formats_in(choice))
     :release_portion(pick) => if one_of(@portions_in_hand(), pick) is some(id) {
-      expect @team_of(@portions[id]).proofreader.post("/portions/{id}/release", "").status() == 204
+      expect office.release_portion(@team_of(@portions[id]).proofreader, id).status() == 204
       @portions[id].holder = none
     }
     :pass(pick) | :reject(pick) => {
@@ -265,7 +263,7 @@ fn Model.act(edit self, action: Action) {
     }
     :dismiss(pick) => if not @complaints.is_empty() {
       edit complaint = @complaints[Int(pick) % @complaints.size]
-      reply = admin().post("/complaints/{complaint.id}/dismiss", `{"note":"It's fine"}`)
+      reply = office.dismiss(complaint.id)
       expect reply.status() == if complaint.status == "open" { 200 } else { 409 }
       if complaint.status == "open" { complaint.status = "dismissed" }
       @check_complaints()
@@ -278,10 +276,7 @@ fn Model.act(edit self, action: Action) {
       if @take_job(team, Format.all) is some(id) { @deliver(id, is_whole: true) }
       if @take_portion(team, Format.all) is some(id) { @judge(id, passes: true) }
     }
-    :restart => {
-      kill()
-      start([])
-    }
+    :restart => { office.restart() }
     :pause(pause) => scenarios.move_clock(pause.length)
   }
 }
@@ -296,15 +291,14 @@ fn Model.ask(edit self, student: Int, lesson: Lesson, formats: [Format]) {
 fn Model.change_formats(edit self, at: Int, formats: [Format]) {
   reply = office.change_formats(@students[@orders[at].student], @orders[at].id, formats)
   if @orders[at].ended_as is not none {
-    expect reply.status() == 409 and reply.text_at("code") == "request_ended"
+    expect conflict(reply) == "request_ended"
     return
   }
 
   changed = Order { ..copy @orders[at], formats }
   would_reopen = @status(@orders[at]) == "filled" and @status(changed) == "open"
   if would_reopen and (changed.lesson.is_over() or changed.is_dropped) {
-    expect reply.status() == 409
-    expect reply.text_at("code")
+    expect conflict(reply)
       == if changed.lesson.is_over() { "class_over" } else { "reading_dropped" }
   } else {
     expect reply.status() == 200 and reply.text_at("status") == @status(changed)
@@ -317,10 +311,9 @@ fn Model.change_formats(edit self, at: Int, formats: [Format]) {
 
 fn Model.change_reading(edit self, which: Int, lesson: Lesson) {
   edit reading = @readings[which]
-  body = office.assignment(lesson.edition, lesson.range, lesson.day)
-  reply = reading.class.lecturer.patch("/readings/{reading.id}", body)
+  reply = reading.class.reassign(reading.id, lesson.edition, lesson.range, lesson.day)
   if reading.lesson.class_at() + 24h * 14 <= now() {
-    expect reply.status() == 409 and reply.text_at("code") == "class_over"
+    expect conflict(reply) == "class_over"
     return
   }
 
@@ -338,7 +331,7 @@ fn Model.change_reading(edit self, which: Int, lesson: Lesson) {
 fn Model.replace_reading(edit self, which: Int, lesson: Lesson) {
   if lesson.is_over() { return }
   Reading { class, id, .. } = @readings[which]
-  expect class.lecturer.delete("/readings/{id}").status() == 204
+  expect office.drop_reading(class.lecturer, id).status() == 204
   for at in 0..@orders.size {
     if @orders[at].follows != which { continue }
     if @status(@orders[at]) == "open" { @orders[at].ended_as = "withdrawn" }
@@ -409,8 +402,9 @@ fn Model.deliver(edit self, id: Int, is_whole: Bool) {
 
 fn Model.judge(edit self, id: Int, passes: Bool) {
   portion = @portions.swap_remove(id) else panic("it's one of the keys")
-  (verdict, body) = if passes { ("pass", "") } else { ("reject", `{"note":"Typos"}`) }
-  expect @team_of(portion).proofreader.post("/portions/{id}/{verdict}", body).status() == 200
+  proofreader = @team_of(portion).proofreader
+  reply = if passes { office.pass(proofreader, id) } else { office.reject(proofreader, id) }
+  expect reply.status() == 200
   @files[id] = File { sheets: portion.sheets, status: if passes { :passed } else { :rejected } }
   if not passes { return }
   for sheet in portion.sheets { @passed[sheet] = now() }
@@ -483,7 +477,7 @@ fn Model.check_files(self) {
     }
 
     for id in ready + recalled {
-      expect student.get("{path}/portions/{id}/file").status()
+      expect office.download(student, order.id, id).status()
         == if ready.has(id) { 200 } else { 404 }
     }
   }

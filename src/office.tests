@@ -63,9 +63,21 @@ pub fn now() -> Moment { Moment.from_ms(scenarios.checkpoint().at) }
 
 pub fn march(day: Int) -> Text { time.format(noon(day)) }
 
-pub fn make_only(formats: [Format]) -> Reply {
-  admin().put("/formats", json.object().put("formats", formats).finish())
+pub fn restart() {
+  scenarios.kill()
+  scenarios.start([])
 }
+
+// The code of a 409, or none for any other reply.
+pub fn conflict(reply: Reply) -> Text? {
+  if reply.status() == 409 { reply.text_at("code") } else { none }
+}
+
+fn formats_body(formats: [Format]) -> Text { json.object().put("formats", formats).finish() }
+
+fn note_body(note: Str) -> Text { json.object().put("note", note).finish() }
+
+pub fn make_only(formats: [Format]) -> Reply { admin().put("/formats", formats_body(formats)) }
 
 pub fn ask(
   student: TestClient,
@@ -84,7 +96,7 @@ pub fn ask(
 }
 
 pub fn change_formats(client: TestClient, request_id: Int, formats: [Format]) -> Reply {
-  client.patch("/requests/{request_id}", json.object().put("formats", formats).finish())
+  client.patch("/requests/{request_id}", formats_body(formats))
 }
 
 pub fn cancel(client: TestClient, request_id: Int) -> Reply {
@@ -103,13 +115,29 @@ pub fn queue() -> List<Text> {
 }
 
 pub fn take_next(converter: TestClient, formats: [Format] = Format.all) -> Reply {
-  converter.post("/jobs", json.object().put("formats", formats).finish())
+  converter.post("/jobs", formats_body(formats))
 }
 
 // The file's text is "pages 1-5", or whatever its range is.
 pub fn deliver(converter: TestClient, job_id: Int, range: (Int, Int)) -> Reply {
   query = "first_page={range.0}&last_page={range.1}&file_name=part.brf"
   converter.post("/jobs/{job_id}/portions?{query}", "pages {range.0}-{range.1}", :text)
+}
+
+pub fn release_job(holder: TestClient, job_id: Int) -> Reply {
+  holder.post("/jobs/{job_id}/release", "")
+}
+
+pub fn pass(proofreader: TestClient, portion_id: Int) -> Reply {
+  proofreader.post("/portions/{portion_id}/pass", "")
+}
+
+pub fn reject(proofreader: TestClient, portion_id: Int, note: Str = "Typos") -> Reply {
+  proofreader.post("/portions/{portion_id}/reject", note_body(note))
+}
+
+pub fn release_portion(holder: TestClient, portion_id: Int) -> Reply {
+  holder.post("/portions/{portion_id}/release", "")
 }
 
 pub data Team { converter: TestClient, proofreader: TestClient }
@@ -126,16 +154,28 @@ pub fn Team.convert_next(self, formats: [Format] = Format.all) -> Int {
 }
 
 pub fn Team.take_portion(self, formats: [Format] = Format.all) -> Reply {
-  @proofreader.post("/portions/take", json.object().put("formats", formats).finish())
+  @proofreader.post("/portions/take", formats_body(formats))
 }
 
 pub fn Team.pass_next(self) -> Int {
-  @proofreader.post("/portions/{@take_portion().int_at("id")}/pass", "").int_at("id")
+  pass(@proofreader, @take_portion().int_at("id")).int_at("id")
+}
+
+pub fn Team.reject_next(self) -> Int {
+  reject(@proofreader, @take_portion().int_at("id")).int_at("id")
 }
 
 pub fn Team.finish_next(self, formats: [Format] = Format.all) -> Int {
   _ = @convert_next(formats)
   @pass_next()
+}
+
+pub fn download(reader: TestClient, request_id: Int, portion_id: Int) -> Reply {
+  reader.get("/requests/{request_id}/portions/{portion_id}/file")
+}
+
+pub fn download_as_staff(worker: TestClient, portion_id: Int) -> Reply {
+  worker.get("/portions/{portion_id}/file")
 }
 
 pub fn complain(
@@ -144,12 +184,15 @@ pub fn complain(
   portion_id: Int,
   note: Str = "Typos",
 ) -> Reply {
-  body = json.object().put("note", note).finish()
-  student.post("/requests/{request_id}/portions/{portion_id}/complaints", body)
+  student.post("/requests/{request_id}/portions/{portion_id}/complaints", note_body(note))
+}
+
+pub fn dismiss(complaint_id: Int, note: Str = "The print has that too") -> Reply {
+  admin().post("/complaints/{complaint_id}/dismiss", note_body(note))
 }
 
 pub fn recall(portion_id: Int, note: Str = "Table 2 is missing") -> Reply {
-  admin().post("/portions/{portion_id}/recall", json.object().put("note", note).finish())
+  admin().post("/portions/{portion_id}/recall", note_body(note))
 }
 
 // Has some pages of one chapter pass, which sets the format's pace. The queue has to be empty.
@@ -203,6 +246,24 @@ pub fn Class.assign(self, edition_id: Int, range: (Int, Int), on_day: Int) -> Re
   @lecturer.post("/courses/{@course_id}/readings", assignment(edition_id, range, on_day))
 }
 
+pub fn Class.reassign(
+  self,
+  reading_id: Int,
+  edition_id: Int,
+  range: (Int, Int),
+  on_day: Int,
+) -> Reply {
+  change_reading(@lecturer, reading_id, assignment(edition_id, range, on_day))
+}
+
+pub fn change_reading(teacher: TestClient, reading_id: Int, change: Str) -> Reply {
+  teacher.patch("/readings/{reading_id}", change)
+}
+
+pub fn drop_reading(teacher: TestClient, reading_id: Int) -> Reply {
+  teacher.delete("/readings/{reading_id}")
+}
+
 pub fn ask_for_reading(student: TestClient, reading_id: Int, formats: [Format]) -> Reply {
-  student.post("/readings/{reading_id}/requests", json.object().put("formats", formats).finish())
+  student.post("/readings/{reading_id}/requests", formats_body(formats))
 }

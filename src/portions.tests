@@ -1,6 +1,6 @@
 import keys { KeyChecks }
 import server/scenarios
-import ./office { ask, join, new_edition, queue, take_next, test_keys, with_server }
+import ./office { ask, conflict, join, new_edition, queue, take_next, test_keys, with_server }
 
 with scenarios
 with Keys, KeyChecks = test_keys()
@@ -14,7 +14,7 @@ test "a job is delivered in portions, and each of its pages only once" {
     expect office.deliver(con, job, (4, 5)).text_at("status") == "delivered"
     expect con.get("/jobs/{job}").json_at("pages_left") == "[2,3,6,7]"
     for range in [(4, 5), (3, 6), (1, 2), (7, 8)] {
-      expect office.deliver(con, job, range).text_at("code") == "not_in_job"
+      expect conflict(office.deliver(con, job, range)) == "not_in_job"
     }
 
     expect office.deliver(con, job, (3, 2)).status() == 400
@@ -23,7 +23,7 @@ test "a job is delivered in portions, and each of its pages only once" {
     expect empty.status() == 400
 
     // What has been delivered isn't given back with the rest.
-    expect con.post("/jobs/{job}/release", "").status() == 204
+    expect office.release_job(con, job).status() == 204
     expect queue() == ["braille 2-3 by 09", "braille 6-7 by 09"]
     expect office.deliver(con, job, (2, 3)).status() == 409
   })
@@ -36,8 +36,8 @@ test "a proofreader can read a delivered file, and a student can't" {
     id = office.deliver(con, take_next(con).int_at("id"), (2, 7)).int_at("id")
 
     expect pat.get("/portions?status=delivered").text_at("items.0.needed_by") == office.march(9)
-    file = pat.get("/portions/{id}/file")
+    file = office.download_as_staff(pat, id)
     expect file.body == "pages 2-7" and file.header("content-disposition").contains("part.brf")
-    expect ann.get("/portions/{id}/file").status() == 403
+    expect office.download_as_staff(ann, id).status() == 403
   })
 }

@@ -53,11 +53,11 @@ test "a lecturer can't tell whether anyone has requested their reading" {
     ]
 
     for (body, status) in changes {
-      expect class.lecturer.patch("/readings/{kept_id}", body).status() == status
+      expect office.change_reading(class.lecturer, kept_id, body).status() == status
     }
 
     for status in [204, 404] {
-      expect class.lecturer.delete("/readings/{dropped_id}").status() == status
+      expect office.drop_reading(class.lecturer, dropped_id).status() == status
     }
 
     expect class.assign(first, (1, 5), 9).status() == 201
@@ -91,9 +91,8 @@ test "converters and proofreaders can't tell which student asked" {
 
     // This leaves work at every stage for the other routes to show.
     _ = team.finish_next()
-    rejected = team.convert_next()
-    _ = team.take_portion()
-    _ = team.proofreader.post("/portions/{rejected}/reject", `{"note":"Typos"}`)
+    _ = team.convert_next()
+    _ = team.reject_next()
     for _ in 0..2 { _ = team.convert_next() }
     _ = team.take_portion()
     _ = office.take_next(team.converter)
@@ -153,11 +152,8 @@ test "a classmate and the staff can't tell that I've complained" {
     // This leaves work in the staff's hands, for their routes to act on.
     for page in 6..=8 { _ = ask(bo, 1, (page, page), [:braille], page) }
     _ = team.convert_next()
-    _ = team.proofreader.post("/portions/{team.take_portion().int_at("id")}/release", "")
-    _ = team.proofreader.post(
-      "/portions/{team.take_portion().int_at("id")}/reject",
-      `{"note":"No"}`,
-    )
+    _ = office.release_portion(team.proofreader, team.take_portion().int_at("id"))
+    _ = team.reject_next()
     _ = team.convert_next()
     _ = team.take_portion()
     _ = office.take_next(team.converter)

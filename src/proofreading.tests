@@ -2,7 +2,7 @@ import keys { KeyChecks }
 import tasks
 import server/scenarios
 import ./office {
-  Team, admin, ask, hire_team, join, new_edition, queue, statuses, take_next, test_keys,
+  Team, admin, ask, conflict, hire_team, join, new_edition, queue, statuses, take_next, test_keys,
   with_server,
 }
 
@@ -18,8 +18,8 @@ test "a request is filled when its last page passes, and not before" {
     _ = team.take_portion()
     expect statuses(ann) == ["open"]
 
-    expect team.converter.post("/portions/{id}/pass", "").status() == 403
-    expect team.proofreader.post("/portions/{id}/pass", "").text_at("status") == "passed"
+    expect office.pass(team.converter, id).status() == 403
+    expect office.pass(team.proofreader, id).text_at("status") == "passed"
     expect statuses(ann) == ["filled"]
   })
 }
@@ -45,10 +45,9 @@ test "rejected pages are queued again, and the next converter is told why" {
     _ = ask(ann, new_edition(), (1, 4), [:braille], 9)
     id = team.convert_next()
     _ = team.take_portion()
-    expect team.proofreader.post("/portions/{id}/reject", `{"note":" "}`).status() == 400
-    expect team.proofreader.post("/portions/{id}/reject", `{"note":"Wrong edition"}`).status()
-      == 200
-    expect team.proofreader.post("/portions/{id}/pass", "").text_at("code") == "not_held"
+    expect office.reject(team.proofreader, id, " ").status() == 400
+    expect office.reject(team.proofreader, id, "Wrong edition").status() == 200
+    expect conflict(office.pass(team.proofreader, id)) == "not_held"
     expect queue() == ["braille 1-4 by 09"] and statuses(ann) == ["open"]
 
     dee = join("dee", :converter)
@@ -67,7 +66,7 @@ test "proofreaders get the earliest class first, and what nobody needs last" {
     _ = office.cancel(ann, unneeded)
     _ = ask(ann, edition, (6, 6), [:text], 3)
 
-    expect team.take_portion([:audio]).text_at("code") == "nothing_waiting"
+    expect conflict(team.take_portion([:audio])) == "nothing_waiting"
     for first_page in [5, 3, 1] {
       expect team.take_portion().int_at("first_page") == first_page
     }
@@ -96,16 +95,15 @@ test "only the proofreader who holds a portion judges it" {
     teams = [copy team, Team { ..copy team, proofreader: join("quin", :proofreader) }]
     _ = ask(join("ann", :student), new_edition(), (1, 4), [:braille], 9)
     id = team.convert_next()
-    expect team.proofreader.post("/portions/{id}/pass", "").status() == 409
+    expect office.pass(team.proofreader, id).status() == 409
 
     taken = simulate(only: [], () => tasks.map_index(2, i => teams[i].take_portion().status()))
     expect taken.sorted() == [200, 409]
     other = teams[if taken[0] == 409 { 0 } else { 1 }]
-    for action in ["pass", "release"] {
-      expect other.proofreader.post("/portions/{id}/{action}", "").status() == 409
-    }
+    expect office.pass(other.proofreader, id).status() == 409
+    expect office.release_portion(other.proofreader, id).status() == 409
 
-    expect admin().post("/portions/{id}/release", "").status() == 204
+    expect office.release_portion(admin(), id).status() == 204
     expect other.pass_next() == id
   })
 }
@@ -119,12 +117,12 @@ test "whatever fails during a pass, the verdict and the filled request are saved
     _ = team.take_portion()
 
     proofreader = team.proofreader.with_header("idempotency-key", "k")
-    reply = simulate(() => proofreader.post("/portions/{id}/pass", ""))
+    reply = simulate(() => office.pass(proofreader, id))
     has_passed = proofreader.get("/portions/{id}").text_at("status") == "passed"
     expect statuses(ann) == [if has_passed { "filled" } else { "open" }]
     if reply.end is :status(200) { expect has_passed }
 
-    expect proofreader.post("/portions/{id}/pass", "").status() == 200
+    expect office.pass(proofreader, id).status() == 200
     expect statuses(ann) == ["filled"]
   })
 }

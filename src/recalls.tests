@@ -2,14 +2,14 @@
 import json
 import keys { KeyChecks }
 import sql
-import server/scenarios { TestClient, kill, move_clock, start }
+import server/scenarios { TestClient, move_clock }
 import server/test_db
 import ./access { Role }
 import ./database
 import ./main
 import ./office {
-  admin, ask, ask_for_reading, hire_team, join, new_long_edition, pages_left, queue, recall,
-  statuses, test_keys, with_server,
+  admin, ask, ask_for_reading, conflict, hire_team, join, new_long_edition, pages_left, queue,
+  recall, statuses, test_keys, with_server,
 }
 
 with scenarios
@@ -35,10 +35,7 @@ test "a recalled portion's pages are made again, and its students are told not t
     _ = recall(portion)
 
     for is_restarted in [false, true] {
-      if is_restarted {
-        kill()
-        start([])
-      }
+      if is_restarted { office.restart() }
 
       for (student, id) in requests {
         expect statuses(student) == ["open"] and pages_left(student, id).size == 20
@@ -46,10 +43,10 @@ test "a recalled portion's pages are made again, and its students are told not t
         expect student.get("/requests/{id}").json_at("recalled_portions.0")
           == `{"id":1,"format":"braille","first_page":1,"last_page":20,"file_name":"part.brf",`
             + `"note":"Table 2 is missing"}`
-        expect student.get("/requests/{id}/portions/{portion}/file").status() == 404
+        expect office.download(student, id, portion).status() == 404
       }
 
-      expect team.converter.get("/portions/{portion}/file").status() == 200
+      expect office.download_as_staff(team.converter, portion).status() == 200
       expect queue() == ["braille 11-30 by 04", "braille 1-10 by 06"]
     }
 
@@ -63,7 +60,7 @@ test "a recalled portion's pages are made again, and its students are told not t
     expect listed(ann, anns) == ([3, 2], [portion])
     for (student, id) in requests {
       expect statuses(student) == ["filled"]
-      expect student.get("/requests/{id}/portions/{portion}/file").status() == 404
+      expect office.download(student, id, portion).status() == 404
     }
   })
 }
@@ -145,22 +142,15 @@ test "only the staff can download a recalled portion, and its pages' jobs list i
     id = ask(ann, new_long_edition(), (1, 20), [:braille], 6).int_at("id")
     portion = team.finish_next()
     _ = recall(portion)
-    for reader in [ann, admin()] {
-      expect reader.get("/requests/{id}/portions/{portion}/file").status() == 404
-    }
+    for reader in [ann, admin()] { expect office.download(reader, id, portion).status() == 404 }
 
-    expect ann.get("/portions/{portion}/file").status() == 403
+    expect office.download_as_staff(ann, portion).status() == 403
     for worker in [team.converter, team.proofreader, admin()] {
-      expect worker.get("/portions/{portion}/file").body == "pages 1-20"
+      expect office.download_as_staff(worker, portion).body == "pages 1-20"
     }
 
     expect office.take_next(team.converter).json_at("rejected_portions") == "[{portion}]"
   })
-}
-
-fn expect_not_passed(portion_id: Int) {
-  refusal = recall(portion_id)
-  expect refusal.status() == 409 and refusal.text_at("code") == "not_passed"
 }
 
 test "only a coordinator recalls, with a note, and only a portion that has passed" {
@@ -168,11 +158,11 @@ test "only a coordinator recalls, with a note, and only a portion that has passe
     (ann, team) = (join("ann", :student), hire_team())
     _ = ask(ann, new_long_edition(), (1, 20), [:braille], 6)
     rejected = team.convert_next()
-    expect_not_passed(rejected)
+    expect conflict(recall(rejected)) == "not_passed"
     _ = team.take_portion()
-    expect_not_passed(rejected)
-    _ = team.proofreader.post("/portions/{rejected}/reject", `{"note":"Typos"}`)
-    expect_not_passed(rejected)
+    expect conflict(recall(rejected)) == "not_passed"
+    _ = office.reject(team.proofreader, rejected)
+    expect conflict(recall(rejected)) == "not_passed"
     expect recall(99).status() == 404
 
     portion = team.finish_next()
@@ -184,8 +174,8 @@ test "only a coordinator recalls, with a note, and only a portion that has passe
     for wrong in [" ", "é".repeat(10_001)] { expect recall(portion, wrong).status() == 400 }
     expect statuses(ann) == ["filled"]
     expect recall(portion, "é".repeat(10_000)).status() == 200
-    expect_not_passed(portion)
-    expect team.proofreader.post("/portions/{portion}/pass", "").text_at("code") == "not_held"
+    expect conflict(recall(portion)) == "not_passed"
+    expect conflict(office.pass(team.proofreader, portion)) == "not_held"
   })
 }
 
@@ -198,7 +188,7 @@ test "last term's readers don't jump the queue, but follow their reading to a ne
     _ = ask_for_reading(bo, readings[1], [:braille])
     cys = ask(cy, edition, (1, 20), [:braille], 6).int_at("id")
     portion = hire_team().finish_next()
-    _ = class.lecturer.delete("/readings/{readings[1]}")
+    _ = office.drop_reading(class.lecturer, readings[1])
     _ = office.cancel(cy, cys)
     move_clock(48h)
     expect statuses(admin()) == ["filled", "canceled", "filled"]
@@ -210,7 +200,7 @@ test "last term's readers don't jump the queue, but follow their reading to a ne
     expect admin().get("/reports/readings").json_at("readings") == "[]"
     expect admin().get("/reports/students").json_at("students") == "[]"
 
-    _ = class.lecturer.patch("/readings/{readings[0]}", office.assignment(edition, (1, 20), 10))
+    _ = class.reassign(readings[0], edition, (1, 20), 10)
     expect statuses(ann) == ["open"] and queue() == ["braille 1-20 by 10"]
   })
 }
@@ -245,7 +235,7 @@ test "a withdrawn request that's canceled leaves its reading, which can be reque
 
     canceled = office.cancel(ann, id)
     expect canceled.status() == 200 and canceled.text_at("status") == "canceled"
-    moved = class.lecturer.patch("/readings/{reading}", office.assignment(edition, (1, 5), 14))
+    moved = class.reassign(reading, edition, (1, 5), 14)
     expect moved.status() == 200 and queue().is_empty()
     expect statuses(ann) == ["canceled"]
     expect ann.get("/requests/{id}").text_at("class_at") == office.march(6)

@@ -91,9 +91,8 @@ test "rejected pages and those of over two weeks ago don't count toward the pace
     skip_days(13)
     expect outlook() == ["ann 10 on time 03-27"]
 
-    id = team.convert_next()
-    _ = team.take_portion()
-    _ = team.proofreader.post("/portions/{id}/reject", `{"note":"Too fast"}`)
+    _ = team.convert_next()
+    _ = team.reject_next()
     skip_days(2)
     expect outlook() == ["ann 10 late never"]
   })
@@ -179,7 +178,7 @@ test "I keep my place when a slower format is taken and delivered" {
 
     audio = team.convert_next([:audio])
     expect team.take_portion([:audio]).text_at("needed_by") == office.march(4)
-    expect team.proofreader.post("/portions/{audio}/pass", "").status() == 200
+    expect office.pass(team.proofreader, audio).status() == 200
     expect admin().get("/requests?status=open").text_at("items.0.class_at") == office.march(11)
     expect admin().get("/requests?status=filled").text_at("items.2.class_at") == office.march(4)
     expect admin().get("/portions/{braille.int_at("id")}").text_at("needed_by") == office.march(61)
@@ -232,7 +231,7 @@ fn pass_next(team: Team) -> Int? {
   if team.proofreader.get(taken).int_at("items.size") == 0 { _ = team.take_portion() }
   listed = json.parse(team.proofreader.get(taken).body)
   portion = try listed.at("items").items().first()
-  expect team.proofreader.post("/portions/{portion.at("id").int()}/pass", "").status() == 200
+  expect office.pass(team.proofreader, portion.at("id").int()).status() == 200
   size_of(portion)
 }
 

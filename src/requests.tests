@@ -65,7 +65,7 @@ test "a request shows just these fields, even once its reading has been dropped"
     (ann, class) = (join("ann", :student), office.new_class())
     reading = class.assign(new_edition(), (1, 5), 6).int_at("id")
     _ = office.ask_for_reading(ann, reading, [:text])
-    _ = class.lecturer.delete("/readings/{reading}")
+    _ = office.drop_reading(class.lecturer, reading)
     expect ann.get("/requests").json_at("items.0")
       == `{"id":1,"student_id":2,"edition_id":1,"first_page":1,"last_page":5,"formats":["text"],`
         + `"class_at":"2027-03-06T12:00:00.000Z","status":"withdrawn"}`

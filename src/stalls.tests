@@ -50,7 +50,7 @@ test "a job that's held for 72 hours makes its reading late, until it moves or i
     match remedy {
       :deliver => expect office.deliver(team.converter, job, (1, 1)).status() == 201
       :release => {
-        expect admin().post("/jobs/{job}/release", "").status() == 204
+        expect office.release_job(admin(), job).status() == 204
         expect office.queue() == ["text 1-10 by 14"]
       }
     }
@@ -67,18 +67,20 @@ test "a job that's held for 72 hours makes its reading late, until it moves or i
 test "a portion that a proofreader holds for 72 hours makes its reading late, and can still pass" {
   with_server(() => {
     (team, job) = take_anns_job()
-    portion = "/portions/{office.deliver(team.converter, job, (1, 10)).int_at("id")}"
+    portion = office.deliver(team.converter, job, (1, 10)).int_at("id")
     move_clock(100h)
-    expect is_on_time() and not shows_stalled(portion) and not shows_stalled("/jobs/{job}")
+    expect is_on_time()
+      and not shows_stalled("/portions/{portion}")
+      and not shows_stalled("/jobs/{job}")
 
     _ = team.take_portion()
     move_clock(71h)
-    expect is_on_time() and not shows_stalled(portion)
+    expect is_on_time() and not shows_stalled("/portions/{portion}")
     move_clock(2h)
-    expect is_late_with_no_date() and shows_stalled(portion)
+    expect is_late_with_no_date() and shows_stalled("/portions/{portion}")
     expect admin().get("/portions?status=taken").json_at("items.0.is_stalled") == "true"
 
-    expect team.proofreader.post("{portion}/pass", "").json_at("is_stalled") == "false"
+    expect office.pass(team.proofreader, portion).json_at("is_stalled") == "false"
     expect admin().get("/requests/2").text_at("status") == "filled"
   })
 }
@@ -98,11 +100,11 @@ test "stalled work holds up a reading that doesn't depend on it just as other wo
 test "a portion's 72 hours start again with its next proofreader" {
   with_server(() => {
     (team, job) = take_anns_job()
-    portion = "/portions/{office.deliver(team.converter, job, (1, 10)).int_at("id")}"
+    portion = office.deliver(team.converter, job, (1, 10)).int_at("id")
     _ = team.take_portion()
     move_clock(73h)
-    expect admin().post("{portion}/release", "").status() == 204
-    expect not shows_stalled(portion)
+    expect office.release_portion(admin(), portion).status() == 204
+    expect not shows_stalled("/portions/{portion}")
     expect team.take_portion().json_at("is_stalled") == "false"
   })
 }

@@ -2,7 +2,7 @@ import keys { KeyChecks }
 import tasks
 import server/scenarios
 import ./office {
-  Class, admin, ask_for_reading, cancel, join, new_class, new_edition, queue, test_keys,
+  Class, admin, ask_for_reading, cancel, conflict, join, new_class, new_edition, queue, test_keys,
   with_server,
 }
 
@@ -31,7 +31,7 @@ test "a student requests a reading once, and it takes the syllabus's pages and c
     reading = new_class().assign(new_edition(), (3, 7), 9).int_at("id")
     id = ask_for_reading(ann, reading, [:audio]).int_at("id")
     expect queue() == ["audio 3-7 by 09"]
-    expect ask_for_reading(ann, reading, [:text]).text_at("code") == "already_requested"
+    expect conflict(ask_for_reading(ann, reading, [:text])) == "already_requested"
     expect ask_for_reading(ann, 99, [:text]).status() == 404
 
     _ = cancel(ann, id)
@@ -48,7 +48,7 @@ test "a student who is catching up gives a date, and doesn't jump the queue" {
     scenarios.move_clock(48h)
 
     refusal = ask_for_reading(ann, reading, [:braille])
-    expect refusal.status() == 409 and refusal.text_at("code") == "class_over"
+    expect conflict(refusal) == "class_over"
     expect refusal.contains("POST /requests, with the date when you need the pages")
     expect office.statuses(ann).is_empty()
 
@@ -66,8 +66,8 @@ test "moving a class rearranges the queue" {
     for id in readings { _ = ask_for_reading(ann, id, [:braille]) }
 
     earlier = json.object().put("class_at", office.march(2)).finish()
-    expect join("max", :lecturer).patch("/readings/{readings[1]}", earlier).status() == 404
-    expect class.lecturer.patch("/readings/{readings[1]}", earlier).status() == 200
+    expect office.change_reading(join("max", :lecturer), readings[1], earlier).status() == 404
+    expect office.change_reading(class.lecturer, readings[1], earlier).status() == 200
     expect queue() == ["braille 11-15 by 02", "braille 1-5 by 04"]
 
     for wrong in [
@@ -76,7 +76,7 @@ test "moving a class rearranges the queue" {
       `{"last_page":31}`,
       `{"first_page":6}`,
     ] {
-      expect class.lecturer.patch("/readings/{readings[0]}", wrong).status() == 400
+      expect office.change_reading(class.lecturer, readings[0], wrong).status() == 400
     }
   })
 }
@@ -98,8 +98,7 @@ test "more pages or another edition reopen a filled request, but not a canceled 
     ]
 
     for (edition, last_page, status, jobs) in changes {
-      body = office.assignment(edition, (1, last_page), 9)
-      expect class.lecturer.patch("/readings/{reading}", body).status() == 200
+      expect class.reassign(reading, edition, (1, last_page), 9).status() == 200
       expect office.statuses(ann) == [status] and queue() == jobs
       expect office.statuses(bo) == ["canceled"]
     }
@@ -118,11 +117,9 @@ test "a longer reading takes a student past the limits, where they can't ask for
     reading = class.assign(edition, (1, 10), 6).int_at("id")
     request = ask_for_reading(ann, reading, [:text])
     expect request.status() == 201
-    refusal = ask_for_reading(ann, reading, [:text])
-    expect refusal.status() == 409 and refusal.text_at("code") == "over_quota"
+    expect conflict(ask_for_reading(ann, reading, [:text])) == "over_quota"
 
-    change = office.assignment(edition, (1, 20), 6)
-    expect class.lecturer.patch("/readings/{reading}", change).status() == 200
+    expect class.reassign(reading, edition, (1, 20), 6).status() == 200
     shown = ann.get("/requests/{request.int_at("id")}")
     expect shown.text_at("status") == "open"
     expect shown.int_at("first_page") == 1 and shown.int_at("last_page") == 20
@@ -138,28 +135,31 @@ test "from 14 days after its class, a reading can be dropped but not changed" {
     (a, b) = (office.new_long_edition("A"), office.new_long_edition("B"))
     (requested, unwanted) = (class.assign(a, (1, 100), 2), class.assign(a, (1, 100), 2))
     id = ask_for_reading(ann, requested.int_at("id"), [:braille]).int_at("id")
-    file = "/requests/{id}/portions/{office.hire_team().finish_next()}/file"
+    portion = office.hire_team().finish_next()
     after_class(24h * 14 + 1h)
 
     later = json.object().put("class_at", office.march(216)).finish()
-    paths = [requested, unwanted].map(reading => "/readings/{reading.int_at("id")}")
+    readings = [requested, unwanted].map(reading => reading.int_at("id"))
     for change in [office.assignment(b, (1, 100), 216), later, `{"last_page":99}`] {
       for caller in [class.lecturer, admin()] {
-        refusal = caller.patch(paths[0], change)
-        expect refusal.status() == 409 and refusal.text_at("code") == "class_over"
+        refusal = office.change_reading(caller, readings[0], change)
+        expect conflict(refusal) == "class_over"
         expect refusal.contains("Add a new reading")
-        expect caller.patch(paths[1], change).body == refusal.body
+        expect office.change_reading(caller, readings[1], change).body == refusal.body
       }
     }
 
-    expect join("max", :lecturer).patch(paths[0], `{}`).status() == 404
+    expect office.change_reading(join("max", :lecturer), readings[0], `{}`).status() == 404
     expect ann.get("/courses/{class.course_id}/readings").json_at("items")
       == "[{requested.body},{unwanted.body}]"
     expect office.statuses(ann) == ["filled"] and queue().is_empty()
-    expect ann.get(file).body == "pages 1-100"
+    expect office.download(ann, id, portion).body == "pages 1-100"
 
-    for path in paths { expect class.lecturer.delete(path).status() == 204 }
-    expect ann.get(file).body == "pages 1-100"
+    for reading in readings {
+      expect office.drop_reading(class.lecturer, reading).status() == 204
+    }
+
+    expect office.download(ann, id, portion).body == "pages 1-100"
   })
 }
 
@@ -171,7 +171,7 @@ test "until then, its class can be put off" {
     _ = office.hire_team().finish_next()
     after_class(24h * 13 + 23h)
 
-    reply = class.lecturer.patch("/readings/{reading}", office.assignment(a, (1, 120), 23))
+    reply = class.reassign(reading, a, (1, 120), 23)
     expect reply.status() == 200
     expect office.statuses(ann) == ["open"] and queue() == ["braille 101-120 by 23"]
   })
@@ -185,8 +185,8 @@ test "dropping a reading withdraws its requests, and leaves others' pages queued
     _ = ask_for_reading(ann, reading, [:braille])
     _ = office.ask(bo, edition, (7, 9), [:braille], 9)
 
-    expect join("max", :lecturer).delete("/readings/{reading}").status() == 404
-    expect class.lecturer.delete("/readings/{reading}").status() == 204
+    expect office.drop_reading(join("max", :lecturer), reading).status() == 404
+    expect office.drop_reading(class.lecturer, reading).status() == 204
     expect office.statuses(ann) == ["withdrawn"] and queue() == ["braille 7-9 by 09"]
   })
 }
@@ -194,11 +194,10 @@ test "dropping a reading withdraws its requests, and leaves others' pages queued
 test "a request that's made while its reading changes follows the change" {
   with_server(() => {
     (class, edition, ann) = (new_class(), new_edition(), join("ann", :student))
-    (reading, change) =
-      (class.assign(edition, (1, 8), 3).int_at("id"), office.assignment(edition, (11, 12), 6))
+    reading = class.assign(edition, (1, 8), 3).int_at("id")
     statuses = simulate(only: [], () => tasks.map_index(2, i => {
       if i == 0 { return ask_for_reading(ann, reading, [:text]).status() }
-      class.lecturer.patch("/readings/{reading}", change).status()
+      class.reassign(reading, edition, (11, 12), 6).status()
     }))
 
     expect statuses == [201, 200] and queue() == ["text 11-12 by 06"]
