@@ -64,8 +64,7 @@ test "no route saves a write after its caller's token has been replaced" {
     check_write(cora, "PUT", "/formats", `{"formats":["text","audio"]}`)
     check_write(cora, "POST", "/courses", "\{\"name\":\"Physics\",\"lecturer_id\":{lee}}")
 
-    edition = `{"title":"Optics","author":"Newton","label":"1st","page_count":30}`
-    check_write(lee, "POST", "/editions", edition)
+    check_write(lee, "POST", "/editions", json.encode(office.Book {}))
     check_write(lee, "POST", "/courses/1/readings", office.assignment(1, (1, 5), 9))
     check_write(lee, "PATCH", "/readings/1", office.assignment(1, (1, 6), 9))
 

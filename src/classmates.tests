@@ -30,7 +30,7 @@ test "classmates don't hurry a second format, which would make someone else late
     _ = ask(join("di", :student), b, (1, 20), [:text], 5)
 
     ask_in_each_order(a, [("ann", [:text, :audio]), ("bo", [:audio])])
-    expect queue() == ["audio 1-100 by 04", "text 1-20 by 05", "text 1-100 by 30"]
+    expect queue() == ["audio 1-100 by 04", "text 1-20 by 05", "text 1-100 by 61"]
     for name in ["ann", "bo", "di"] { expect verdict_on(name) == "on time in 1.0 days" }
     expect verdict_on("cy") == "on time in 6.0 days"
   })
@@ -51,9 +51,9 @@ test "a class goes to my first format unless a classmate wants another of mine b
     if has_ed { classmates.push(("ed", [:braille])) }
     ask_in_each_order(a, classmates)
     if has_ed {
-      expect queue() == ["braille 1-100 by 04", "text 1-100 by 04", "audio 1-100 by 30"]
+      expect queue() == ["braille 1-100 by 04", "text 1-100 by 04", "audio 1-100 by 61"]
     } else {
-      expect queue() == ["audio 1-100 by 04", "braille 1-100 by 30", "text 1-100 by 30"]
+      expect queue() == ["audio 1-100 by 04", "braille 1-100 by 61", "text 1-100 by 61"]
     }
   })
 }

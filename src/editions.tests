@@ -5,22 +5,18 @@ import server/scenarios
 import server/test_db
 import ./database
 import ./main
-import ./office { admin, conflict, join, new_edition, test_keys, with_server }
+import ./office { Book, admin, conflict, join, list_book, new_edition, test_keys, with_server }
 
 with scenarios
 with Keys, KeyChecks = test_keys()
 
-fn edition_with(label: Str, chapter_starts: [Int]) -> Text {
-  body = json.object().put("title", "OPTICS ").put("author", "Newton").put("label", label)
-  body.put("page_count", 30).put("chapter_starts", chapter_starts).finish()
-}
-
 test "an edition is listed once, and anyone can find it" {
   with_server(() => {
     (ann, lee, id) = (join("ann", :student), join("lee", :lecturer), new_edition("1st"))
-    expect conflict(lee.post("/editions", edition_with("1st", [1]))) == "already_listed"
-    expect ann.post("/editions", edition_with("2nd", [1])).status() == 403
-    expect lee.post("/editions", edition_with("2nd", [1])).status() == 201
+    expect conflict(list_book(lee, Book { title: "OPTICS " })) == "already_listed"
+    second = Book { title: "OPTICS ", label: "2nd" }
+    expect list_book(ann, second).status() == 403
+    expect list_book(lee, second).status() == 201
 
     expect ann.get("/editions?title=opti").int_at("items.size") == 2
     expect ann.get("/editions?title=%25").int_at("items.size") == 0
@@ -29,17 +25,20 @@ test "an edition is listed once, and anyone can find it" {
   })
 }
 
+type Field = title | author | label
+
 test "an edition is listed once, however its accents and spaces were typed" {
-  field = each("title", "author", "label")
+  field = each(Field.all)
   retyped = each("E\u{301}mile Zola", "Émile Zola\u{a0}", "Émile\u{a0}Zola", "éMILE  zola")
   with_server(() => {
     for (name, status) in [("Émile Zola", 201), (retyped, 409), ("Emile Zola", 201)] {
-      var body = json.object().put("page_count", 30)
-      for key in ["title", "author", "label"] {
-        body = body.put(key, if key == field { name } else { "Optics" })
+      book = match field {
+        :title => Book { title: name }
+        :author => Book { author: name }
+        :label => Book { label: name }
       }
 
-      expect admin().post("/editions", body.finish()).status() == status
+      expect list_book(admin(), book).status() == status
     }
   })
 }
@@ -48,16 +47,11 @@ test "chapters have to rise, and lie within the edition" {
   with_server(() => {
     wrong: List<List<Int>> = [[0], [31], [5, 5], [11, 1]]
     for starts in wrong {
-      expect admin().post("/editions", edition_with("1st", starts)).status() == 400
+      expect list_book(admin(), Book { chapter_starts: starts }).status() == 400
     }
 
-    expect admin().post("/editions", edition_with("1st", [7, 30])).status() == 201
+    expect list_book(admin(), Book { chapter_starts: [7, 30] }).status() == 201
   })
-}
-
-fn add_title(title: Str, label: Str = "1st") -> scenarios.Reply {
-  body = json.object().put("title", title).put("author", "Anon").put("label", label)
-  admin().post("/editions", body.put("page_count", 30).finish())
 }
 
 fn titles_found(part: Str) -> List<Text> {
@@ -74,7 +68,7 @@ test "the search finds a title however it was pasted, and shows it as it was ent
       "100% Caf\u{e9}",
     ]
     _ = new_edition()
-    for title in titles { expect add_title(title).status() == 201 }
+    for title in titles { expect list_book(admin(), Book { title }).status() == 201 }
 
     for (part, at) in [
       ("Les Mis\u{e9}rables", 0),
@@ -94,15 +88,14 @@ test "the search finds a title however it was pasted, and shows it as it was ent
 test "a missing space makes another edition, but the dot of a Turkish capital I doesn't" {
   with_server(() => {
     for author in ["J. R. R. Tolkien", "J.R.R. Tolkien"] {
-      body = json.object().put("title", "The Hobbit").put("author", author).put("label", "1st")
-      expect admin().post("/editions", body.put("page_count", 30).finish()).status() == 201
+      expect list_book(admin(), Book { title: "The Hobbit", author }).status() == 201
     }
 
-    emma = add_title("  Emma ")
+    emma = list_book(admin(), Book { title: "  Emma " })
     expect emma.text_at("title") == "Emma" and emma.json_at("chapter_starts") == "[1]"
 
-    expect add_title("\u{130}stanbul").status() == 201
-    expect conflict(add_title("istanbul")) == "already_listed"
+    expect list_book(admin(), Book { title: "\u{130}stanbul" }).status() == 201
+    expect conflict(list_book(admin(), Book { title: "istanbul" })) == "already_listed"
     expect titles_found("istanbul") == ["\u{130}stanbul"]
     for blank in ["", " "] { expect titles_found(blank).size == 4 }
   })
@@ -133,8 +126,10 @@ test "any part of a title, typed in any way, finds just the titles that have it"
   set_time_limit(120s)
   titles = drawn.filter(symbols => not plain(symbols).is_empty())
   with_server(() => {
-    listed =
-      List.filled_by(titles.size, at => add_title(typed(titles[at]), "{at}").text_at("title"))
+    listed = List.filled_by(titles.size, at => {
+      list_book(admin(), Book { title: typed(titles[at]), label: "{at}" }).text_at("title")
+    })
+
     for symbols in titles {
       for from in 0..symbols.size {
         for to in from + 1..=symbols.size {

@@ -42,7 +42,7 @@ test "a cancellation leaves my pages in a format that the office makes" {
     expect queue() == ["braille 1-20 by 03"]
     expect office.verdict_on("ann") == "on time in 1.0 days"
     job = office.take_next(team.converter, [:braille])
-    expect office.describe(json.parse(job.body).root()) == "braille 1-20 by 03"
+    expect office.describe(job) == "braille 1-20 by 03"
   })
 }
 
@@ -66,7 +66,7 @@ test "setting the formats rearranges the queue, and refuses no request or job" {
     // Once Cy's text is begun, Ann waits for that.
     _ = make_only([:braille])
     job = office.take_next(join("con", :converter), [:text])
-    expect office.describe(json.parse(job.body).root()) == "text 1-10 by 03"
+    expect office.describe(job) == "text 1-10 by 03"
     expect queue() == ["braille 11-20 by 03"]
   })
 }

@@ -1,14 +1,13 @@
 import keys { KeyChecks }
 import tasks
-import server/scenarios { Reply }
+import server/scenarios
 import ./office {
-  admin, ask, cancel, conflict, join, new_edition, queue, take_next, test_keys, with_server,
+  admin, ask, cancel, conflict, describe, join, new_edition, queue, take_next, test_keys,
+  with_server,
 }
 
 with scenarios
 with Keys, KeyChecks = test_keys()
-
-fn described(job: Reply) -> Text { office.describe(json.parse(job.body).root()) }
 
 test "a converter gets the earliest job in a format that they can make" {
   with_server(() => {
@@ -18,7 +17,7 @@ test "a converter gets the earliest job in a format that they can make" {
     _ = ask(ann, edition, (1, 2), [:audio], 2)
 
     for expected in ["braille 1-4 by 05", "braille 8-10 by 09", "braille 11-12 by 09"] {
-      expect described(take_next(con, [:braille, :text])) == expected
+      expect describe(take_next(con, [:braille, :text])) == expected
     }
 
     expect conflict(take_next(con, [:braille, :text])) == "nothing_waiting"
@@ -37,7 +36,7 @@ test "jobs for the same pages and class go in the order audio, braille, text" {
     jobs: List<Text> = ["audio 1-5 by 06", "braille 1-5 by 06", "text 1-5 by 06"]
     expect queue() == jobs
     con = join("con", :converter)
-    for job in jobs { expect described(take_next(con)) == job }
+    for job in jobs { expect describe(take_next(con)) == job }
   })
 }
 
@@ -49,7 +48,7 @@ test "a request shares a job that's under way, and hurries it" {
     id = take_next(con).int_at("id")
 
     _ = ask(bo, edition, (4, 7), [:text, :braille], 3)
-    expect described(con.get("/jobs/{id}")) == "braille 1-5 by 03"
+    expect describe(con.get("/jobs/{id}")) == "braille 1-5 by 03"
     expect queue() == ["braille 6-7 by 03"]
   })
 }
@@ -83,7 +82,7 @@ test "a cancellation leaves a job with its converter, and a release queues what'
     request = ask(ann, edition, (1, 5), [:braille], 9).int_at("id")
     id = take_next(con).int_at("id")
     _ = cancel(ann, request)
-    expect described(con.get("/jobs/{id}")) == "braille 1-5 by never"
+    expect describe(con.get("/jobs/{id}")) == "braille 1-5 by never"
     expect con.get("/jobs").int_at("items.0.pages_left.size") == 5
 
     _ = ask(bo, edition, (2, 3), [:braille], 4)
@@ -115,7 +114,7 @@ test "converters who ask at the same time get different jobs" {
     converters = ["con", "dee", "eve"].map(name => join(name, :converter))
     _ = ask(join("ann", :student), new_edition(), (1, 20), [:audio], 9)
     replies = simulate(only: [], () => tasks.map_index(3, i => take_next(converters[i])))
-    taken = replies.filter(reply => reply.status() == 201).map(reply => described(reply))
+    taken = replies.filter(reply => reply.status() == 201).map(reply => describe(reply))
     expect taken.sorted() == ["audio 1-10 by 09", "audio 11-20 by 09"]
     expect replies.count(reply => reply.status() == 409) == 1
   })
@@ -126,7 +125,7 @@ test "a retry doesn't take a second job, even if a reply is lost" {
     con = join("con", :converter).with_header("idempotency-key", "k")
     _ = ask(join("ann", :student), new_edition(), (1, 20), [:audio], 9)
     _ = simulate(only: [:lost_reply], () => take_next(con))
-    expect described(take_next(con)) == "audio 1-10 by 09"
+    expect describe(take_next(con)) == "audio 1-10 by 09"
     expect queue() == ["audio 11-20 by 09"]
   })
 }

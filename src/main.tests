@@ -59,7 +59,7 @@ fn Lesson.class_at(self) -> Moment { office.noon(@day) }
 fn Lesson.is_over(self) -> Bool { @class_at() <= now() }
 
 fn Model.lesson(self, wish: Wish) -> Lesson {
-  today = 1 + (now() - (office.noon(1) - 12h)).seconds() / 86_400
+  today = office.day_of(now())
   range = (min(wish.from, wish.to), max(wish.from, wish.to))
   Lesson { edition: @editions[wish.edition], range, day: today + wish.days_away }
 }

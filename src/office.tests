@@ -1,6 +1,6 @@
 // What the scenes share. They run the real server beside an empty database, on a simulated network
 // and a clock that starts on 2027-03-01, just after 09:00.
-import json
+import json { Json }
 import keys { FakeKeys }
 import time
 import server/db { Schema }
@@ -39,14 +39,21 @@ pub fn with_new_token(name: Str, account_id: Int) -> TestClient {
 
 pub fn join(name: Str, role: Role) -> TestClient { add_account(name, role).1 }
 
+// The body of POST /editions.
+pub data Book is Json {
+  title: Text = "Optics",
+  author: Text = "Newton",
+  label: Text = "1st",
+  page_count: Int = 30,
+  chapter_starts: List<Int>? = none,
+}
+
+pub fn list_book(teacher: TestClient, book: Book) -> Reply {
+  teacher.post("/editions", json.encode(book))
+}
+
 pub fn add_edition(label: Str, page_count: Int, chapter_starts: [Int]) -> Int {
-  body = json.object()
-    .put("title", "Optics")
-    .put("author", "Newton")
-    .put("label", label)
-    .put("page_count", page_count)
-    .put("chapter_starts", chapter_starts)
-  admin().post("/editions", body.finish()).int_at("id")
+  list_book(admin(), Book { label, page_count, chapter_starts: copy chapter_starts }).int_at("id")
 }
 
 pub fn new_edition(label: Str = "1st") -> Int { add_edition(label, 30, [1, 11, 21]) }
@@ -58,6 +65,9 @@ pub fn noon(day: Int) -> Moment {
   first = time.parse("2027-03-01T12:00:00Z") else panic("it's in RFC 3339")
   first + 24h * (day - 1)
 }
+
+// The day that a moment is in, counted as `noon` counts them.
+pub fn day_of(moment: Moment) -> Int { 1 + (moment - (noon(1) - 12h)).seconds() / 86_400 }
 
 pub fn now() -> Moment { Moment.from_ms(scenarios.checkpoint().at) }
 
@@ -103,15 +113,18 @@ pub fn cancel(client: TestClient, request_id: Int) -> Reply {
   client.post("/requests/{request_id}/cancel", "")
 }
 
-// Describes a job as in "braille 1-10 by 05", where 05 is the day of its class.
-pub fn describe(job: json.Node) -> Text {
+// Describes a job as in "braille 1-10 by 05", where 05 is the `day_of` its class.
+pub fn describe(job: Reply) -> Text { describe_item(json.parse(job.body).root()) }
+
+fn describe_item(job: json.Node) -> Text {
   range = "{job.at("first_page").int()}-{job.at("last_page").int()}"
-  day = job.at("needed_by").opt_text().map(at => copy at[8..10]) else "never"
+  due = job.at("needed_by")
+  day = if due.opt_text() is none { "never" } else { day_of(due.decode<Moment>()).zero_pad(2) }
   "{job.at("format").text()} {range} by {day}"
 }
 
 pub fn queue() -> List<Text> {
-  json.parse(admin().get("/queue").body).at("items").items().map(job => describe(job))
+  json.parse(admin().get("/queue").body).at("items").items().map(job => describe_item(job))
 }
 
 pub fn take_next(converter: TestClient, formats: [Format] = Format.all) -> Reply {

@@ -98,11 +98,9 @@ test "rejected pages and those of over two weeks ago don't count toward the pace
   })
 }
 
-// Ten pages of braille pass on the first day, which sets the pace.
 fn team_at_ten_pages_a_day() -> Team {
   team = hire_team()
-  _ = ask(join("zed", :student), new_edition("old"), (1, 10), [:braille], 2)
-  _ = team.finish_next()
+  team.set_pace(new_edition("old"), (1, 10), :braille)
   team
 }
 
