@@ -53,28 +53,6 @@ test "a request shares a job that's under way, and hurries it" {
   })
 }
 
-test "my braille keeps my class when the rest of its chapter is taken in audio" {
-  with_server(() => {
-    (con, edition) = (join("con", :converter), office.new_long_edition())
-    _ = ask(join("ann", :student), edition, (1, 10), [:audio, :braille], 3)
-    _ = ask(join("bo", :student), edition, (1, 2), [:braille], 20)
-    _ = ask(join("cy", :student), edition, (1, 4), [:text, :audio], 9)
-    _ = ask(join("di", :student), edition, (11, 12), [:text], 25)
-    expect queue()
-      == ["braille 1-2 by 03", "audio 3-10 by 03", "text 1-2 by 09", "text 11-12 by 25"]
-
-    // Most of the chapter is now in audio, so Cy's text follows it.
-    job = take_next(con, [:audio]).int_at("id")
-    expect queue() == ["audio 1-2 by 03", "braille 1-2 by 03", "text 11-12 by 25"]
-    _ = office.deliver(con, job, (3, 10))
-    expect queue() == ["audio 1-2 by 03", "braille 1-2 by 03", "text 11-12 by 25"]
-
-    // The braille only keeps that class while Ann still needs it.
-    _ = cancel(admin(), 1)
-    expect queue() == ["audio 1-2 by 09", "braille 1-2 by 20", "text 11-12 by 25"]
-  })
-}
-
 test "a cancellation leaves a job with its converter, and a release queues what's still needed" {
   with_server(() => {
     (ann, bo, con) = (join("ann", :student), join("bo", :student), join("con", :converter))

@@ -148,7 +148,7 @@ test "the order in which students asked never changes the plan" (world: World) {
   expect world.plan_for(shuffled) == world.plan_for(world.needs())
 }
 
-test "nor does it for any three students who want one page, beside any others" {
+test "any three students who want one page get the same plan in every order, beside any others" {
   for others in 0..8 {
     later = formats_in(others).map(format => need_of(1, 1, [format], 9))
     for mix in 0..7 * 7 * 7 {
@@ -210,7 +210,7 @@ test "each page takes the formats that its chapter has most of" (world: World) {
   check_formats(world.needs(), world.formats_made(), world.progress(), small_chapters)
 }
 
-test "so does each of two pages, for any mix of students on one and any two on the other" {
+test "two pages take their chapter's formats, for any students on one and any two on the other" {
   for mix in 0..128 {
     first = [1, 2, 3, 4, 5, 6, 7]
       .filter(bits => ((mix >> (bits - 1)) & 1) == 1)

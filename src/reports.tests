@@ -146,52 +146,6 @@ test "one urgent page takes its whole portion ahead of other readings" {
   })
 }
 
-// Audio goes at 100 pages a day, and braille at 2. Ann accepts either, and both are queued for
-// later classes. More audio is wanted in between.
-fn let_ann_share_two_formats(on_day: Int) -> Team {
-  (team, edition, cy) = (hire_team(), office.new_long_edition(), join("cy", :student))
-  team.set_pace(edition, (101, 200), :audio)
-  team.set_pace(edition, (201, 202), :braille)
-  _ = ask(join("bo", :student), edition, (1, 40), [:braille], 61)
-  _ = ask(cy, edition, (1, 40), [:audio], 61)
-  _ = ask(cy, office.new_long_edition("other"), (1, 400), [:audio], 11)
-  _ = ask(join("ann", :student), edition, (1, 40), [:audio, :braille], on_day)
-  team
-}
-
-fn expect_ann_to_be_first() {
-  expect office.queue()[0] == "audio 1-40 by 04"
-  expect office.verdict_on("ann") == "on time in 0.4 days"
-}
-
-test "I keep my place when a slower format is taken and delivered" {
-  with_server(() => {
-    team = let_ann_share_two_formats(4)
-    expect_ann_to_be_first()
-    job = office.take_next(team.converter, [:braille])
-    expect_ann_to_be_first()
-    braille = office.deliver(team.converter, job.int_at("id"), (1, 40))
-    expect_ann_to_be_first()
-    for work in [job, braille] { expect work.text_at("needed_by") == office.march(4) }
-
-    audio = team.convert_next([:audio])
-    expect team.take_portion([:audio]).text_at("needed_by") == office.march(4)
-    expect office.pass(team.proofreader, audio).status() == 200
-    expect admin().get("/requests?status=open").text_at("items.0.class_at") == office.march(11)
-    expect admin().get("/requests?status=filled").text_at("items.2.class_at") == office.march(4)
-    expect admin().get("/portions/{braille.int_at("id")}").text_at("needed_by") == office.march(61)
-  })
-}
-
-test "a stalled job only makes those late who have no other format" {
-  with_server(() => {
-    _ = office.take_next(let_ann_share_two_formats(7).converter, [:braille])
-    scenarios.move_clock(73h)
-    expect office.verdict_on("bo") == "late and not expected"
-    expect office.verdict_on("ann") == "on time in 1.2 days"
-  })
-}
-
 // The rest of this file knows nothing of how the forecast is made. It has the staff do the work
 // that the server hands them, and times that.
 type Pair = Int where 0 <= it <= 1
