@@ -1,7 +1,7 @@
 // Compares the server's requests, queue and files with the plain model in model.tests.
 import json
 import time
-import ./model { Model, Order, Sheet, Work }
+import ./model { Model, Order, Sheet, Student, Work }
 import ./model_reports
 import ./office { admin }
 import ./pages { Format }
@@ -48,7 +48,7 @@ pub fn unfinished(model: Model) -> List<Planned> {
 }
 
 // Taking or delivering work in `moved` takes no class off another format that's still being made.
-pub fn check_places_kept(model: Model, before: [Planned], moved: Format) {
+pub fn check_classes_kept(model: Model, before: [Planned], moved: Format) {
   for work in unfinished(model) {
     for earlier in before {
       if earlier.sheets.any(sheet => sheet.format != moved and work.sheets.has(sheet))
@@ -60,8 +60,8 @@ pub fn check_places_kept(model: Model, before: [Planned], moved: Format) {
 }
 
 pub fn check_complaints(model: Model) {
-  for student, client in model.students {
-    listed = json.parse(client.get("/complaints").body)
+  for student in Student.all {
+    listed = json.parse(model.client(student).get("/complaints").body)
     expect listed.at("items").items().map(item => (item.at("id").int(), item.at("status").text()))
       == model.complaints
         .filter(each => each.student == student)
@@ -72,7 +72,7 @@ pub fn check_complaints(model: Model) {
 // Each request lists its passed and its recalled portions, and downloads just the passed ones.
 pub fn check_files(model: Model) {
   for order in model.orders {
-    (student, path) = (model.students[order.student], "/requests/{order.id}")
+    (student, path) = (model.client(order.student), "/requests/{order.id}")
     (shown, ready) = (json.parse(student.get(path).body), model.files_of(order, :passed))
     recalled = model.files_of(order, :recalled)
     for (field, ids) in [("portions", copy ready), ("recalled_portions", copy recalled)] {

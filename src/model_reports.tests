@@ -128,7 +128,7 @@ fn check_students(model: Model, open: [Order], late: [Order]) {
     (line, own) = (lines[at], by_student[student])
     lacking =
       own.flat_map(order => model.pages_lacking(order).map(page => (order.lesson.edition, page)))
-    expect line.at("name").text() == ["ann", "bo"][student]
+    expect line.at("name").text() == student.name
     expect line.at("open_requests").int() == own.size
     expect line.at("late_requests").int() == late.count(order => order.student == student)
     expect line.at("remaining_pages").int() == Set.of(lacking).size
