@@ -6,20 +6,17 @@ The calls go through two copies of the server.
 import random
 from concurrent.futures import ThreadPoolExecutor
 
-from service import ADMIN, add_edition, ask, call, every_item, join, send, servers, timed
-
-FORMATS = ["text", "audio", "braille"]
-
-
-def pages_of(item):
-    return range(item["first_page"], item["last_page"] + 1)
+from service import (
+    ADMIN, FORMATS, add_edition, ask, call, every_item, finish_next, hire_team, join, page_numbers,
+    servers, timed,
+)
 
 
 def check_each_page_once(work, requests):
-    made = [(item["format"], page) for item in work for page in pages_of(item)]
+    made = [(item["format"], page) for item in work for page in page_numbers(item)]
     assert len(made) == len(set(made)), "a page is there twice"
     for request in requests:
-        for page in pages_of(request):
+        for page in page_numbers(request):
             assert any((format, page) in made for format in request["formats"]), (request, page)
 
 
@@ -31,20 +28,10 @@ def order(number):
     return ask(student, edition, first, first + 40, formats, chance.randint(1, 60), number % 2)
 
 
-def take(worker, path, copy):
-    status, taken = send(worker, "POST", path, {"formats": FORMATS}, copy)
-    assert status < 300 or taken.get("code") == "nothing_waiting", (status, taken)
-    return taken if status < 300 else None
-
-
 def work(number):
-    converter, proofreader = join("con", "converter"), join("pat", "proofreader")
-    copy = number % 2
-    while job := take(converter, "/jobs", copy):
-        pages = f"first_page={job['first_page']}&last_page={job['last_page']}"
-        call(converter, "POST", f"/jobs/{job['id']}/portions?{pages}&file_name=a", b"pages", copy)
-        portion = take(proofreader, "/portions/take", copy)
-        call(proofreader, "POST", f"/portions/{portion['id']}/pass", copy=copy)
+    team = hire_team()
+    while finish_next(team, copy=number % 2):
+        pass
 
 
 with servers(2), ThreadPoolExecutor(40) as pool:

@@ -10,6 +10,7 @@ import urllib.error
 import urllib.request
 from datetime import datetime, timedelta, timezone
 
+FORMATS = ["text", "audio", "braille"]
 ADMIN = secrets.token_hex(16)
 PORT = int(os.environ["PORT"])
 STARTED = datetime.now(timezone.utc)
@@ -69,6 +70,36 @@ def ask(student, edition, first, last, formats, days, copy=0):
     pages = {"edition_id": edition, "first_page": first, "last_page": last}
     body = {**pages, "formats": formats, "class_at": in_days(days)}
     return call(student, "POST", "/requests", body, copy)
+
+
+def page_numbers(item):
+    return range(item["first_page"], item["last_page"] + 1)
+
+
+def take(worker, path, copy):
+    """Returns the job or the portion that's handed out, or None if none is waiting."""
+    status, taken = send(worker, "POST", path, {"formats": FORMATS}, copy)
+    assert status < 300 or taken.get("code") == "nothing_waiting", (status, taken)
+    return taken if status < 300 else None
+
+
+def hire_team():
+    return join("con", "converter"), join("pat", "proofreader")
+
+
+def finish_next(team, content=b"pages", copy=0):
+    """Delivers the next job whole, and passes the next portion.
+
+    Returns that portion, or None if no job is waiting.
+    """
+    converter, proofreader = team
+    job = take(converter, "/jobs", copy)
+    if job is None:
+        return None
+    pages = f"first_page={job['first_page']}&last_page={job['last_page']}"
+    call(converter, "POST", f"/jobs/{job['id']}/portions?{pages}&file_name=a", content, copy)
+    portion = take(proofreader, "/portions/take", copy)
+    return call(proofreader, "POST", f"/portions/{portion['id']}/pass", copy=copy)
 
 
 @contextlib.contextmanager

@@ -2,9 +2,9 @@
 """Sends a term's worth of requests, and then rearranges them all for other formats."""
 import random
 
-from service import ADMIN, add_edition, ask, call, every_item, join, servers, timed
-
-FORMATS = ["text", "audio", "braille"]
+from service import (
+    ADMIN, FORMATS, add_edition, ask, call, every_item, join, page_numbers, servers, timed,
+)
 
 
 def a_term():
@@ -26,17 +26,16 @@ def a_term():
         assert len(call(ADMIN, "GET", "/reports/readings")["readings"]) == 2_000
 
 
-def pages_of(item):
-    return {(item["edition_id"], page) for page in range(item["first_page"], item["last_page"] + 1)}
+def distinct_pages(items):
+    return {(item["edition_id"], page) for item in items for page in page_numbers(item)}
 
 
 def only_braille():
-    with timed("a change of formats"):
+    with timed("a change of the office's formats"):
         call(ADMIN, "PUT", "/formats", {"formats": ["braille"]})
 
-    queued = {page for job in every_item(ADMIN, "/queue?format=braille") for page in pages_of(job)}
     requests = [each for each in every_item(ADMIN, "/requests") if "braille" in each["formats"]]
-    assert queued == {page for request in requests for page in pages_of(request)}
+    assert distinct_pages(every_item(ADMIN, "/queue?format=braille")) == distinct_pages(requests)
 
 
 with servers(1):
