@@ -61,6 +61,9 @@ fn show_request(reader: Reader, edit tx: Tx, id: Int) -> RequestInFull {
 
   portions =
     tx.all<ReadyPortion>("select * from {access.portions_for(reader, id)} order by first_page, id")
+
+  // The constraint recall_has_note gives each of these a note. The test for null drops no row, and
+  // only shows the check of statements that the column can be read as a Text.
   recalled_portions = tx.all<RecalledPortion>("""
     select * from {access.recalled_portions_for(reader, id)} where note is not null
     order by first_page, id

@@ -6,7 +6,8 @@ import server/idempotency_sql
 pub type Migrations {}
 
 // At startup the server runs any of these that it hasn't run before. To change a table, add a step
-// at the end, and never edit one that has run.
+// at the end, and never edit one that has run. So this is a history, and a later step may drop what
+// an earlier one added.
 pub Migrations is db.Schema {
   steps = [
     db.app_id("ad31d895a017c166"),
@@ -149,6 +150,7 @@ pub Migrations is db.Schema {
             check ((status in ('passed', 'rejected')) = (judged_at is not null))
         """,
     ),
+    // No longer in force. only_a_recall_changes_a_verdict replaces it below.
     db_rules.on_update("verdict_is_final", "portion", "old.judged_at is null"),
     db_rules.always(
       "passed_page_was_proofread",
@@ -164,6 +166,7 @@ pub Migrations is db.Schema {
         """,
     ),
     db_rules.on_update("passed_page_never_changes", "page", "old.stage <> 'passed'"),
+    // No longer in force. passed_page_is_kept_until_recall replaces it below.
     db_rules.on_delete("passed_page_is_kept", "page", "old.stage <> 'passed'"),
     // Only a recall takes passed pages away, and that has its own rule below. So a filled request
     // is otherwise just checked when it's written.
@@ -258,6 +261,7 @@ pub Migrations is db.Schema {
           add constraint recall_has_note check (status <> 'recalled' or note is not null)
         """,
     ),
+    // This rule and the next make room for a recall, in place of the two that they drop.
     db_rules.on_update(
       "only_a_recall_changes_a_verdict",
       "portion",

@@ -42,6 +42,23 @@ pub fn get(edit tx: Tx, id: Int) -> Edition {
   tx.find<Edition>(access.editions(), id) else fail error.not_found("There's no such edition.")
 }
 
+// ## Comparing names
+// Names are compared in three ways, because the first two disagree about one letter.
+// - `name_key` ignores case, the kind and number of spaces, and how an accent is encoded. It tells
+//   a Turkish İ from an i.
+// - The table's unique index only ignores case, by Postgres's `lower`, which makes that İ an i.
+// - `search_key` ignores all that either of those does.
+// Each of the first two refuses a second listing. The search uses the third, so that it finds an
+// edition by any title that would be refused as a repeat of it.
+
+// A name that's pasted from elsewhere often has other spaces, or another encoding of an accent.
+fn name_key(name: Str) -> Text { unicode.name_key(unicode.words(name).join(" ")) }
+
+// In a `name_key`, İ is an i and a combining dot.
+fn search_key(title: Str) -> Text { name_key(title).replace("i\u{307}", "i") }
+
+// ## Adding an edition
+
 data NewEdition is Json {
   title: Name,
   author: Name,
@@ -52,17 +69,13 @@ data NewEdition is Json {
 
 data Listing is Row { title: Text, author: Text, label: Text }
 
-// Names that are pasted from elsewhere often differ only in their spaces, or in how an accent is
-// encoded.
-fn key_of(name: Str) -> Text { unicode.name_key(unicode.words(name).join(" ")) }
-
-// The table's index only ignores case, so this compares the names itself.
+// SQL can't work out a `name_key`, so this reads the whole catalog.
 fn is_listed(edit tx: Tx, _: Turn, new: NewEdition) -> Bool {
-  (title, author, label) = (key_of(new.title), key_of(new.author), key_of(new.label))
+  (title, author, label) = (name_key(new.title), name_key(new.author), name_key(new.label))
   tx.all<Listing>("select title, author, label from {access.editions()}").any(listed => {
-    key_of(listed.title) == title
-      and key_of(listed.author) == author
-      and key_of(listed.label) == label
+    name_key(listed.title) == title
+      and name_key(listed.author) == author
+      and name_key(listed.label) == label
   })
 }
 
@@ -91,8 +104,13 @@ fn add_edition(teacher: Teacher, edit tx: Tx, new: NewEdition) -> Created<Editio
       {new.chapter_starts}::int8[])
     on conflict do nothing returning *
     """)
+
+  // This isn't for a race, since changes take turns. The index also refuses "istanbul" beside
+  // "İstanbul", which `is_listed` lets through.
   Created(added else fail already_listed())
 }
+
+// ## Finding an edition
 
 data Search is http.Query { title: Text? = none }
 
@@ -109,10 +127,6 @@ fn list_editions(
 
   tx.page<Edition>(rows, "id", paging.page())
 }
-
-// Ignores all that stops a second listing. That includes the dot of a Turkish İ, which `key_of`
-// keeps but the table's index drops.
-fn search_key(title: Str) -> Text { key_of(title).replace("i\u{307}", "i") }
 
 data Titled is Row { id: Int, title: Text }
 

@@ -12,7 +12,7 @@ import ./schedule
 pub fn add_routes(edit router: http.Router<Bearer>) {
   router.read("GET /formats", show_formats)
 
-  // Moving 100,000 queued pages takes about 6 s, so a long queue would pass the usual 30 s.
+  // Moving 100,000 queued pages has taken up to 12 s, so a long queue would pass the usual 30 s.
   router.with(http.Options { time_limit: 10m }, group => group.change("PUT /formats", set_formats))
 }
 
