@@ -1,6 +1,6 @@
-// Rules 6 and 11. A request shows that its student has a disability, and a count, an order or a
-// refusal could give that away. So each scene is played in two worlds that differ only in a
-// request, and everyone else has to be sent the same bytes in both. After the scene they also try
+// A request or a complaint shows that its student has a disability, and a count, an order or a
+// refusal could give that away. So each scene is played in two worlds that differ only in one of
+// those, and everyone else has to be sent the same bytes in both. After the scene they also try
 // every route.
 import keys { KeyChecks }
 import server/scenarios { Reply, TestClient, anonymous }
