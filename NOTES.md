@@ -38,7 +38,7 @@ None.
 - A filled request reopens when a change to its reading, a change of its formats or a recall leaves it without a page.
   - A change to its reading always reopens it, and brings back a withdrawn request too. Nothing else does that, even if the withdrawn request's pages are made again.
   - For the other two it's too late once its class is over or its reading has been dropped, and its student has to ask again with a date.
-  - A change of formats is then refused, even from a coordinator, as is one that would pass its student's limits. It changes nothing, and gets the first of `class_over`, `reading_dropped` and `over_quota` that applies.
+  - A recall then withdraws it. A change of formats is refused, even from a coordinator, as is one that would pass its student's limits. That changes nothing, and gets the first of `class_over`, `reading_dropped` and `over_quota` that applies.
 - The student of a canceled request can still download the passed portions that match it. A portion is downloaded whole, even if the request covers only part of it.
 
 ### The queue
